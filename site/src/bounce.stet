@@ -1,0 +1,69 @@
+// How a stick bounces once it has been thrown at the head. Times are in milliseconds.
+
+pub const full_height = 10_000
+pub const quickest_rebound = 100
+pub const slowest_rebound = 260
+pub const usual_rebound = 160
+
+// A bounce that would be over sooner than this doesn't happen, and the stick lies on the head.
+const shortest_flight = 13
+
+// How far a stick's tip is above the head.
+pub type Height = Int where 0 <= it <= full_height
+
+// How long a stick is in the air between the two notes of a double.
+pub type Rebound = Int where quickest_rebound <= it <= slowest_rebound
+
+// The stick lands, `at` so long after the stroke, and then flies up to `peak` and back.
+pub data Bounce { at: Int, fell_from: Height, peak: Height, flight: Int } where flight > 0
+
+// The percentage of its height and of its time in the air that a stick keeps at a landing. It
+// bounces freely twice, and then the hand presses it into the head.
+table Landing | height_kept: Int | flight_kept: Int {
+  thrown      | 55               | 100
+  free        | 75               | 90
+  squeezed    | 45               | 30
+  buzzing     | 88               | 95
+}
+
+table landing_after(earlier_landings: Size) -> Landing {
+  0    => :thrown
+  1    => :free
+  2    => :squeezed
+  else => :buzzing
+}
+
+// Every bounce of a stick that falls from `drop`, and is never lifted or thrown again.
+pub fn bounces(drop: Height, rebound: Rebound) -> List<Bounce> {
+  claim every later in 0..result.size {
+    every earlier in 0..later { result[later].peak < result[earlier].peak }
+  }
+
+  claim every bounce in result { bounce.peak < bounce.fell_from <= drop }
+  claim every i in 1..result.size { result[i].fell_from == result[i - 1].peak }
+  claim result.is_empty() == (drop == 0)
+
+  var found = List<Bounce>()
+  var at = 0, height: Height = drop, flight: Int = rebound
+  while height > 0 and flight > shortest_flight {
+    landing = landing_after(found.size)
+    peak = height * landing.height_kept / 100
+    flight = flight * landing.flight_kept / 100
+    found.push(Bounce { at, fell_from: height, peak, flight })
+    at += flight
+    height = peak
+  }
+
+  found
+}
+
+pub fn Bounce.end(self) -> Int { @at + @flight }
+
+// The parabola that the tip follows, which is on the head before and after this bounce.
+pub fn Bounce.height_at(self, time: Int) -> Height {
+  claim result <= @peak
+
+  if time <= @at or time >= @end() { return 0 }
+  flown = time - @at
+  4 * flown * (@flight - flown) * @peak / (@flight * @flight)
+}

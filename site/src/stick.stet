@@ -1,0 +1,42 @@
+// One stick, which is either bouncing under a held key or being lifted by its hand.
+import ./bounce { Bounce, Height, Rebound, bounces, full_height }
+
+// A hand takes this many milliseconds to bring its stick all the way up.
+pub const lift_time = 450
+
+// Even a stick that starts on the head gets a flick of the wrist.
+const weakest_drop = 2000
+
+pub type Stick = ready | thrown(at: Int, path: List<Bounce>) | lifting(since: Int, from: Height)
+
+pub fn Stick.height_at(self, now: Int) -> Height {
+  match self {
+    :ready => full_height
+    :thrown(at, path) => path.last_where(it => it.at <= now - at)?.height_at(now - at) else 0
+    :lifting(since, from) => {
+      left = lift_time - (now - since).clamp(0, lift_time)
+      full_height - (full_height - from) * left * left / (lift_time * lift_time)
+    }
+  }
+}
+
+// A key can't tell how hard it's hit, so a stroke is as strong as its stick is high. This returns
+// the height that it fell from.
+pub fn Stick.throw(edit self, now: Int, rebound: Rebound) -> Height {
+  claim self == :thrown(now, bounces(result, rebound))
+
+  drop = max(@height_at(now), weakest_drop)
+  self = :thrown(now, bounces(drop, rebound))
+  drop
+}
+
+// The hand catches the stick wherever it has bounced to, and starts to raise it from there.
+pub fn Stick.lift(edit self, now: Int) {
+  if self is :thrown(_, _) { self = :lifting(now, @height_at(now)) }
+}
+
+// The landings that a thrown stick has made so far.
+pub fn Stick.landings(self, now: Int) -> List<Bounce> {
+  :thrown(at, path) = self else return []
+  path.filter(it => it.at <= now - at)
+}
