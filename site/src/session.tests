@@ -1,0 +1,43 @@
+import ./stroke { Kind }
+
+fn kind_after(held: Int) -> Kind {
+  var session = Session()
+  session.press(:right, 1000)
+  session.release(:right, 1000 + held)
+  session.strokes[0].kind
+}
+
+test "a quick press is a single, a longer one a double, and a hold a buzz" {
+  expect kind_after(0) == :single and kind_after(159) == :single
+  expect kind_after(160) == :double(1160, 5500) and kind_after(303) == :double(1160, 5500)
+  expect kind_after(304) == :buzz and kind_after(60_000) == :buzz
+}
+
+test "a release that's heard late takes back a bounce that never happened" {
+  var session = Session()
+  session.press(:left, 0)
+  session.hold(:left, 170)
+  expect session.strokes[0].kind is :double(_, _)
+  session.release(:left, 150)
+  session.hold(:left, 900)
+  session.release(:left, 900)
+  expect session.strokes[0].kind == :single
+}
+
+test "one hand can tap while the other holds" {
+  var session = Session()
+  session.press(:left, 0)
+  session.press(:right, 100, spot: 80)
+  session.release(:right, 150)
+  session.release(:left, 500)
+  expect session.strokes
+    == [Stroke { hand: :left, at: 0, kind: :buzz }, Stroke { hand: :right, at: 100, spot: 80 }]
+}
+
+test "the first of two sticks that land together opens a flam" {
+  gap = each(0, 45, 46)
+  var session = Session()
+  session.press(:left, 0)
+  session.press(:right, gap)
+  expect session.strokes.map(stroke => stroke.opens_flam) == [gap <= 45, false]
+}
