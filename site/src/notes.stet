@@ -1,0 +1,82 @@
+// Turns strokes into the notes that are written down, and divides those into phrases.
+import ./bounce { Height, full_height }
+import ./stroke { Hand, Spot, Stroke }
+
+// These are in milliseconds. A gap between the two is a rest only if it stands out.
+const shortest_rest = 400
+pub const longest_gap = 1500
+
+// How many gaps before it a rest is compared with.
+const gaps_compared = 3
+
+// A bounce is the second note of a double, and a grace note is the first of a flam.
+pub type Mark = tap | bounce | grace | buzz
+
+pub data Note {
+  hand: Hand,
+  mark: Mark = :tap,
+  at: Int = 0,
+  drop: Height = full_height,
+  spot: Spot = 0,
+}
+
+// The note as a drummer would type it, such as "R", "l" for a grace note, or "Rz" for a buzz.
+pub fn Note.sticking(self) -> Text {
+  match @mark {
+    :tap | :bounce => @hand.letter
+    :grace => @hand.letter.lower_ascii()
+    :buzz => "{@hand.letter}z"
+  }
+}
+
+fn notes_of(stroke: Stroke) -> List<Note> {
+  claim every note in result { note.hand == stroke.hand }
+  claim result.size == if stroke.kind is :double(_, _) { 2 } else { 1 }
+  claim result[0].at == stroke.at and result.count(note => note.mark != :bounce) == 1
+
+  first = Note { hand: stroke.hand, at: stroke.at, drop: stroke.drop, spot: stroke.spot }
+  match stroke.kind {
+    :single if stroke.opens_flam => [Note { ..first, mark: :grace }]
+    :single => [first]
+    :double(at, drop) => [first, Note { ..first, mark: :bounce, at, drop }]
+    :buzz => [Note { ..first, mark: :buzz }]
+  }
+}
+
+// The notes are in the order they were heard, since the other hand may land inside a double.
+pub fn write(strokes: [Stroke]) -> List<Note> {
+  claim is_permutation(result, strokes.flat_map(notes_of))
+  claim every i in 1..result.size { result[i - 1].at <= result[i].at }
+
+  strokes.flat_map(notes_of).sorted_by(note => note.at)
+}
+
+// No hand is credited with a stroke that it didn't play, or loses one that it did.
+pub proof fn credits_each_hand(strokes: [Stroke], hand: Hand) {
+  claim strokes.flat_map(notes_of).count(note => note.hand == hand and note.mark != :bounce)
+    == strokes.count(stroke => stroke.hand == hand)
+
+  if strokes.size > 0 { credits_each_hand(strokes[..strokes.size - 1], hand) }
+}
+
+// A rest is a long gap, or one that's two and a half times as long as each of the last few.
+fn follows_rest(notes: [Note], i: Size) -> Bool {
+  if i == 0 { return false }
+  gap = notes[i].at - notes[i - 1].at
+  if gap > longest_gap { return true }
+  if gap < shortest_rest or i <= gaps_compared { return false }
+  every j in i - gaps_compared..i { 2 * gap >= 5 * (notes[j].at - notes[j - 1].at) }
+}
+
+pub fn phrases(notes: [Note]) -> List<List<Note>> {
+  claim result.flat_map(phrase => phrase) == notes
+
+  var found = List<List<Note>>(), phrase = List<Note>()
+  for i, note in notes {
+    if follows_rest(notes, i) { found.push(replace(edit phrase, [])) }
+    phrase.push(note)
+  }
+
+  if not phrase.is_empty() { found.push(phrase) }
+  found
+}
