@@ -1,0 +1,113 @@
+// Finds the rudiments in a phrase, and decides between those that overlap.
+import ./notes { Note }
+import ./rudiments { Pattern, Rudiment }
+import ./stroke { Hand }
+
+// The notes from `start` up to `end` spell this rudiment.
+pub data Match { rudiment: Rudiment, lead: Hand, start: Size, end: Size } where start < end
+
+fn Match.size(self) -> Int { @end - @start }
+
+fn Match.overlaps(self, other: Match) -> Bool { @start < other.end and other.start < @end }
+
+spec fn Match.outdoes(self, other: Match) -> Bool { @overlaps(other) and @size() >= other.size() }
+
+// Whether the whole pattern is played from `start`.
+fn fits(notes: [Note], start: Size, pattern: Pattern, lead: Hand) -> Bool {
+  start + pattern.steps.size <= notes.size
+    and every i in 0..pattern.steps.size { pattern.steps[i].accepts(notes[start + i], lead) }
+}
+
+// Swapping the hands of what's played only changes which hand leads.
+pub proof fn either_hand_leads(
+  notes: [Note],
+  swapped: [Note],
+  start: Size,
+  pattern: Pattern,
+  lead: Hand,
+) {
+  require swapped.size == notes.size
+  require every i, note in notes {
+    swapped[i].hand != note.hand and swapped[i].mark == note.mark
+  }
+
+  claim fits(swapped, start, pattern, lead.other()) == fits(notes, start, pattern, lead)
+}
+
+fn match_at(start: Size, pattern: Pattern, lead: Hand) -> Match {
+  Match { rudiment: pattern.rudiment, lead, start, end: start + pattern.steps.size }
+}
+
+// Every complete match in the phrase, and nothing else.
+fn all_matches(notes: [Note], patterns: [Pattern]) -> List<Match> {
+  claim every start in 0..notes.size {
+    every pattern in patterns {
+      every lead: Hand {
+        if fits(notes, start, pattern, lead) { result.has(match_at(start, pattern, lead)) }
+      }
+    }
+  }
+
+  claim every found in result {
+    any pattern in patterns {
+      fits(notes, found.start, pattern, found.lead)
+        and found == match_at(found.start, pattern, found.lead)
+    }
+  }
+
+  var matches = List<Match>()
+  for start in 0..notes.size {
+    for pattern in patterns {
+      if fits(notes, start, pattern, :right) { matches.push(match_at(start, pattern, :right)) }
+      if fits(notes, start, pattern, :left) { matches.push(match_at(start, pattern, :left)) }
+    }
+  }
+
+  matches
+}
+
+// Of two that are equally long the earlier wins, except that a single stroke four gives way. A run
+// of paradiddles has one across each join, so a stray note at the start would hide them all.
+fn longest_first(matches: [Match]) -> List<Match> {
+  claim is_permutation(result, matches)
+  claim every later in 0..result.size {
+    every earlier in 0..later { result[earlier].size() >= result[later].size() }
+  }
+
+  matches.sorted_by(it => (-it.size(), it.rudiment == :single_four, it.start))
+}
+
+// The matches that get written down, in the order they were played.
+pub fn recognize(notes: [Note], patterns: [Pattern]) -> List<Match> {
+  spec candidates = all_matches(notes, patterns)
+  claim every winner in result { candidates.has(winner) and winner.end <= notes.size }
+
+  // No note belongs to two of them.
+  claim every later in 0..result.size {
+    every earlier in 0..later { result[earlier].end <= result[later].start }
+  }
+
+  // A match only ever loses to one that shares a note with it, and is at least as long.
+  claim every candidate in candidates {
+    any winner in result { winner.outdoes(candidate) }
+  }
+
+  var winners = List<Match>()
+  ranked = longest_first(all_matches(notes, patterns))
+  for done, candidate in ranked {
+    invariant every i in 0..done {
+      any winner in winners { winner.outdoes(ranked[i]) }
+    }
+
+    invariant every winner in winners {
+      every i in done..ranked.size { winner.size() >= ranked[i].size() }
+    }
+
+    place = winners.partition_point(winner => winner.end <= candidate.start)
+    if place == winners.size or not winners[place].overlaps(candidate) {
+      winners.insert(place, candidate)
+    }
+  }
+
+  winners
+}

@@ -1,0 +1,45 @@
+import ./rudiments { patterns, read_steps }
+
+fn played(sticking: Str) -> List<Note> {
+  read_steps(sticking).map(step => Note { hand: step.hand, mark: step.mark })
+}
+
+fn names(sticking: Str) -> List<Text> {
+  recognize(played(sticking), patterns).map(it => "{it.rudiment.name} {it.lead.letter} {it.start}")
+}
+
+test "every rudiment is recognized from either hand, and only when it's complete" {
+  rudiment = each(Rudiment.all)
+  lead = each(Hand.all)
+  notes = played(rudiment.sticking)
+    .map(note => if lead == :right { note } else { Note { ..note, hand: note.hand.other() } })
+  expect recognize(notes, patterns) == [Match { rudiment, lead, start: 0, end: notes.size }]
+  expect recognize(notes[..notes.size - 1], patterns).all(it => it.rudiment != rudiment)
+}
+
+test "the longest match wins, wherever it starts" {
+  expect names("R L R R L") == ["paradiddle R 0"]
+  expect names("R L R R L L") == ["paradiddle_diddle R 0"]
+  expect names("L R L R L R R") == ["double_paradiddle R 1"]
+  expect names("r L R L L") == ["flam_paradiddle L 0"]
+}
+
+test "a stray note doesn't hide the paradiddles after it" {
+  expect names("L R L R R L R L L") == ["paradiddle R 1", "paradiddle L 5"]
+}
+
+test "everyday exercises are read as a drummer would read them" {
+  expect names("R L R L R L R L R R L L R R L L") == ["single_roll R 0", "double_roll R 8"]
+  expect names("R L R L R R L R L R L L") == ["double_paradiddle R 0", "double_paradiddle L 6"]
+  expect names("R L R L R L R R L R L R L R L L")
+    == ["triple_paradiddle R 0", "triple_paradiddle L 8"]
+  expect names("R L R R L L R L R R L L") == ["paradiddle_diddle R 0", "paradiddle_diddle R 6"]
+  expect names("l R R r L L") == ["flam_tap R 0", "flam_tap L 3"]
+}
+
+test "a bounce can stand for a tap, but a buzz can't" {
+  var notes = played("R L R R")
+  notes[3].mark = :bounce
+  expect recognize(notes, patterns).map(it => it.rudiment) == [Rudiment.paradiddle]
+  expect names("R L R Rz") == [] and names("") == []
+}

@@ -1,0 +1,50 @@
+// The standard patterns that the page can name.
+import ./notes { Mark, Note }
+import ./stroke { Hand }
+
+// Each is spelled with the right hand leading. A small letter is a grace note, and z is a buzz.
+pub table Rudiment  | title: Str           | sticking: Str {
+  single_four       | "Single stroke four" | "R L R L"
+  single_roll       | "Single stroke roll" | "R L R L R L R L"
+  double_roll       | "Double stroke roll" | "R R L L R R L L"
+  buzz_roll         | "Buzz roll"          | "Rz Lz Rz Lz"
+  paradiddle        | "Paradiddle"         | "R L R R"
+  double_paradiddle | "Double paradiddle"  | "R L R L R R"
+  triple_paradiddle | "Triple paradiddle"  | "R L R L R L R R"
+  paradiddle_diddle | "Paradiddle-diddle"  | "R L R R L L"
+  five_stroke_roll  | "Five stroke roll"   | "R R L L R"
+  seven_stroke_roll | "Seven stroke roll"  | "R R L L R R L"
+  triple_roll       | "Triple stroke roll" | "R R R L L L"
+  flam              | "Flam"               | "l R"
+  flam_tap          | "Flam tap"           | "l R R"
+  flam_accent       | "Flam accent"        | "l R L R"
+  swiss_triplet     | "Swiss army triplet" | "l R R L"
+  flam_paradiddle   | "Flam paradiddle"    | "l R L R R"
+}
+
+pub data Step { hand: Hand, mark: Mark }
+
+pub data Pattern { rudiment: Rudiment, steps: List<Step> } where steps.size > 0
+
+pub const patterns: List<Pattern> =
+  Rudiment.all.map(rudiment => Pattern { rudiment, steps: read_steps(rudiment.sticking) })
+
+pub fn read_steps(sticking: Str) -> List<Step> {
+  sticking.words().list().map(word => read_step(word))
+}
+
+table read_step(word: Str) -> Step {
+  "R"  => Step { hand: :right, mark: :tap }
+  "L"  => Step { hand: :left, mark: :tap }
+  "r"  => Step { hand: :right, mark: :grace }
+  "l"  => Step { hand: :left, mark: :grace }
+  "Rz" => Step { hand: :right, mark: :buzz }
+  "Lz" => Step { hand: :left, mark: :buzz }
+  else => panic("a sticking has a word that isn't a note")
+}
+
+// A double may be two taps or one press that bounces, so a bounce counts as a tap.
+pub fn Step.accepts(self, note: Note, lead: Hand) -> Bool {
+  hand = if lead == :right { @hand } else { @hand.other() }
+  note.hand == hand and (note.mark == @mark or (note.mark == :bounce and @mark == :tap))
+}
