@@ -1,0 +1,34 @@
+import ./rudiments { read_steps }
+
+fn played(sticking: Str, from: Int = 0) -> List<Note> {
+  steps = read_steps(sticking)
+  List.filled_by(steps.size, i => Note {
+    hand: steps[i].hand,
+    mark: steps[i].mark,
+    at: from + 200 * i,
+  })
+}
+
+test "a rudiment's notes are grouped, and the others stand alone" {
+  found = figures(played("L L L R L L Rz"))
+  expect found.map(figure => figure.notes.size) == [1, 1, 4, 1]
+  expect found.filter_map(figure => figure.name) == [Name { rudiment: :paradiddle, lead: :left }]
+}
+
+test "no rudiment reaches across a rest" {
+  found = figures(played("R L") + played("R R", from: 5000))
+  expect found.map(figure => figure.opens_phrase) == [true, false, true, false]
+}
+
+test "five stroke rolls are told apart by the rest between them" {
+  found = figures(played("R R L L R") + played("L L R R L", from: 1600))
+  expect found.map(figure => figure.name?.rudiment) == [some(Rudiment.five_stroke_roll); 2]
+}
+
+test "a line takes as many whole figures as fit" {
+  // A paradiddle is 148 wide, and the first has a barline too.
+  found = figures(played("R L R R L R L L R L R R"))
+  expect lines(found, 320).map(line => line.size) == [2, 1]
+  expect lines(found, 319).map(line => line.size) == [1, 2]
+  expect lines(found, 10).map(line => line.size) == [1, 1, 1]
+}
