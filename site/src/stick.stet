@@ -7,13 +7,16 @@ pub const lift_time = 450
 // Even a stick that starts on the head gets a flick of the wrist.
 const weakest_drop = 2000
 
-pub type Stick = ready | thrown(at: Int, path: List<Bounce>) | lifting(since: Int, from: Height)
+pub type Stick =
+  | ready
+  | thrown(at: Int, path: List<Bounce>)
+  | lifting(since: Int, from: Height, landed: List<Bounce>)
 
 pub fn Stick.height_at(self, now: Int) -> Height {
   match self {
     :ready => full_height
     :thrown(at, path) => path.last_where(it => it.at <= now - at)?.height_at(now - at) else 0
-    :lifting(since, from) => {
+    :lifting(since, from, _) => {
       left = lift_time - (now - since).clamp(0, lift_time)
       full_height - (full_height - from) * left * left / (lift_time * lift_time)
     }
@@ -32,11 +35,14 @@ pub fn Stick.throw(edit self, now: Int, rebound: Rebound) -> Height {
 
 // The hand catches the stick wherever it has bounced to, and starts to raise it from there.
 pub fn Stick.lift(edit self, now: Int) {
-  if self is :thrown(_, _) { self = :lifting(now, @height_at(now)) }
+  if self is :thrown(_, _) { self = :lifting(now, @height_at(now), @landings(now)) }
 }
 
-// The landings that a thrown stick has made so far.
+// The landings of the latest stroke so far, with their times on the same clock as `now`.
 pub fn Stick.landings(self, now: Int) -> List<Bounce> {
-  :thrown(at, path) = self else return []
-  path.filter(it => it.at <= now - at)
+  match self {
+    :ready => []
+    :thrown(at, path) => path.map(it => Bounce { ..it, at: at + it.at }).filter(it => it.at <= now)
+    :lifting(_, _, landed) => landed
+  }
 }

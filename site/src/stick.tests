@@ -23,13 +23,13 @@ test "a stick that's held comes to rest on the head, and can still make a quiet 
 }
 
 test "lifting twice doesn't start the lift again" {
-  var stick = Stick.lifting(0, 1000)
+  var stick = Stick.lifting(0, 1000, [])
   stick.lift(200)
-  expect stick == :lifting(0, 1000)
+  expect stick == :lifting(0, 1000, [])
 }
 
 test "watched a millisecond at a time, each hop is lower" (from: Height, rebound: Rebound) {
-  var stick = Stick.lifting(0, from)
+  var stick = Stick.lifting(0, from, [])
   var last_top: Int = stick.throw(0, rebound), top = 0, hops = 0
   for now in 0..2000 {
     height = stick.height_at(now)

@@ -1,0 +1,59 @@
+// What's being played, and the clock that moves it. Times are the page's, in milliseconds.
+import browser
+import ./session { Session }
+import ./stroke { Hand }
+
+// Both sticks are still this long after the last press or release.
+const settling_time = 2000
+
+// What's holding a stick down. Only the same key or finger can let it go.
+pub type Holder = key(code: Text) | pointer(id: Int)
+
+pub var played = Session()
+pub var now = 0
+var still_at = 0
+var holders = Map<Hand, Holder>()
+
+pub fn press(hand: Hand, holder: Holder, time_stamp: F64) {
+  time = wake(time_stamp)
+  @holders[hand] = holder
+  @played.press(hand, time)
+}
+
+pub fn release(holder: Holder, time_stamp: F64) {
+  for hand in Hand.all {
+    if @holders.get(hand) == holder { lift(hand, wake(time_stamp)) }
+  }
+}
+
+fn lift(hand: Hand, time: Int) {
+  _ = @holders.swap_remove(hand)
+  @played.release(hand, time)
+}
+
+// Keeps the frames coming after an event, and returns that event's time.
+fn wake(time_stamp: F64) -> Int {
+  time = time_stamp.round().to_int_clamped()
+  @now = max(@now, time)
+  @still_at = @now + settling_time
+  time
+}
+
+task move_sticks {
+  run while @now < @still_at
+
+  loop {
+    frame = await Window.next_frame()
+    @now = max(@now, frame.to_int_clamped())
+    for hand in @holders.keys() { @played.hold(hand, @now) }
+  }
+}
+
+// A key that's let go in another window is never reported.
+task let_go_on_leaving {
+  loop {
+    await Window.wait_for(["blur", "visibilitychange"])
+    time = wake(window.performance.now())
+    for hand in Hand.all { lift(hand, time) }
+  }
+}

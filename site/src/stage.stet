@@ -1,0 +1,55 @@
+// The drum, and a pad for each hand that shows what its key is doing.
+import ./bounce { Bounce, bounces, full_height, usual_rebound }
+import ./drum { Drum }
+import ./keyboard
+import ./player
+import ./stroke { Hand }
+
+const gauge_width = 220.0
+const gauge_floor = 32.0
+
+pub view Stage() {
+  <section class="stage panel" aria-label="Drum">
+    <Drum/>
+    <div class="pads">
+      <Pad hand={:left}/>
+      <Pad hand={:right}/>
+    </div>
+  </section>
+}
+
+view Pad(hand: Hand) {
+  <div class="pad hand-{hand.name}" class.down={player.played.is_held(hand)}>
+    <div class="cap"><kbd>{keyboard.label(hand)}</kbd>{hand.title}</div>
+    <Gauge hand={hand}/>
+  </div>
+}
+
+// The bounces of a stroke that's held, which light up as the stick makes them.
+view Gauge(hand: Hand) {
+  live path = bounces(full_height, usual_rebound)
+  live scale = gauge_width / F64(@path.sum(it => it.flight))
+  live landed = player.played.stick(hand).landings(player.now).size
+
+  <svg
+    viewBox="0 0 {gauge_width} 50"
+    role="img"
+    aria-label="Tap for a single, press for a double, hold for a buzz"
+  >
+    for i, hop in @path key i {
+      <path class="hop" class.lit={i < @landed} d={arc(hop, @scale)}/>
+    }
+    for i, word in ["single", "double", "buzz"] key i {
+      end = if i < 2 { F64(@path[i].end()) * @scale } else { gauge_width }
+      <text class.lit={min(@landed, 3) == i + 1} x={(F64(@path[i].at) * @scale + end) / 2.0} y="46">
+        {word}
+      </text>
+    }
+  </svg>
+}
+
+fn arc(hop: Bounce, scale: F64) -> Text {
+  span = F64(hop.flight) * scale
+  rise = 108.0 * F64(hop.peak) / F64(full_height)
+  "M {F64(hop.at) * scale} {gauge_floor} q {span / 2.0} {-rise} {span} 0"
+}
