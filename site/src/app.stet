@@ -1,5 +1,7 @@
 // A snare drum that's played with two keys, and writes down what it hears.
+import widgets/toasts
 import ./keyboard
+import ./sheet { Sheet }
 import ./stage { Stage }
 
 view Page() {
@@ -8,5 +10,7 @@ view Page() {
       <h1>"Two Sticks " <em>"and a"</em> " Snare"</h1>
     </header>
     <Stage/>
+    <Sheet/>
+    <toasts.ToastList/>
   </main>
 }

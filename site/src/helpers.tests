@@ -1,7 +1,26 @@
-import test_tabs { BrowserTab, wait }
+import test_tabs { BrowserTab, css, open_tab, wait }
+
+// Strokes are timed by their events, so a test that doesn't watch the sticks needs few frames.
+pub fn open_page() -> BrowserTab {
+  tab = open_tab("/")
+  tab.set_frame_rate(2)
+  tab
+}
 
 pub fn hold(tab: BrowserTab, key: Str, time: Duration) {
   tab.key_down(key)
   wait(time)
   tab.key_up(key)
 }
+
+// Taps the keys for a sticking such as "RLRR", at a stroke every 250 ms.
+pub fn play(tab: BrowserTab, sticking: Str) {
+  for letter in sticking.chars {
+    hold(tab, if letter == 'L' { "f" } else { "j" }, 80ms)
+    wait(170ms)
+  }
+}
+
+pub fn letters(tab: BrowserTab) -> Text { tab.texts(css(".staff .letter")).join(" ") }
+
+pub fn names(tab: BrowserTab) -> List<Text> { tab.texts(css(".staff .name")) }

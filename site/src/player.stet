@@ -1,5 +1,7 @@
 // What's being played, and the clock that moves it. Times are the page's, in milliseconds.
 import browser
+import ./notes
+import ./score
 import ./session { Session }
 import ./stroke { Hand }
 
@@ -13,6 +15,14 @@ pub var played = Session()
 pub var now = 0
 var still_at = 0
 var holders = Map<Hand, Holder>()
+
+pub live written = notes.write(@played.strokes)
+pub live figures = score.figures(@written)
+
+pub fn clear() {
+  @played = Session()
+  @holders.clear()
+}
 
 pub fn press(hand: Hand, holder: Holder, time_stamp: F64) {
   time = wake(time_stamp)

@@ -1,0 +1,17 @@
+.paper {
+  --ink: #2a2119;
+  --left: #086b68;
+  --right: #a83f0c;
+  grid-column: 1 / -1;
+  padding: 10px clamp(8px, 1.6vw, 20px);
+  border-radius: 14px;
+  background: #f7f0df;
+  color: var(--ink);
+}
+
+header { display: flex; align-items: center; gap: 4px; padding-bottom: 4px; white-space: nowrap }
+h2 { margin: 0; font: 600 1.2rem var(--font-heading) }
+.count { margin: 0 auto 0 8px; color: #6b5d4e; font-size: 0.85rem }
+.lines { height: 206px; overflow-y: auto; scrollbar-width: thin }
+.invitation { text-align: center; font: italic 1.2rem / 1.6 var(--font-heading) }
+kbd { padding: 2px 9px; border-color: #b9ab92; background: white; color: var(--ink); font: 700 1rem var(--font-sans) }

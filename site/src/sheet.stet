@@ -1,0 +1,73 @@
+// The paper on which the sticking is written.
+import icons { Icon }
+import widgets/toasts
+import ./keyboard
+import ./player
+import ./score
+import ./staff { Staff }
+
+// A staff is scaled to fit the paper, and is about as many units wide as that is pixels. The
+// narrowest still has room for the longest rudiment.
+const narrowest_staff = 350
+const widest_staff = 1150
+const page_margins = 90
+
+var window_width = Window.size().0
+live staff_width = (@window_width - page_margins).clamp(narrowest_staff, widest_staff)
+live lines = score.lines(player.figures, @staff_width - staff.clef_width)
+
+task follow_window {
+  loop {
+    await Window.wait_for(["resize"])
+    @window_width = Window.size().0
+  }
+}
+
+action copy_sticking() {
+  skip if running
+
+  if await Clipboard.write(score.as_text(player.figures)) {
+    toasts.show("The sticking was copied.", kind: :success)
+  } else {
+    toasts.show("This browser wouldn't copy it.", kind: :error)
+  }
+}
+
+pub view Sheet() {
+  live is_blank = player.written.is_empty()
+
+  <section class="paper light" aria-label="Sticking">
+    <header>
+      <h2>"Your sticking"</h2>
+      <span class="count">{player.written.size.with_noun("note", "notes")}</span>
+      <button class="ghost small" disabled={@is_blank} on.click={copy_sticking()}>
+        <Icon name={icons.clipboard_copy}/>"Copy"
+      </button>
+      <button class="ghost small" disabled={@is_blank} on.click={player.clear()}>
+        <Icon name={icons.eraser}/>"Clear"
+      </button>
+    </header>
+    <div
+      class="lines"
+      tabindex="0"
+      role="group"
+      aria-label="Written notes"
+      follow={player.written.size}
+    >
+      for i, line in @lines key i row_height 102 {
+        <div><Staff figures={line} width={@staff_width}/></div>
+      }
+      if @is_blank { <Invitation/> }
+    </div>
+  </section>
+}
+
+view Invitation() {
+  (left, right) = (keyboard.label(:left), keyboard.label(:right))
+
+  <Staff figures={[]} width={@staff_width}/>
+  <p class="invitation">
+    "Tap " for i, key in [right, left, right, right] key i { <kbd>{key}</kbd> " " }
+    "to play right, left, right, right, and see what drummers call it."
+  </p>
+}

@@ -1,0 +1,95 @@
+import random
+import test_tabs { css, open_tab, wait }
+import ./helpers { hold, letters, names, open_page, play }
+
+with test_tabs
+
+test "paradiddles are written down, and named in the color of the leading hand" {
+  tab = open_page()
+  expect tab.has_text(css(".invitation"), "Tap J F J J to play")
+  play(tab, "RLR")
+  expect letters(tab) == "R L R" and names(tab) == []
+  play(tab, "RLRLL")
+  expect letters(tab) == "R L R R L R L L" and names(tab) == ["Paradiddle", "Paradiddle"]
+  expect tab.count(css(".hand-left > .name")) == 1 and tab.texts(css(".count")) == ["8 notes"]
+}
+
+test "a name gives way to a longer one once that's complete" {
+  tab = open_page()
+  play(tab, "LRLLR")
+  expect names(tab) == ["Paradiddle"]
+  play(tab, "R")
+  expect tab.texts(css(".hand-left > .name")) == ["Paradiddle-diddle"]
+}
+
+test "a held key is written as a single, then a fainter double, and then one buzz" {
+  tab = open_tab("/")
+  tab.key_down("j")
+  expect letters(tab) == "R"
+  wait(200ms)
+  expect letters(tab) == "R R"
+  expect tab.attribute(css(".bounce .head"), "opacity")?.starts_with("0.617") == true
+  wait(400ms)
+  tab.key_repeat("j")
+  wait(5s)
+  tab.key_up("j")
+  expect letters(tab) == "Rz"
+}
+
+test "bounced doubles make a roll, and two keys together make a flam" {
+  tab = open_page()
+  for key in ["j", "f"] {
+    hold(tab, key, 220ms)
+    wait(100ms)
+  }
+
+  play(tab, "R")
+  wait(2s)
+  tab.key_down("j")
+  wait(20ms)
+  hold(tab, "f", 60ms)
+  tab.key_up("j")
+  expect names(tab) == ["Five stroke roll", "Flam"] and tab.count(css(".barline")) == 1
+  tab.click("Copy")
+  expect tab.copied() == "[Five stroke roll: R R L L R]\n[Flam: r L]"
+}
+
+test "other keys and the browser's shortcuts play nothing, but Shift does no harm" {
+  tab = open_page()
+  for key in ["g", "ctrl+f", "alt+j", "shift+f"] { tab.press(key) }
+  expect letters(tab) == "L"
+}
+
+test "clearing in the middle of a stroke leaves nothing of it behind" {
+  tab = open_page()
+  play(tab, "RL")
+  tab.key_down("j")
+  tab.click("Clear")
+  wait(1s)
+  tab.key_up("j")
+  expect letters(tab) == "" and tab.is_disabled("Clear")
+  play(tab, "L")
+  expect letters(tab) == "L"
+}
+
+test "however the two keys overlap, each press is written once" {
+  var rng = random.new(each(0..4))
+  tab = open_page()
+  var down = Set<Text>(), pressed = List<Text>()
+  for _ in 0..40 {
+    is_left = rng.chance(0.5)
+    key = if is_left { "f" } else { "j" }
+    if down.swap_remove(key) {
+      tab.key_up(key)
+    } else {
+      down.add(key)
+      tab.key_down(key)
+      pressed.push(if is_left { "L" } else { "R" })
+    }
+
+    wait(Duration.from_ms(rng.below(250)))
+  }
+
+  shown = tab.texts(css(".note:not(.bounce) .letter"))
+  expect shown.map(text => text.first_bytes(1).upper_ascii()) == pressed
+}
