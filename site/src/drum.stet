@@ -1,7 +1,8 @@
 // The drum with its two sticks, as they are at this moment.
+import ./aim { Aim }
 import ./bounce { full_height }
 import ./player
-import ./snare { Snare, center_x, center_y }
+import ./snare { Snare, center_x, center_y, radius_x, radius_y }
 import ./stroke { Hand }
 
 const width = 800.0
@@ -16,7 +17,22 @@ const ripple_time = 420
 
 data Point { x: F64, y: F64 }
 
-fn landing_point(hand: Hand) -> Point { Point { x: center_x + 20.0 * outward(hand), y: center_y } }
+fn landing_point(hand: Hand) -> Point {
+  tip = player.target.tip(hand)
+  Point { x: center_x + radius_x * tip.x, y: center_y + radius_y * tip.y }
+}
+
+fn follow_pointer(event: PointerEvent) {
+  scale = width / event.width
+  (x, y) = (event.x * scale - center_x, event.y * scale - center_y)
+  player.aim_at(Aim.toward(x / radius_x, y / radius_y))
+}
+
+// Each half of the drum is played by the hand on that side.
+fn strike(event: PointerEvent) {
+  follow_pointer(event)
+  player.press_by_pointer(if event.x < event.width / 2.0 { :left } else { :right }, event)
+}
 
 fn outward(hand: Hand) -> F64 {
   if hand == :left { -1.0 } else { 1.0 }
@@ -26,12 +42,16 @@ fn raised(hand: Hand) -> F64 {
   F64(player.played.stick(hand).height_at(player.now)) / F64(full_height)
 }
 
+// A mouse has to cross the rim to reach any button, so the sticks go back when it leaves.
 pub view Drum() {
   <svg
     class="drum"
     viewBox="0 0 {width} {height}"
     role="img"
     aria-label="A snare drum and two sticks"
+    on.pointerdown={strike(event)}
+    on.pointermove={follow_pointer(event)}
+    on.pointerleave={if not event.touch { player.aim_at(Aim {}) }}
   >
     <Snare/>
     <g clip-path="url(#head)">
@@ -88,7 +108,7 @@ view Ripples(hand: Hand, point: Point) {
       cx={point.x}
       cy={point.y}
       rx={reach}
-      ry={reach * snare.radius_y / snare.radius_x}
+      ry={reach * radius_y / radius_x}
       stroke-width={1.0 + 4.0 * force}
       opacity={1.0 - age}
     />

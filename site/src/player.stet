@@ -1,5 +1,6 @@
 // What's being played, and the clock that moves it. Times are the page's, in milliseconds.
 import browser
+import ./aim { Aim }
 import ./notes
 import ./score
 import ./session { Session }
@@ -12,6 +13,7 @@ const settling_time = 2000
 pub type Holder = key(code: Text) | pointer(id: Int)
 
 pub var played = Session()
+pub var target = Aim {}
 pub var now = 0
 var still_at = 0
 var holders = Map<Hand, Holder>()
@@ -24,10 +26,16 @@ pub fn clear() {
   @holders.clear()
 }
 
+pub fn aim_at(place: Aim) { @target = place }
+
 pub fn press(hand: Hand, holder: Holder, time_stamp: F64) {
   time = wake(time_stamp)
   @holders[hand] = holder
-  @played.press(hand, time)
+  @played.press(hand, time, spot: @target.spot())
+}
+
+pub fn press_by_pointer(hand: Hand, event: PointerEvent) {
+  if event.button == 0 { press(hand, :pointer(event.id), event.time_stamp) }
 }
 
 pub fn release(holder: Holder, time_stamp: F64) {

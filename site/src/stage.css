@@ -18,8 +18,12 @@
   border: 1px solid var(--panel-edge);
   border-radius: 10px;
   background: #120f0cb0;
+  cursor: pointer;
+  touch-action: none;
 }
 
+.placement { flex: 0 1 150px; gap: 2px; color: var(--brass); text-align: center }
+.placement input { width: 100%; min-width: 70px }
 .pad.down { border-color: var(--hand) }
 .pad svg { flex: 1; min-width: 0; overflow: visible }
 .cap { display: grid; justify-items: center; gap: 5px; color: var(--hand); font-size: 0.75rem; line-height: 1.2 }
@@ -45,6 +49,7 @@ text.lit { fill: var(--hand) }
 
 @media (width < 640px) {
   .pads { display: grid; grid-template-columns: 1fr 1fr; gap: 10px }
+  .placement { grid-area: 1 / 1 / 2 / 3; grid-template-columns: 5em 1fr; align-items: center }
   .pad { flex-direction: column; align-items: stretch; padding: 14px 8px 8px }
   .pad svg { flex: none }
   text { font-size: 13px }

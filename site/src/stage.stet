@@ -1,25 +1,55 @@
 // The drum, and a pad for each hand that shows what its key is doing.
+import ./aim { Aim }
 import ./bounce { Bounce, bounces, full_height, usual_rebound }
 import ./drum { Drum }
 import ./keyboard
 import ./player
-import ./stroke { Hand }
+import ./stroke { Hand, zone_of }
 
 const gauge_width = 220.0
 const gauge_floor = 32.0
 
 pub view Stage() {
-  <section class="stage panel" aria-label="Drum">
+  <section
+    class="stage panel"
+    aria-label="Drum"
+    on.pointerup={player.release(:pointer(event.id), event.time_stamp)}
+    on.pointercancel={player.release(:pointer(event.id), event.time_stamp)}
+    on.contextmenu={event.prevent_default()}
+  >
     <Drum/>
     <div class="pads">
       <Pad hand={:left}/>
+      <Placement/>
       <Pad hand={:right}/>
     </div>
   </section>
 }
 
+view Placement() {
+  spot = player.target.spot()
+
+  <label class="placement">
+    <span>{zone_of(spot).title}</span>
+    <input
+      type="range"
+      min="0"
+      max="100"
+      aria-label="From center to rim"
+      value={spot}
+      on.input={player.aim_at(Aim.at(value))}
+    />
+  </label>
+}
+
+// The empty on.pointermove makes a pad keep its pointer, so a release anywhere is still heard.
 view Pad(hand: Hand) {
-  <div class="pad hand-{hand.name}" class.down={player.played.is_held(hand)}>
+  <div
+    class="pad hand-{hand.name}"
+    class.down={player.played.is_held(hand)}
+    on.pointerdown={player.press_by_pointer(hand, event)}
+    on.pointermove={}
+  >
     <div class="cap"><kbd>{keyboard.label(hand)}</kbd>{hand.title}</div>
     <Gauge hand={hand}/>
   </div>

@@ -1,5 +1,5 @@
 import test_tabs { BrowserTab, css, open_tab, wait }
-import ./helpers { hold }
+import ./helpers { hold, letters, open_page, play }
 
 with test_tabs
 
@@ -54,4 +54,69 @@ test "leaving the tab lets go of the sticks" {
   tab.show()
   wait(1s)
   expect tab.count(css(".pad.down")) == 0 and tab.texts(css("text.lit")) == ["single"]
+}
+
+test "the pointer takes the sticks out to the rim, where notes are written as crosses" {
+  tab = open_page()
+  for (x, zone) in [(410.0, "Center"), (520.0, "Halfway"), (590.0, "Edge"), (700.0, "Rim")] {
+    tab.point_at(css(".drum"), x, 146.0)
+    expect tab.texts(css(".placement")) == [zone]
+    play(tab, "R")
+  }
+
+  expect letters(tab) == "R R R R" and tab.count(css(".cross")) == 1
+  tab.hover("Clear")
+  expect tab.texts(css(".placement")) == ["Center"]
+}
+
+test "a stick lands beside the pointer" {
+  tab = open_page()
+  tab.point_at(css(".drum"), 400.0, 200.0)
+  tab.key_down("j")
+  (drum, tip) = (tab.bounding_box(css(".drum")), tab.bounding_box(css(".hand-right .tip")))
+  scale = 800.0 / drum.width
+  expect ((tip.x + tip.width / 2.0 - drum.x) * scale).is_near(421.0, 2.0)
+  expect ((tip.y + tip.height / 2.0 - drum.y) * scale).is_near(196.0, 2.0)
+}
+
+test "the slider moves the sticks without a pointer, and the keys still play" {
+  tab = open_page()
+  tab.type("From center to rim", "100")
+  play(tab, "L")
+  expect tab.count(css(".hand-left .cross")) == 1
+}
+
+test "a click plays the hand on that side of the drum, and may end anywhere" {
+  tab = open_page()
+  tab.point_at(css(each(".drum", ".pad.hand-left")), 200.0, 30.0)
+  tab.pointer_down()
+  wait(200ms)
+  tab.point_at(css("h1"), 5.0, 5.0)
+  tab.pointer_up()
+  wait(1s)
+  expect letters(tab) == "L L"
+}
+
+test "two fingers hold the two pads, and an interrupted touch lets go" {
+  tab = open_page()
+  tab.finger_down(css(".pad.hand-left"), 30.0, 30.0, finger: 1)
+  wait(250ms)
+  tab.finger_down(css(".pad.hand-right"), 30.0, 30.0, finger: 2)
+  wait(100ms)
+  tab.finger_up(finger: 2)
+  expect tab.texts(css(".pad.down kbd")) == ["F"]
+  tab.cancel_touch()
+  expect letters(tab) == "Lz R" and tab.count(css(".pad.down")) == 0
+}
+
+test "a key can't let go of a stick that the mouse has taken over" {
+  tab = open_page()
+  tab.key_down("j")
+  wait(100ms)
+  tab.hover(css(".pad.hand-right"))
+  tab.pointer_down()
+  tab.key_up("j")
+  wait(500ms)
+  tab.pointer_up()
+  expect letters(tab) == "R Rz"
 }
