@@ -2,7 +2,10 @@
 import widgets/toasts
 import ./keyboard
 import ./sheet { Sheet }
+import ./speaker { Speaker, WebAudio }
 import ./stage { Stage }
+
+with Speaker = WebAudio {}
 
 view Page() {
   <main on.keydown={keyboard.key_down(event)} on.keyup={keyboard.key_up(event)}>

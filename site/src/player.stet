@@ -4,6 +4,7 @@ import ./aim { Aim }
 import ./notes
 import ./score
 import ./session { Session }
+import ./speaker { Speaker }
 import ./stroke { Hand }
 
 // Both sticks are still this long after the last press or release.
@@ -22,16 +23,18 @@ pub live written = notes.write(@played.strokes)
 pub live figures = score.figures(@written)
 
 pub fn clear() {
+  let_go()
   @played = Session()
-  @holders.clear()
 }
 
 pub fn aim_at(place: Aim) { @target = place }
 
 pub fn press(hand: Hand, holder: Holder, time_stamp: F64) {
   time = wake(time_stamp)
+  lift(hand, time)
   @holders[hand] = holder
   @played.press(hand, time, spot: @target.spot())
+  if @played.stick(hand) is :thrown(_, path) { Speaker.strike(hand, @target.spot(), path) }
 }
 
 pub fn press_by_pointer(hand: Hand, event: PointerEvent) {
@@ -45,8 +48,14 @@ pub fn release(holder: Holder, time_stamp: F64) {
 }
 
 fn lift(hand: Hand, time: Int) {
-  _ = @holders.swap_remove(hand)
+  if @holders.swap_remove(hand) is none { return }
   @played.release(hand, time)
+  Speaker.catch_stick(hand, @played.stick(hand).landings(time).size)
+}
+
+fn let_go() {
+  time = wake(window.performance.now())
+  for hand in Hand.all { lift(hand, time) }
 }
 
 // Keeps the frames coming after an event, and returns that event's time.
@@ -71,7 +80,6 @@ task move_sticks {
 task let_go_on_leaving {
   loop {
     await Window.wait_for(["blur", "visibilitychange"])
-    time = wake(window.performance.now())
-    for hand in Hand.all { lift(hand, time) }
+    let_go()
   }
 }
