@@ -1,5 +1,6 @@
 // A snare drum that's played with two keys, and writes down what it hears.
 import widgets/toasts
+import ./coach { Coach }
 import ./keyboard
 import ./sheet { Sheet }
 import ./speaker { Speaker, WebAudio }
@@ -14,6 +15,7 @@ view Page() {
     </header>
     <Stage/>
     <Sheet/>
+    <Coach/>
     <toasts.ToastList/>
   </main>
 }

@@ -91,3 +91,11 @@ pub fn as_text(all: [Figure]) -> Text {
 
   text
 }
+
+// The last rudiment that was named, and how many times running it was played.
+pub fn latest_run(all: [Figure]) -> (Name, Int)? {
+  last = try all.find_last_where(figure => figure.name is not none)
+  name = try all[last].name
+  before = all[..last].find_last_where(figure => figure.name?.rudiment != name.rudiment)
+  (name, last - (before else -1))
+}

@@ -1,0 +1,105 @@
+// Names what was just played, and says how the two hands compare.
+import ./balance { Balance, Verdict, noticeable_lead, strokes_judged }
+import ./player
+import ./score
+import ./stroke { Hand }
+
+// The timing scale reaches this many milliseconds each way, and has this many units for each.
+const widest_lead = 50
+const units_per_ms = 3
+
+live hands = Balance(player.played.strokes)
+
+pub view Coach() {
+  <aside class="coach panel" aria-label="Coach">
+    <Latest/>
+    <Timing/>
+    <Strength/>
+  </aside>
+}
+
+view Latest() {
+  <section class="latest">
+    <h2>"Pattern"</h2>
+    if score.latest_run(player.figures) is some((name, times)) {
+      <p class="title">{name.rudiment.title}</p>
+      <p class="advice">
+        "{name.lead.title} hand leading" if times > 1 { ", {times} in a row" }
+      </p>
+    } else {
+      <p class="title waiting">"Listening…"</p>
+      <p class="advice">
+        "Tap a key for one stroke, press it a little longer for two, or hold it for a buzz."
+      </p>
+    }
+  </section>
+}
+
+view Timing() {
+  <section class="timing">
+    <h2>"Timing"</h2>
+    <Finding
+      verdict={@hands.rushing()}
+      fault="rushes by {(@hands.left_lead() else 0).abs()} ms"
+      praise="Your hands are evenly spaced."
+    />
+    <svg viewBox="-156 0 312 46" aria-hidden="true">
+      <rect
+        class="even"
+        x={-noticeable_lead * units_per_ms}
+        y="2"
+        width={2 * noticeable_lead * units_per_ms}
+        height="26"
+        rx="5"
+      />
+      <path class="axis" d="M -150 15 H 150"/>
+      for i, lead in @hands.leads key i {
+        <circle
+          class.hand-left={lead >= noticeable_lead}
+          class.hand-right={lead <= -noticeable_lead}
+          cx={lead_x(lead)}
+          cy={9 + i % 4 * 4}
+          r="3"
+        />
+      }
+      if @hands.left_lead() is some(lead) { <path class="needle" d="M {lead_x(lead)} 0 v 30"/> }
+      <text x="-150" y="44">"left early"</text>
+      <text y="44" text-anchor="middle">"even"</text>
+      <text x="150" y="44" text-anchor="end">"right early"</text>
+    </svg>
+  </section>
+}
+
+fn lead_x(left_lead: Int) -> Int { -left_lead.clamp(-widest_lead, widest_lead) * units_per_ms }
+
+view Strength() {
+  <section class="strength">
+    <h2>"Strength"</h2>
+    <Finding
+      verdict={@hands.weakness()}
+      fault="lands weakly"
+      praise="Your hands are evenly matched."
+    />
+    for hand in Hand.all {
+      percent = @hands.strength(hand)
+      <div class="level hand-{hand.name}">
+        <span>{hand.title}</span>
+        <div class="track"><div style.width="{percent else 0}%"></div></div>
+        <span class="percent">
+          if percent is some(known) { "{known}%" } else { "–" }
+        </span>
+      </div>
+    }
+    <p class="advice">
+      "A stick hits harder from higher up, so let go of its key early and give it time to rise. Your last {strokes_judged} strokes count."
+    </p>
+  </section>
+}
+
+view Finding(verdict: Verdict, fault: Str, praise: Str) {
+  match verdict {
+    :unknown => <p class="finding waiting">"Play a few strokes with each hand."</p>
+    :even => <p class="finding">{praise}</p>
+    :blames(hand) => <p class="finding hand-{hand.name}">"Your {hand.name} hand {fault}."</p>
+  }
+}

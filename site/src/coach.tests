@@ -1,0 +1,47 @@
+import test_tabs { css, wait }
+import ./helpers { hold, open_page, play }
+
+with test_tabs
+
+test "the latest pattern is shown with its leading hand and its run" {
+  tab = open_page()
+  play(tab, "RRRLLL")
+  wait(2s)
+  play(tab, "RLRRLRLL")
+  expect tab.texts(css(".latest p")) == ["Paradiddle", "Left hand leading, 2 in a row"]
+  expect tab.texts(css(".finding"))
+    == ["Your hands are evenly spaced.", "Your hands are evenly matched."]
+  tab.click("Clear")
+  expect tab.is_visible("Listening…") and tab.texts(css(".percent")) == ["–", "–"]
+}
+
+test "a hand that's early is named, and the needle leans its way" {
+  (steady, hasty, name, x) = each(("j", "f", "left", -90), ("f", "j", "right", 90))
+  tab = open_page()
+  for _ in 0..4 {
+    tab.press(steady)
+    wait(270ms)
+    tab.press(hasty)
+    wait(330ms)
+  }
+
+  expect tab.texts(css(".timing .finding")) == ["Your {name} hand rushes by 30 ms."]
+  expect tab.attribute(css(".needle"), "d") == "M {x} 0 v 30"
+}
+
+test "a hand that's slow to lift its stick lands weakly" {
+  tab = open_page()
+  for _ in 0..4 {
+    hold(tab, "j", 80ms)
+    wait(100ms)
+    hold(tab, "f", 159ms)
+    wait(21ms)
+  }
+
+  // After a first stroke at 100%, the left stick rises from the head to 70% each time. The right
+  // one is caught at the top of its bounce, and gets to 94%, 93% and 93%.
+  expect tab.texts(css(".percent")) == ["77%", "94%"]
+  expect tab.attribute(css(".hand-left .track div"), "style") == "width: 77%;"
+  expect tab.texts(css(".finding"))
+    == ["Your hands are evenly spaced.", "Your left hand lands weakly."]
+}
