@@ -1,6 +1,7 @@
 // A snare drum that's played with two keys, and writes down what it hears.
 import widgets/toasts
 import ./coach { Coach }
+import ./controls { Controls }
 import ./keyboard
 import ./sheet { Sheet }
 import ./speaker { Speaker, WebAudio }
@@ -12,6 +13,7 @@ view Page() {
   <main on.keydown={keyboard.key_down(event)} on.keyup={keyboard.key_up(event)}>
     <header>
       <h1>"Two Sticks " <em>"and a"</em> " Snare"</h1>
+      <Controls/>
     </header>
     <Stage/>
     <Sheet/>

@@ -2,6 +2,7 @@
 import browser
 import ./aim { Aim }
 import ./notes
+import ./preferences
 import ./score
 import ./session { Session }
 import ./speaker { Speaker }
@@ -33,7 +34,7 @@ pub fn press(hand: Hand, holder: Holder, time_stamp: F64) {
   time = wake(time_stamp)
   lift(hand, time)
   @holders[hand] = holder
-  @played.press(hand, time, spot: @target.spot())
+  @played.press(hand, time, spot: @target.spot(), rebound: preferences.rebound)
   if @played.stick(hand) is :thrown(_, path) { Speaker.strike(hand, @target.spot(), path) }
 }
 

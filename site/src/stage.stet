@@ -1,9 +1,10 @@
 // The drum, and a pad for each hand that shows what its key is doing.
 import ./aim { Aim }
-import ./bounce { Bounce, bounces, full_height, usual_rebound }
+import ./bounce { Bounce, bounces, full_height }
 import ./drum { Drum }
 import ./keyboard
 import ./player
+import ./preferences
 import ./stroke { Hand, zone_of }
 
 const gauge_width = 220.0
@@ -57,7 +58,7 @@ view Pad(hand: Hand) {
 
 // The bounces of a stroke that's held, which light up as the stick makes them.
 view Gauge(hand: Hand) {
-  live path = bounces(full_height, usual_rebound)
+  live path = bounces(full_height, preferences.rebound)
   live scale = gauge_width / F64(@path.sum(it => it.flight))
   live landed = player.played.stick(hand).landings(player.now).size
 

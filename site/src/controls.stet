@@ -1,0 +1,64 @@
+// The settings along the top of the page.
+import icons { Icon }
+import widgets/dialog
+import ./bounce { quickest_rebound, slowest_rebound }
+import ./keys { Key, Keys }
+import ./preferences
+
+pub view Controls() {
+  var is_choosing_keys = false
+
+  <div class="controls">
+    <label class="setting">
+      <span>"Bounce"</span>
+      <input
+        type="range"
+        aria-label="Bounce"
+        min={quickest_rebound}
+        max={slowest_rebound}
+        step="5"
+        value={preferences.rebound}
+        on.input={preferences.set_rebound(value)}
+      />
+      <span class="amount">"{preferences.rebound} ms"</span>
+    </label>
+    <button class="small" on.click={@is_choosing_keys = true}>
+      <Icon name={icons.keyboard}/>"Keys"
+    </button>
+    if @is_choosing_keys { <KeyChooser on.close={@is_choosing_keys = false}/> }
+  </div>
+}
+
+// Asks for the left hand's key and then the right's, and changes nothing until it has both.
+view KeyChooser(on.close) {
+  var left: Key? = none
+  var advice = "A letter, a digit or a punctuation mark will do."
+
+  fn choose(event: KeyEvent) {
+    if event.repeat or event.ctrl or event.meta or event.alt { return }
+    key = Key.pressed(event.code, event.key) else return
+    event.prevent_default()
+    match @left {
+      none => {
+        @left = key
+        @advice = "Your left hand has {key.label}."
+      }
+      some(first) if first.code == key.code =>
+        @advice = "Your left hand has {key.label}, so choose another key."
+      some(first) => {
+        preferences.set_keys(Keys { left: first, right: key })
+        on.close()
+      }
+    }
+  }
+
+  <dialog.Dialog aria-label="Choose your keys" on.close={on.close()} on.keydown={choose(event)}>
+    <div class="stack" role="status">
+      <h2>
+        "Press a key for your " if @left is none { "left" } else { "right" } " hand"
+      </h2>
+      <p>{@advice}</p>
+    </div>
+    <footer><button on.click={on.close()}>"Cancel"</button></footer>
+  </dialog.Dialog>
+}
