@@ -1,5 +1,6 @@
 // A snare drum that's played with two keys, and writes down what it hears.
 import widgets/toasts
+import ./book { Book }
 import ./coach { Coach }
 import ./controls { Controls }
 import ./keyboard
@@ -10,7 +11,7 @@ import ./stage { Stage }
 with Speaker = WebAudio {}
 
 view Page() {
-  <main on.keydown={keyboard.key_down(event)} on.keyup={keyboard.key_up(event)}>
+  <main id="top" on.keydown={keyboard.key_down(event)} on.keyup={keyboard.key_up(event)}>
     <header>
       <h1>"Two Sticks " <em>"and a"</em> " Snare"</h1>
       <Controls/>
@@ -18,6 +19,7 @@ view Page() {
     <Stage/>
     <Sheet/>
     <Coach/>
+    <Book/>
     <toasts.ToastList/>
   </main>
 }

@@ -15,6 +15,9 @@ h2 {
 .finding { color: var(--hand, var(--foreground)); font-size: 1rem; font-weight: 600 }
 .waiting { color: var(--muted-foreground); font-weight: 400 }
 .advice { color: var(--muted-foreground); font-size: 0.8rem; line-height: 1.35 }
+.latest { grid-template-rows: auto auto 1fr auto }
+.suggestion { display: flex; flex-wrap: wrap; align-items: baseline; gap: 2px 6px; font-size: 0.8rem }
+kbd { padding: 1px 5px; border: 1px solid var(--hand); background: none; color: var(--hand); font-weight: 700 }
 
 svg { width: 100%; max-width: 400px }
 text { fill: var(--muted-foreground); font-size: 11px }

@@ -1,6 +1,8 @@
 // Names what was just played, and says how the two hands compare.
 import ./balance { Balance, Verdict, noticeable_lead, strokes_judged }
+import ./keyboard
 import ./player
+import ./rudiments { read_steps }
 import ./score
 import ./stroke { Hand }
 
@@ -32,7 +34,22 @@ view Latest() {
         "Tap a key for one stroke, press it a little longer for two, or hold it for a buzz."
       </p>
     }
+    <Suggestion/>
   </section>
+}
+
+// Spells a rudiment in the keys that play it.
+view Suggestion() {
+  <p class="suggestion">
+    <span>"Try the {player.suggested.title}: "</span>
+    <span>
+      for i, step in read_steps(player.suggested.sticking) key i {
+        if step.mark == :buzz { "hold " }
+        <kbd class="hand-{step.hand.name}">{keyboard.label(step.hand)}</kbd>
+        if step.mark == :grace { "+" } else { " " }
+      }
+    </span>
+  </p>
 }
 
 view Timing() {

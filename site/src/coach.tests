@@ -8,7 +8,8 @@ test "the latest pattern is shown with its leading hand and its run" {
   play(tab, "RRRLLL")
   wait(2s)
   play(tab, "RLRRLRLL")
-  expect tab.texts(css(".latest p")) == ["Paradiddle", "Left hand leading, 2 in a row"]
+  expect tab.texts(css(".latest :is(.title, .advice)"))
+    == ["Paradiddle", "Left hand leading, 2 in a row"]
   expect tab.texts(css(".finding"))
     == ["Your hands are evenly spaced.", "Your hands are evenly matched."]
   tab.click("Clear")

@@ -3,6 +3,7 @@ import icons { Icon }
 import widgets/dialog
 import ./bounce { quickest_rebound, slowest_rebound }
 import ./keys { Key, Keys }
+import ./player
 import ./preferences
 
 pub view Controls() {
@@ -18,7 +19,11 @@ pub view Controls() {
         max={slowest_rebound}
         step="5"
         value={preferences.rebound}
-        on.input={preferences.set_rebound(value)}
+        on.input={
+          // A demonstration's presses are timed for the bounce that it began with.
+          player.stop_demonstration()
+          preferences.set_rebound(value)
+        }
       />
       <span class="amount">"{preferences.rebound} ms"</span>
     </label>

@@ -1,8 +1,10 @@
 // What's being played, and the clock that moves it. Times are the page's, in milliseconds.
 import browser
 import ./aim { Aim }
+import ./lesson
 import ./notes
 import ./preferences
+import ./rudiments { Rudiment }
 import ./score
 import ./session { Session }
 import ./speaker { Speaker }
@@ -11,8 +13,12 @@ import ./stroke { Hand }
 // Both sticks are still this long after the last press or release.
 const settling_time = 2000
 
+// A demonstration waits this long before it begins, and stays on the sheet afterward.
+const lead_in = 500
+const time_to_read = 2s
+
 // What's holding a stick down. Only the same key or finger can let it go.
-pub type Holder = key(code: Text) | pointer(id: Int)
+pub type Holder = key(code: Text) | pointer(id: Int) | teacher
 
 pub var played = Session()
 pub var target = Aim {}
@@ -20,8 +26,14 @@ pub var now = 0
 var still_at = 0
 var holders = Map<Hand, Holder>()
 
+// The rudiment that was demonstrated last. Meanwhile the student's own strokes are set aside.
+pub var suggested = Rudiment.paradiddle
+var set_aside: Session? = none
+pub live is_demonstrating = @set_aside is not none
+
 pub live written = notes.write(@played.strokes)
 pub live figures = score.figures(@written)
+pub live own_figures = if @set_aside is some(own) { score.figures(notes.write(own.strokes)) } else { @figures }
 
 pub fn clear() {
   let_go()
@@ -31,7 +43,11 @@ pub fn clear() {
 pub fn aim_at(place: Aim) { @target = place }
 
 pub fn press(hand: Hand, holder: Holder, time_stamp: F64) {
-  time = wake(time_stamp)
+  stop_demonstration()
+  throw(hand, holder, wake(time_stamp))
+}
+
+fn throw(hand: Hand, holder: Holder, time: Int) {
   lift(hand, time)
   @holders[hand] = holder
   @played.press(hand, time, spot: @target.spot(), rebound: preferences.rebound)
@@ -67,6 +83,35 @@ fn wake(time_stamp: F64) -> Int {
   time
 }
 
+pub action demonstrate(rudiment: Rudiment) {
+  restart if running
+
+  let_go()
+  @set_aside = @set_aside else @played
+  @played = Session()
+  @suggested = rudiment
+  start = @now + lead_in
+  for cue in lesson.cues(rudiment, preferences.rebound) {
+    due = F64(start + cue.at)
+    await sleep(Duration.from_ms((due - window.performance.now()).to_int_clamped(0)))
+    if cue.is_press { throw(cue.hand, :teacher, wake(due)) } else { lift(cue.hand, wake(due)) }
+  }
+
+  await sleep(time_to_read)
+  hand_back()
+}
+
+pub fn stop_demonstration() {
+  demonstrate.stop()
+  hand_back()
+}
+
+fn hand_back() {
+  own = @set_aside.take() else return
+  let_go()
+  @played = own
+}
+
 task move_sticks {
   run while @now < @still_at
 
@@ -81,6 +126,7 @@ task move_sticks {
 task let_go_on_leaving {
   loop {
     await Window.wait_for(["blur", "visibilitychange"])
+    stop_demonstration()
     let_go()
   }
 }

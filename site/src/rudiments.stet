@@ -33,7 +33,7 @@ pub fn read_steps(sticking: Str) -> List<Step> {
   sticking.words().list().map(word => read_step(word))
 }
 
-table read_step(word: Str) -> Step {
+pub table read_step(word: Str) -> Step {
   "R"  => Step { hand: :right, mark: :tap }
   "L"  => Step { hand: :left, mark: :tap }
   "r"  => Step { hand: :right, mark: :grace }
@@ -43,8 +43,9 @@ table read_step(word: Str) -> Step {
   else => panic("a sticking has a word that isn't a note")
 }
 
+pub fn Step.hand_for(self, lead: Hand) -> Hand { if lead == :right { @hand } else { @hand.other() } }
+
 // A double may be two taps or one press that bounces, so a bounce counts as a tap.
 pub fn Step.accepts(self, note: Note, lead: Hand) -> Bool {
-  hand = if lead == :right { @hand } else { @hand.other() }
-  note.hand == hand and (note.mark == @mark or (note.mark == :bounce and @mark == :tap))
+  note.hand == @hand_for(lead) and (note.mark == @mark or (note.mark == :bounce and @mark == :tap))
 }

@@ -15,6 +15,7 @@ const page_margins = 90
 var window_width = Window.size().0
 live staff_width = (@window_width - page_margins).clamp(narrowest_staff, widest_staff)
 live lines = score.lines(player.figures, @staff_width - staff.clef_width)
+live is_blank = player.written.is_empty()
 
 task follow_window {
   loop {
@@ -34,18 +35,14 @@ action copy_sticking() {
 }
 
 pub view Sheet() {
-  live is_blank = player.written.is_empty()
-
   <section class="paper light" aria-label="Sticking">
     <header>
-      <h2>"Your sticking"</h2>
-      <span class="count">{player.written.size.with_noun("note", "notes")}</span>
-      <button class="ghost small" disabled={@is_blank} on.click={copy_sticking()}>
-        <Icon name={icons.clipboard_copy}/>"Copy"
-      </button>
-      <button class="ghost small" disabled={@is_blank} on.click={player.clear()}>
-        <Icon name={icons.eraser}/>"Clear"
-      </button>
+      if player.is_demonstrating {
+        <h2 class="lesson">"Hear it: {player.suggested.title}"</h2>
+        <button class="ghost small" on.click={player.stop_demonstration()}><Icon name={icons.square}/>"Stop"</button>
+      } else {
+        <Toolbar/>
+      }
     </header>
     <div
       class="lines"
@@ -57,9 +54,20 @@ pub view Sheet() {
       for i, line in @lines key i row_height 102 {
         <div><Staff figures={line} width={@staff_width}/></div>
       }
-      if @is_blank { <Invitation/> }
+      if @is_blank and not player.is_demonstrating { <Invitation/> }
     </div>
   </section>
+}
+
+view Toolbar() {
+  <h2>"Your sticking"</h2>
+  <span class="count">{player.written.size.with_noun("note", "notes")}</span>
+  <button class="ghost small" disabled={@is_blank} on.click={copy_sticking()}>
+    <Icon name={icons.clipboard_copy}/>"Copy"
+  </button>
+  <button class="ghost small" disabled={@is_blank} on.click={player.clear()}>
+    <Icon name={icons.eraser}/>"Clear"
+  </button>
 }
 
 view Invitation() {

@@ -1,0 +1,59 @@
+// Lists the rudiments, with how often each has been played and a button to hear it.
+import icons { Icon }
+import ./player
+import ./rudiments { Rudiment }
+import ./score { Name }
+import ./stroke { Hand }
+
+live names = player.own_figures.filter_map(figure => figure.name)
+
+pub view Book() {
+  live found = Set.of(@names.map(name => name.rudiment)).size
+
+  <section class="book" aria-label="Rudiments">
+    <header>
+      <h2>"Rudiments"</h2>
+      <p>"{@found} of {Rudiment.all.size} on your sheet. Either hand may lead."</p>
+      <p class="legend">
+        "A small letter makes a flam, with both keys almost together. A z is a buzz."
+      </p>
+    </header>
+    <ul>
+      for rudiment in Rudiment.all { <Entry rudiment={rudiment}/> }
+    </ul>
+  </section>
+}
+
+view Entry(rudiment: Rudiment) {
+  <li class="panel" class.played={@names.any(name => name.rudiment == rudiment)}>
+    <h3>{rudiment.title}</h3>
+    <button
+      class="icon"
+      aria-label="Hear the {rudiment.title}"
+      on.click={
+        Window.scroll_to("top")
+        player.demonstrate(rudiment)
+      }
+    >
+      <Icon name={icons.play}/>
+    </button>
+    <p class="spelling">
+      for i, word in rudiment.sticking.words().list() key i {
+        <span
+          class="hand-{rudiments.read_step(word).hand.name}"
+          class.grace={rudiments.read_step(word).mark == :grace}
+        >
+          {word}
+        </span> " "
+      }
+    </p>
+    <p class="tallies">
+      for lead in [Hand.right, Hand.left] {
+        times = @names.count(name => name == Name { rudiment, lead })
+        <span class="tally hand-{lead.name}" class.earned={times > 0}>
+          "{lead.title} lead × {times}"
+        </span>
+      }
+    </p>
+  </li>
+}

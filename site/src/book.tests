@@ -1,0 +1,47 @@
+import test_tabs { css, in_row, wait }
+import ./helpers { letters, names, open_page, play }
+
+with test_tabs
+
+test "the book counts each rudiment by its leading hand" {
+  tab = open_page()
+  play(tab, "LRLLRLRRLRLL")
+  expect tab.texts(css(".played h3")) == ["Paradiddle"]
+  expect tab.texts(css(".earned")) == ["Right lead × 1", "Left lead × 2"]
+  expect tab.is_visible("1 of 16 on your sheet. Either hand may lead.")
+}
+
+test "a demonstration has a sheet of its own, and earns the student nothing" {
+  tab = open_page()
+  play(tab, "RLRR")
+  tab.click("Hear the Flam tap")
+  wait(3s)
+  expect letters(tab) == "l R R r L L" and names(tab) == ["Flam tap", "Flam tap"]
+  expect tab.texts(css(".played h3")) == ["Paradiddle"]
+  wait(5s)
+  expect letters(tab) == "R L R R"
+  expect tab.texts(css(".suggestion")) == ["Try the Flam tap: F+J J"]
+}
+
+test "playing a stroke ends a demonstration, even one that interrupted another" {
+  tab = open_page()
+  play(tab, "L")
+  tab.click("Hear the Paradiddle")
+  wait(1s)
+  tab.click("Hear the Buzz roll")
+  wait(1s)
+  play(tab, "R")
+  wait(10s)
+  expect letters(tab) == "L R" and tab.count(css(".pad.down")) == 0
+}
+
+test "Stop gives the student's sheet back, with the stroke that they were holding" {
+  tab = open_page()
+  tab.key_down("f")
+  tab.click("Hear the Buzz roll")
+  wait(1s)
+  tab.click("Stop")
+  tab.key_up("f")
+  wait(10s)
+  expect letters(tab) == "L"
+}
