@@ -2,3 +2,6 @@
 .setting { display: flex; flex: 1; align-items: center; gap: 10px; font-size: 0.85rem; white-space: nowrap }
 .setting input { flex: 1; width: 100px }
 .amount { width: 4em; color: var(--muted-foreground); font-variant-numeric: tabular-nums }
+.beats { display: flex; gap: 3px }
+.beats span { width: 7px; height: 7px; border-radius: 50%; background: #5c5147 }
+.beats .lit { background: var(--brass); box-shadow: 0 0 6px var(--brass) }

@@ -3,6 +3,7 @@ import icons { Icon }
 import widgets/dialog
 import ./bounce { quickest_rebound, slowest_rebound }
 import ./keys { Key, Keys }
+import ./metronome
 import ./player
 import ./preferences
 
@@ -10,6 +11,7 @@ pub view Controls() {
   var is_choosing_keys = false
 
   <div class="controls">
+    <Metronome/>
     <label class="setting">
       <span>"Bounce"</span>
       <input
@@ -31,6 +33,19 @@ pub view Controls() {
       <Icon name={icons.keyboard}/>"Keys"
     </button>
     if @is_choosing_keys { <KeyChooser on.close={@is_choosing_keys = false}/> }
+  </div>
+}
+
+view Metronome() {
+  <div class="setting">
+    <button class="small" aria-pressed={metronome.is_on} on.click={metronome.toggle()}>
+      "Metronome"
+      <span class="beats">
+        for beat in 0..metronome.beats_in_bar { <span class.lit={metronome.beat == beat}></span> }
+      </span>
+    </button>
+    <input type="range" aria-label="Tempo" min={preferences.slowest_tempo} max={preferences.fastest_tempo} step="2" value={preferences.tempo} on.input={preferences.set_tempo(value)}/>
+    <span class="amount">"{preferences.tempo} bpm"</span>
   </div>
 }
 

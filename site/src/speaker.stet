@@ -15,6 +15,8 @@ pub port Speaker {
 
   // Calls off all but the first `landed` of that hand's landings.
   catch_stick(hand: Hand, landed: Size)
+  start_clicks(beats_in_bar: Int, tempo: Int)
+  stop_clicks()
 }
 
 pub data WebAudio {}
@@ -22,6 +24,12 @@ pub data WebAudio {}
 pub WebAudio is Speaker {
   fn strike(self, hand: Hand, spot: Spot, path: List<Bounce>) { schedule(hand, spot, path) }
   fn catch_stick(self, hand: Hand, landed: Size) { call_off(hand, landed) }
+
+  fn start_clicks(self, beats_in_bar: Int, tempo: Int) {
+    loop_clicks(timbre.clicks(beats_in_bar, tempo))
+  }
+
+  fn stop_clicks(self) { end_clicks() }
 }
 
 data Output { context: AudioContext, mix: GainNode }
@@ -31,6 +39,7 @@ var output: Output? = none
 var hits = Map<(Spot, Int), AudioBuffer>()
 var landings_played = 0
 var scheduled = Map<Hand, List<AudioBufferSourceNode>>()
+var clicking: AudioBufferSourceNode? = none
 
 fn open() -> Output? {
   if @output is none and window.supports("AudioContext") { @output = connect(AudioContext()) }
@@ -115,4 +124,17 @@ fn call_off(hand: Hand, landed: Size) {
   for i, source in sources {
     if i >= landed { source.stop() }
   }
+}
+
+// A bar that loops on the audio thread keeps exact time, however busy the page is.
+fn loop_clicks(bar: List<F32>) {
+  Output { context, mix } = open() else return
+  source = AudioBufferSourceNode(context, buffer: buffer_of([bar]), loop_value: true)
+  source.connect(mix)
+  source.start()
+  @clicking = source
+}
+
+fn end_clicks() {
+  if @clicking.take() is some(source) { source.stop() }
 }

@@ -1,4 +1,4 @@
-import test_tabs { wait }
+import test_tabs { css, wait }
 import ./helpers { hold, letters, open_page }
 
 data Silent {}
@@ -6,6 +6,8 @@ data Silent {}
 Silent is Speaker {
   fn strike(self, _hand: Hand, _spot: Spot, _path: List<Bounce>) {}
   fn catch_stick(self, _hand: Hand, _landed: Size) {}
+  fn start_clicks(self, _beats_in_bar: Int, _tempo: Int) {}
+  fn stop_clicks(self) {}
 }
 
 test "the landings that are heard are the ones that are written"
@@ -28,4 +30,19 @@ test "Clear calls off the bounces of a held stick" with test_tabs, Speaker = Sil
   wait(100ms)
   tab.click("Clear")
   expect Speaker.catch_stick.calls.map(call => call.args.landed) == [1]
+}
+
+test "the metronome follows its tempo, and never clicks twice over"
+    with test_tabs, Speaker = Silent {} {
+  tab = open_page()
+  tab.click("Metronome")
+  wait(1s)
+  tab.type("Tempo", "100")
+  tab.type("Tempo", "120")
+  wait(1300ms)
+  expect tab.count(css(".beats .lit:nth-child(3)")) == 1
+  tab.click("Metronome")
+  expect tab.count(css(".beats .lit")) == 0
+  expect Speaker.start_clicks.calls.map(call => call.args.tempo) == [80, 120]
+  expect Speaker.stop_clicks.calls.size == 2
 }

@@ -87,3 +87,20 @@ pub fn room(seed: Int) -> List<F32> {
   add_rattle(edit samples, 1.0, 0.11, edit rng)
   samples
 }
+
+// One bar of a metronome, whose first click is higher.
+pub fn clicks(beats: Int, beats_a_minute: Int) -> List<F32> {
+  var bar = List<F32>()
+  for beat in 0..beats {
+    var samples = silence(60.0 / F64(beats_a_minute))
+    add_ring(edit samples, Mode {
+      hertz: if beat == 0 { 1320.0 } else { 880.0 },
+      level: 0.6,
+      decay: 0.015,
+    })
+
+    bar.append(samples)
+  }
+
+  bar
+}

@@ -22,3 +22,11 @@ test "a hit is loud at once, and has died away before its samples end" {
   expect samples[..100].any(sample => sample.abs() > 0.3)
   expect samples[samples.size - 100..].all(sample => sample.abs() < 0.001)
 }
+
+test "a bar at 120 lasts two seconds, and clicks every half second" {
+  bar = clicks(4, 120)
+  expect bar.size == 96_000
+  for start in 0..96_000 by 24_000 {
+    expect bar[start + 10] > 0.5 and bar[start + 23_990].abs() < 0.001
+  }
+}
