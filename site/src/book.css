@@ -16,7 +16,7 @@ ul {
 li { display: grid; grid-template-columns: 1fr auto; gap: 4px; margin: 0; padding: 12px 14px }
 li.played { border-color: #8a7345 }
 li.played h3 { color: var(--brass) }
-button { grid-row: span 2; border-radius: 50% }
+button { grid-row: span 2; align-self: start; border-radius: 50% }
 .spelling { font-size: 1.05rem; font-weight: 700; word-spacing: 0.25em }
 .spelling span, .tally.earned { color: var(--hand) }
 .grace { font-family: var(--font-heading); font-style: italic }

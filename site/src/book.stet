@@ -10,7 +10,7 @@ live names = player.own_figures.filter_map(figure => figure.name)
 pub view Book() {
   live found = Set.of(@names.map(name => name.rudiment)).size
 
-  <section class="book" aria-label="Rudiments">
+  <section id="rudiments" class="book" aria-label="Rudiments">
     <header>
       <h2>"Rudiments"</h2>
       <p>"{@found} of {Rudiment.all.size} on your sheet. Either hand may lead."</p>

@@ -30,3 +30,7 @@ circle { fill: var(--hand, var(--foreground)); opacity: 0.55 }
 .percent { text-align: right; font-variant-numeric: tabular-nums }
 .track { overflow: hidden; border-radius: 5px; background: var(--panel-edge) }
 .track div { height: 10px; background: var(--hand); transition: width 150ms }
+
+@media (height < 720px) {
+  section { gap: 2px; padding: 6px 0 }
+}

@@ -10,7 +10,7 @@ import ./stroke { Hand }
 const widest_lead = 50
 const units_per_ms = 3
 
-live hands = Balance(player.played.strokes)
+live hands = Balance(player.own_strokes)
 
 pub view Coach() {
   <aside class="coach panel" aria-label="Coach">
@@ -29,9 +29,9 @@ view Latest() {
         "{name.lead.title} hand leading" if times > 1 { ", {times} in a row" }
       </p>
     } else {
-      <p class="title waiting">"Listening…"</p>
+      <p class="title waiting">"None yet"</p>
       <p class="advice">
-        "Tap a key for one stroke, press it a little longer for two, or hold it for a buzz."
+        "Play one of the " <a href="#rudiments">"rudiments"</a> ", and its name appears here."
       </p>
     }
     <Suggestion/>

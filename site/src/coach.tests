@@ -13,7 +13,7 @@ test "the latest pattern is shown with its leading hand and its run" {
   expect tab.texts(css(".finding"))
     == ["Your hands are evenly spaced.", "Your hands are evenly matched."]
   tab.click("Clear")
-  expect tab.is_visible("Listening…") and tab.texts(css(".percent")) == ["–", "–"]
+  expect tab.is_visible("None yet") and tab.texts(css(".percent")) == ["–", "–"]
 }
 
 test "a hand that's early is named, and the needle leans its way" {

@@ -64,6 +64,9 @@ pub view Drum() {
   </svg>
 }
 
+// A stick at the far side of the drum is drawn with a smaller swing, which keeps it in the picture.
+fn swing_at(point: Point) -> F64 { swing * min(1.0, point.y / 115.0) }
+
 // The stick is drawn from its tip to its butt, and then turned about the butt to raise it.
 view Drumstick(hand: Hand, point: Point) {
   <g
@@ -72,7 +75,7 @@ view Drumstick(hand: Hand, point: Point) {
   >
     <g
       class="stick"
-      transform="rotate({(swing * raised(hand)).to_fixed(2)} {stick_length} 0)"
+      transform="rotate({(swing_at(point) * raised(hand)).to_fixed(2)} {stick_length} 0)"
       fill="url(#hickory)"
     >
       <path d="M 6 -2.6 Q 50 -6 100 -6.5 L 330 -8.5 Q 339 0 330 8.5 L 100 6.5 Q 50 6 6 2.6 Z"/>

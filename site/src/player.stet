@@ -33,6 +33,7 @@ pub live is_demonstrating = @set_aside is not none
 
 pub live written = notes.write(@played.strokes)
 pub live figures = score.figures(@written)
+pub live own_strokes = if @set_aside is some(own) { own.strokes } else { @played.strokes }
 pub live own_figures = if @set_aside is some(own) { score.figures(notes.write(own.strokes)) } else { @figures }
 
 pub fn clear() {

@@ -14,5 +14,11 @@ h2 { margin: 0; font: 600 1.2rem var(--font-heading) }
 .lesson { margin-right: auto }
 .count { margin: 0 auto 0 8px; color: #6b5d4e; font-size: 0.85rem }
 .lines { height: 206px; overflow-y: auto; scrollbar-width: thin }
-.invitation { text-align: center; font: italic 1.2rem / 1.6 var(--font-heading) }
+.invitation { display: grid; place-content: center; gap: 8px; min-height: 90%; text-align: center }
+.invitation p { margin: 0; color: #6b5d4e }
+.invitation p:first-child { color: var(--ink); font: italic 1.3rem / 1.6 var(--font-heading) }
 kbd { padding: 2px 9px; border-color: #b9ab92; background: white; color: var(--ink); font: 700 1rem var(--font-sans) }
+
+@media (width >= 1000px) {
+  .lines { height: clamp(104px, 100dvh - 594px, 310px) }
+}

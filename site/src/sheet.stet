@@ -49,7 +49,7 @@ pub view Sheet() {
       tabindex="0"
       role="group"
       aria-label="Written notes"
-      follow={player.written.size}
+      follow={player.written.size + @lines.size}
     >
       for i, line in @lines key i row_height 102 {
         <div><Staff figures={line} width={@staff_width}/></div>
@@ -71,11 +71,11 @@ view Toolbar() {
 }
 
 view Invitation() {
-  (left, right) = (keyboard.label(:left), keyboard.label(:right))
-
-  <Staff figures={[]} width={@staff_width}/>
-  <p class="invitation">
-    "Tap " for i, key in [right, left, right, right] key i { <kbd>{key}</kbd> " " }
-    "to play right, left, right, right, and see what drummers call it."
-  </p>
+  <div class="invitation">
+    <p>
+      "Tap " <kbd>{keyboard.label(:left)}</kbd> " or " <kbd>{keyboard.label(:right)}</kbd>
+      " for a single stroke. Press a little longer for a double, or hold for a buzz."
+    </p>
+    <p>"Point at the drum to move the sticks from its center to its rim. You can also tap the pads."</p>
+  </div>
 }

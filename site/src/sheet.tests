@@ -6,7 +6,7 @@ with test_tabs
 
 test "paradiddles are written down, and named in the color of the leading hand" {
   tab = open_page()
-  expect tab.has_text(css(".invitation"), "Tap J F J J to play")
+  expect tab.has_text(css(".invitation"), "Tap F or J for a single")
   play(tab, "RLR")
   expect letters(tab) == "R L R" and names(tab) == []
   play(tab, "RLRLL")

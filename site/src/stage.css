@@ -1,6 +1,8 @@
 .stage {
   display: grid;
-  align-content: space-between;
+  grid-template-rows: 1fr auto;
+  align-items: center;
+  container-type: inline-size;
   overflow: hidden;
   background: radial-gradient(70% 85% at 50% 22%, #4d3c2b, #2a221b 55%, #1b1713);
   user-select: none;
@@ -47,10 +49,14 @@ kbd {
 text { fill: var(--muted-foreground); font-size: 11px; text-anchor: middle }
 text.lit { fill: var(--hand) }
 
-@media (width < 640px) {
+@container (width < 760px) {
+  text { font-size: 13px }
+}
+
+@container (width < 560px) {
   .pads { display: grid; grid-template-columns: 1fr 1fr; gap: 10px }
-  .placement { grid-area: 1 / 1 / 2 / 3; grid-template-columns: 5em 1fr; align-items: center }
+  .placement { grid-area: 1 / 1 / 2 / 3; display: flex; align-items: center }
+  .placement span { flex: 0 0 5em }
   .pad { flex-direction: column; align-items: stretch; padding: 14px 8px 8px }
   .pad svg { flex: none }
-  text { font-size: 13px }
 }
