@@ -44,7 +44,15 @@ view Metronome() {
         for beat in 0..metronome.beats_in_bar { <span class.lit={metronome.beat == beat}></span> }
       </span>
     </button>
-    <input type="range" aria-label="Tempo" min={preferences.slowest_tempo} max={preferences.fastest_tempo} step="2" value={preferences.tempo} on.input={preferences.set_tempo(value)}/>
+    <input
+      type="range"
+      aria-label="Tempo"
+      min={preferences.slowest_tempo}
+      max={preferences.fastest_tempo}
+      step="2"
+      value={preferences.tempo}
+      on.input={preferences.set_tempo(value)}
+    />
     <span class="amount">"{preferences.tempo} bpm"</span>
   </div>
 }

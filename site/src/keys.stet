@@ -15,8 +15,15 @@ pub fn Key.pressed(code: Str, character: Str) -> Key? {
 pub data Keys { left: Key, right: Key } where left.code != right.code
 pub Keys is Json
 
-pub const home_keys = Keys { left: Key { code: "KeyF", label: "F" }, right: Key { code: "KeyJ", label: "J" } }
+pub const home_keys = Keys {
+  left: Key { code: "KeyF", label: "F" },
+  right: Key { code: "KeyJ", label: "J" },
+}
 
-pub fn Keys.key_for(self, hand: Hand) -> Key { if hand == :left { @left } else { @right } }
+pub fn Keys.key_for(self, hand: Hand) -> Key {
+  if hand == :left { @left } else { @right }
+}
 
-pub fn Keys.hand_on(self, code: Str) -> Hand? { Hand.all.first_where(hand => @key_for(hand).code == code) }
+pub fn Keys.hand_on(self, code: Str) -> Hand? {
+  Hand.all.first_where(hand => @key_for(hand).code == code)
+}

@@ -68,6 +68,15 @@ fn follows_rest(notes: [Note], i: Size) -> Bool {
   every j in i - gaps_compared..i { 2 * gap >= 5 * (notes[j].at - notes[j - 1].at) }
 }
 
+// Where the notes after the last long gap begin. Nothing later can rename the ones before it.
+pub fn last_pause(notes: [Note]) -> Size {
+  for i in reverse 1..notes.size {
+    if notes[i].at - notes[i - 1].at > longest_gap { return i }
+  }
+
+  0
+}
+
 pub fn phrases(notes: [Note]) -> List<List<Note>> {
   claim result.flat_map(phrase => phrase) == notes
 

@@ -31,10 +31,21 @@ pub var suggested = Rudiment.paradiddle
 var set_aside: Session? = none
 pub live is_demonstrating = @set_aside is not none
 
-pub live written = notes.write(@played.strokes)
-pub live figures = score.figures(@written)
-pub live own_strokes = if @set_aside is some(own) { own.strokes } else { @played.strokes }
-pub live own_figures = if @set_aside is some(own) { score.figures(notes.write(own.strokes)) } else { @figures }
+// A live value is only worked out again if what it reads has changed. These steps keep a frame from
+// rewriting the sheet, and a stroke from renaming all that came before the last pause.
+live strokes = @played.strokes
+pub live written = notes.write(@strokes)
+live settled: List<notes.Note> = @written[..notes.last_pause(@written)]
+live settled_figures = score.figures(@settled)
+pub live figures = @settled_figures + score.figures(@written[@settled.size..])
+
+pub live own_strokes = if @set_aside is some(own) { own.strokes } else { @strokes }
+
+pub live own_figures = if @set_aside is some(own) {
+  score.figures(notes.write(own.strokes))
+} else {
+  @figures
+}
 
 pub fn clear() {
   let_go()

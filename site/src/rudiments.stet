@@ -43,7 +43,9 @@ pub table read_step(word: Str) -> Step {
   else => panic("a sticking has a word that isn't a note")
 }
 
-pub fn Step.hand_for(self, lead: Hand) -> Hand { if lead == :right { @hand } else { @hand.other() } }
+pub fn Step.hand_for(self, lead: Hand) -> Hand {
+  if lead == :right { @hand } else { @hand.other() }
+}
 
 // A double may be two taps or one press that bounces, so a bounce counts as a tap.
 pub fn Step.accepts(self, note: Note, lead: Hand) -> Bool {

@@ -84,7 +84,10 @@ pub fn lines(all: [Figure], width: Int) -> List<List<Figure>> {
 pub fn as_text(all: [Figure]) -> Text {
   var text = ""
   for figure in all {
-    if not text.is_empty() { text.add(if figure.opens_phrase { "\n" } else { " " }) }
+    if not text.is_empty() {
+      text.add(if figure.opens_phrase { "\n" } else { " " })
+    }
+
     letters = figure.notes.map(note => note.sticking()).join(" ")
     text.add(if figure.name is some(name) { "[{name.rudiment.title}: {letters}]" } else { letters })
   }

@@ -1,3 +1,4 @@
+import ./notes { last_pause }
 import ./rudiments { read_steps }
 
 fn played(sticking: Str, from: Int = 0) -> List<Note> {
@@ -31,4 +32,17 @@ test "a line takes as many whole figures as fit" {
   expect lines(found, 320).map(line => line.size) == [2, 1]
   expect lines(found, 319).map(line => line.size) == [1, 2]
   expect lines(found, 10).map(line => line.size) == [1, 1, 1]
+}
+
+test "the notes on each side of the last pause can be named separately" (
+  strokes: List<(Hand, u8)>,
+) {
+  var all = List<Note>(), at = 0
+  for (hand, gap) in strokes {
+    at += [150, 150, 150, 150, 150, 450, 1500, 1501][gap % 8]
+    all.push(Note { hand, at })
+  }
+
+  pause = last_pause(all)
+  expect figures(all[..pause]) + figures(all[pause..]) == figures(all)
 }

@@ -39,7 +39,9 @@ pub view Sheet() {
     <header>
       if player.is_demonstrating {
         <h2 class="lesson">"Hear it: {player.suggested.title}"</h2>
-        <button class="ghost small" on.click={player.stop_demonstration()}><Icon name={icons.square}/>"Stop"</button>
+        <button class="ghost small" on.click={player.stop_demonstration()}>
+          <Icon name={icons.square}/>"Stop"
+        </button>
       } else {
         <Toolbar/>
       }
@@ -76,6 +78,8 @@ view Invitation() {
       "Tap " <kbd>{keyboard.label(:left)}</kbd> " or " <kbd>{keyboard.label(:right)}</kbd>
       " for a single stroke. Press a little longer for a double, or hold for a buzz."
     </p>
-    <p>"Point at the drum to move the sticks from its center to its rim. You can also tap the pads."</p>
+    <p>
+      "Point at the drum to move the sticks from its center to its rim. You can also tap the pads."
+    </p>
   </div>
 }

@@ -36,7 +36,10 @@ fn note_x(figure: Figure, i: Size) -> Int {
 view Group(figure: Figure) {
   if figure.name is some(name) { <Heading figure={figure} name={name}/> }
   for i, note in figure.notes key i {
-    <g class="note hand-{note.hand.name} {note.mark.name}" transform="translate({note_x(figure, i)} {line_y})">
+    <g
+      class="note hand-{note.hand.name} {note.mark.name}"
+      transform="translate({note_x(figure, i)} {line_y})"
+    >
       <Glyph note={note}/>
       <text class="letter" y="28">{note.sticking()}</text>
     </g>
@@ -48,15 +51,20 @@ view Heading(figure: Figure, name: score.Name) {
   span = figure.notes.sum(width_of) + margin
   left = figure.width() - span - margin / 2
   first = figure.notes.find_where(note => note.mark != :grace) else 0
+
   <g class="hand-{name.lead.name}">
     <rect class="box" x={left} y="3" width={span} height={height - 6} rx="7"/>
     <text class="name" x={left + span / 2} y="19">{name.rudiment.title}</text>
-    <path class="beam" d="M {note_x(figure, first) + stem_x} {beam_y} H {note_x(figure, figure.notes.size - 1) + stem_x}"/>
+    <path
+      class="beam"
+      d="M {note_x(figure, first) + stem_x} {beam_y} H {note_x(figure, figure.notes.size - 1) + stem_x}"
+    />
   </g>
 }
 
 view Glyph(note: Note) {
   force = F64(note.drop) / F64(full_height)
+
   <g class="glyph">
     <path d="M {stem_x} -2 V {beam_y - line_y - 2}"/>
     <g class="head" opacity={0.15 + 0.85 * force}>
