@@ -19,6 +19,7 @@ h2 { margin: 0; font: 600 1.2rem var(--font-heading) }
 .invitation p:first-child { color: var(--ink); font: italic 1.3rem / 1.6 var(--font-heading) }
 kbd { padding: 2px 9px; border-color: #b9ab92; background: white; color: var(--ink); font: 700 1rem var(--font-sans) }
 
+/* The paper has as many whole lines as fit in the window, up to three. */
 @media (width >= 1000px) {
-  .lines { height: clamp(104px, 100dvh - 594px, 310px) }
+  .lines { height: round(down, clamp(104px, 100dvh - 545px, 312px), 104px) }
 }
