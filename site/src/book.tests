@@ -14,8 +14,10 @@ test "the book counts each rudiment by its leading hand" {
 test "a demonstration has a sheet of its own, and earns the student nothing" {
   tab = open_page()
   play(tab, "RLRR")
+  strengths = tab.texts(css(".percent"))
   tab.click("Hear the Flam tap")
   wait(3s)
+  expect tab.texts(css(".percent")) == strengths
   expect letters(tab) == "l R R r L L" and names(tab) == ["Flam tap", "Flam tap"]
   expect tab.texts(css(".played h3")) == ["Paradiddle"]
   wait(5s)

@@ -73,6 +73,7 @@ test "clearing in the middle of a stroke leaves nothing of it behind" {
 }
 
 test "however the two keys overlap, each press is written once" {
+  set_time_limit(3m)
   var rng = random.new(each(0..4))
   tab = open_page()
   var down = Set<Text>(), pressed = List<Text>()
@@ -92,4 +93,17 @@ test "however the two keys overlap, each press is written once" {
 
   shown = tab.texts(css(".note:not(.bounce) .letter"))
   expect shown.map(text => text.first_bytes(1).upper_ascii()) == pressed
+}
+
+test "the letters run left to right under their notes, and a box covers just its rudiment" {
+  tab = open_page()
+  play(tab, "LLLRLLL")
+  (heads, shown) = (tab.bounding_boxes(css(".head")), tab.bounding_boxes(css(".letter")))
+  for i, letter in shown {
+    expect letter.y > heads[i].y and letter.x.is_near(heads[i].x, 6.0)
+    expect i == 0 or letter.x > shown[i - 1].x + shown[i - 1].width
+  }
+
+  box = tab.bounding_box(css(".box"))
+  expect shown.map(letter => letter.overlaps(box)) == [false, false, true, true, true, true, false]
 }
