@@ -6,12 +6,58 @@ fn played(sticking: Str, hasty: Hand = :left, early: Int = 0) -> List<Stroke> {
   })
 }
 
+// The gaps are used in turn. `second` plays each L, so :right swaps the hands.
+fn tapped(sticking: Str, gaps: [Int], second: Hand) -> List<Stroke> {
+  var strokes = List<Stroke>(), at = 0
+  for i, letter in sticking.bytes {
+    strokes.push(Stroke { hand: if letter == 'L' { second } else { second.other() }, at })
+    at += gaps[i % gaps.size]
+  }
+
+  strokes
+}
+
+// How much the hand is said to rush by, if it's named.
+fn rush_of(hand: Hand, strokes: [Stroke]) -> Int? {
+  balance = Balance(strokes)
+  if balance.rushing() == :blames(hand) { balance.left_lead()?.abs() } else { none }
+}
+
 test "the hand that's early is found, and by how much, in any even sticking" {
   sticking = each("RLRLRLRL", "RRLLRRLLRRLL", "RLRRLRLLRLRR", "RLLRLLRLLR")
   hasty = each(Hand.all)
   balance = Balance(played(sticking, hasty, 20))
   expect balance.rushing() == :blames(hasty) and balance.left_lead()?.abs() == 20
   expect Balance(played(sticking, hasty, 7)).rushing() == :even
+}
+
+test "a limp that repeats is named, however lopsided it is" {
+  hand = each(Hand.all)
+  (short, long, rush) = each((150, 250, 50), (145, 255, 55), (90, 160, 35), (100, 300, 100))
+  expect rush_of(hand, tapped("RL".repeat(16), [short, long], hand)) == rush
+}
+
+test "a limp is named after an even start" {
+  hand = each(Hand.all)
+  gaps = List.filled(10, 200) + List.filled_by(21, i => [140, 260][i % 2])
+  expect rush_of(hand, tapped("RL".repeat(16), gaps, hand)) is some(35..=60)
+}
+
+test "a limp is named in a double stroke roll" {
+  hand = each(Hand.all)
+  expect rush_of(hand, tapped("RRLL".repeat(8), [200, 140, 200, 260], hand)) == 60
+}
+
+test "a lone hesitation, a change of speed and a long last note leave the hands even" {
+  hand = each(Hand.all)
+  speeds = List.filled(8, 300) + List.filled(16, 150) + List.filled(7, 300)
+  strokes = each(
+    tapped("RL".repeat(8), List.filled(7, 200) + [390], hand),
+    tapped("RL".repeat(16), speeds, hand),
+    tapped("RRLLRRL".repeat(4), List.filled(6, 180) + [360], hand),
+    tapped("RLRL".repeat(8), [150, 150, 150, 300], hand),
+  )
+  expect Balance(strokes).rushing() == :even
 }
 
 test "speeding up, resting and a flam are nobody's fault" {

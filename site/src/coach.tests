@@ -1,5 +1,5 @@
 import test_tabs { css, wait }
-import ./helpers { hold, open_page, play }
+import ./helpers { hold, open_page, play, tap_rhythm }
 
 with test_tabs
 
@@ -28,6 +28,16 @@ test "a hand that's early is named, and the needle leans its way" {
 
   expect tab.texts(css(".timing .finding")) == ["Your {name} hand rushes by 30 ms."]
   expect tab.attribute(css(".needle"), "d") == "M {x} 0 v 30"
+}
+
+test "a gallop is named, and the needle stays in sight at that end of its scale" {
+  set_time_limit(3m)
+  (sticking, name, x) = each(("RL", "left", -150), ("LR", "right", 150))
+  tab = open_page()
+  tap_rhythm(tab, sticking.repeat(16), [100, 300])
+  expect tab.texts(css(".timing .finding")) == ["Your {name} hand rushes by 100 ms."]
+  expect tab.attribute(css(".needle"), "d") == "M {x} 0 v 30"
+  expect tab.bounding_box(css(".needle")).overlaps(tab.bounding_box(css(".timing svg")))
 }
 
 test "a hand that's slow to lift its stick lands weakly" {

@@ -21,6 +21,14 @@ pub fn play(tab: BrowserTab, sticking: Str) {
   }
 }
 
+// Taps for 50 ms each. The gaps run from one press to the next, and are used in turn.
+pub fn tap_rhythm(tab: BrowserTab, sticking: Str, gaps: [Int]) {
+  for i, letter in sticking.bytes {
+    hold(tab, if letter == 'L' { "f" } else { "j" }, 50ms)
+    wait(Duration.from_ms(gaps[i % gaps.size] - 50))
+  }
+}
+
 pub fn letters(tab: BrowserTab) -> Text { tab.texts(css(".staff .letter")).join(" ") }
 
 pub fn names(tab: BrowserTab) -> List<Text> { tab.texts(css(".staff .name")) }
