@@ -1,3 +1,17 @@
+import ./notes
+import ./rudiments { Rudiment, read_steps }
+
+table Roll   | sticking: Str {
+  singles    | "RL"
+  doubles    | "RRLL"
+  triples    | "RRRLLL"
+  paradiddle | "RLRRLRLL"
+  lopsided   | "RLL"
+}
+
+// From just over a flam, up to the longest that needn't be a rest.
+type Gap = Int where 46 <= it <= 1500
+
 // A stroke every 200 ms, except that one hand's are early.
 fn played(sticking: Str, hasty: Hand = :left, early: Int = 0) -> List<Stroke> {
   List.filled_by(sticking.size, i => {
@@ -21,6 +35,15 @@ fn tapped(sticking: Str, gaps: [Int], second: Hand) -> List<Stroke> {
 fn rush_of(hand: Hand, strokes: [Stroke]) -> Int? {
   balance = Balance(strokes)
   if balance.rushing() == :blames(hand) { balance.left_lead()?.abs() } else { none }
+}
+
+fn hurried(strokes: [Stroke], hand: Hand, early: Int) -> List<Stroke> {
+  strokes.map(it => Stroke { ..it, at: it.at - (if it.hand == hand { early } else { 0 }) })
+}
+
+fn has_flam_or_rest(strokes: [Stroke]) -> Bool {
+  notes.phrases(notes.write(strokes)).size > 1
+    or any i in 1..strokes.size { strokes[i].at - strokes[i - 1].at <= 45 }
 }
 
 test "the hand that's early is found, and by how much, in any even sticking" {
@@ -58,6 +81,80 @@ test "a lone hesitation, a change of speed and a long last note leave the hands 
     tapped("RLRL".repeat(8), [150, 150, 150, 300], hand),
   )
   expect Balance(strokes).rushing() == :even
+}
+
+test "in any steady roll, a hand is told exactly how early it is, up to a flam or a rest" (
+  roll: Roll,
+  gap: Gap,
+  hand: Hand,
+  repeats: u8,
+) {
+  steady = tapped(roll.sticking.repeat(3 + repeats % 16), [gap], hand)
+  for early in 8..gap by 7 {
+    strokes = hurried(steady, hand, early)
+    if has_flam_or_rest(strokes) { break }
+    expect rush_of(hand, strokes) == early
+  }
+}
+
+test "a hand that's named in a wobbly roll is only blamed more as it gets earlier" (
+  wobbles: [u8; 32],
+  hand: Hand,
+) {
+  sticking = each("RL".repeat(16), "RRLL".repeat(8))
+  wobbly = tapped(sticking, wobbles.map(wobble => 140 + Int(wobble)), hand)
+  var blamed = 0
+  for early in 0..400 by 5 {
+    strokes = hurried(wobbly, hand, early)
+    if has_flam_or_rest(strokes) { break }
+    rush = rush_of(hand, strokes) else 0
+    expect rush >= blamed
+    blamed = rush
+  }
+}
+
+test "swapping the hands only swaps which is named" (playing: List<(Hand, u8)>) {
+  sticking = playing.map(((hand, _)) => hand.letter).join("").repeat(4)
+  gaps = playing.map(((_, gap)) => 50 + 2 * Int(gap))
+  (usual, swapped) = (tapped(sticking, gaps, :left), tapped(sticking, gaps, :right))
+  expect Balance(swapped).left_lead() == Balance(usual).left_lead().map(lead => -lead)
+  expect Balance(swapped).rushing() == match Balance(usual).rushing() {
+    :blames(hand) => Verdict.blames(hand.other())
+    other => other
+  }
+}
+
+test "wherever a hesitation, a stumble or a change of speed falls, it's nobody's fault" {
+  at = each(0..15)
+  hesitant = List.filled_by(16, i => if i == at { 340 } else { 200 })
+  hasty = List.filled_by(16, i => if i == at { 60 } else { 200 })
+  quicker = List.filled_by(16, i => if i < at { 340 } else { 200 })
+  slower = List.filled_by(16, i => if i < at { 200 } else { 340 })
+  for gaps in [hesitant, hasty, quicker, slower] {
+    expect Balance(tapped("RL".repeat(8), gaps, :left)).left_lead() == 0
+  }
+}
+
+test "no rudiment's long last note is blamed on a hand, after any stroke" {
+  steps = read_steps(each(Rudiment.all).sticking)
+  next_lead = each(Hand.all)
+  gap = each(150, 400)
+  var strokes = List<Stroke>(), at = 0
+  for pass in 0..10 {
+    for step in steps {
+      hand = step.hand_for(if pass % 2 == 0 { :right } else { next_lead })
+      if step.mark == :grace {
+        strokes.push(Stroke { hand, at: at - 30, opens_flam: true })
+      } else {
+        strokes.push(Stroke { hand, at, kind: if step.mark == :buzz { :buzz } else { :single } })
+        at += gap
+      }
+
+      expect Balance(strokes).rushing() is not :blames(_)
+    }
+
+    at += gap
+  }
 }
 
 test "speeding up, resting and a flam are nobody's fault" {
