@@ -23,8 +23,24 @@ The keys, the bounce and the metronome's tempo are remembered. The sheet lasts u
 - A double is two notes joined by a slur, a buzz is one note with a z, and a flam opens with a small note. A cross is on the rim, and a fainter note was weaker. The sheet shows the order of the notes, but not their rhythm.
 - A barline is a rest, and no rudiment reaches across one. That's a gap of over 1.5 seconds, or one of at least 0.4 seconds that's 2.5 times as long as each of the three before it.
 - Rudiments are known by their sticking alone, and a double may be bounced or tapped twice. Of two overlapping matches that are equally long, the earlier wins, except that a single stroke four gives way. Five stroke rolls need a rest between them, since otherwise they spell a longer paradiddle-diddle.
-- A hand **rushes** if the gaps before its turns are shorter than the gaps after them. It's compared with the other hand, and not with the metronome.
+- A hand **rushes** if the gaps before its turns are shorter than the gaps after them. It's compared with the other hand, and not with the metronome. Timing averages over your last 32 strokes, and calls anything under 8 ms even.
 - A key can't tell how hard it's hit, so **strength** is the height that the stick fell from. A hand that's hurried, or lets go late, hasn't raised its stick as far.
+
+## Which gaps are judged
+
+A *turn* is the strokes that one hand plays in a row. Timing compares the gap before each turn with the gap after it, from press to press. The gaps inside a turn aren't judged.
+
+A short-then-long limp that repeats turn after turn is judged however lopsided it is. The page can't tell such a limp from a deliberate shuffle, so it calls both rushing.
+
+These aren't judged, and so blame neither hand:
+
+- A rest, which is any gap with a barline in it.
+- A flam's grace note. The gaps run to and from the main note.
+- A hesitation, the long last note of a rudiment or a sudden change of speed, where a gap is 1.7 times as long as its neighbor or more. Any limp in the turns around it is allowed for first. A milder one goes into the average like any other wobble.
+- A stumble: gaps that lopsided, which are over within three turns.
+- Two gaps that follow different kinds of stroke, such as a tap and a bounced double.
+
+A triple stroke roll or a Swiss army triplet gives each hand just one turn, so repeating one with a long last note is also a limp. It's taken as a long last note if the rudiment's own gaps are even, to within a fifth, and otherwise as a limp.
 
 ## The rules that it keeps
 
@@ -34,7 +50,11 @@ The keys, the bounce and the metronome's tempo are remembered. The sheet lasts u
 
 **An undriven stick's bounces always get lower.** It's proved that each bounce peaks below the height that it fell from and below every earlier bounce, and never goes above its peak (bounce.stet). That the drawn stick follows those bounces is only tested. Once you let go of the key, the hand is lifting the stick again.
 
-Everything else is only tested: the times that divide singles, doubles and buzzes, the verdicts on the hands, the pointer, the demonstrations and the settings. Tests check the synthesized samples and what the page asks the speaker to play, but none listens to the browser's output.
+**A hand that's named for rushing in a steady roll stays named as it gets earlier,** until its strokes become flams or rests. It's proved that every turn of an exactly repeating limp is judged, and that bringing a hand earlier doesn't change which turns are taken for hesitations or stumbles, and leans each one further its way (turns.stet). Measuring the turns, leaving out rests and the long last notes of those two rudiments, and averaging are only tested.
+
+**Swapping the hands only swaps which is named.** It's proved that the same turns are judged, and that each leans the other way (turns.stet). Measuring and averaging them are only tested.
+
+Everything else is only tested: the times that divide singles, doubles and buzzes, the rest of the verdicts on the hands, the pointer, the demonstrations and the settings. Tests check the synthesized samples and what the page asks the speaker to play, but none listens to the browser's output.
 
 ## The code
 

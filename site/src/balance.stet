@@ -1,7 +1,8 @@
 // Compares the two hands over the latest strokes. Times are in milliseconds.
 import ./bounce { full_height }
-import ./notes { longest_gap }
-import ./stroke { Hand, Kind, Stroke }
+import ./notes
+import ./stroke { Hand, Stroke }
+import ./turns
 
 pub const strokes_judged = 32
 
@@ -22,43 +23,14 @@ pub type Balance {
 
 // A grace note is meant to be early, so it's left out.
 pub fn Balance.new(all: [Stroke]) -> Balance {
-  strokes = all[max(0, all.size - strokes_judged)..].filter(stroke => not stroke.opens_flam)
-  Balance { leads: leads_in(strokes), strokes }
+  strokes = latest(all, strokes_judged).filter(stroke => not stroke.opens_flam)
+
+  // Whether a gap is a breath depends on the notes before it, so this looks further back.
+  breaths = turns.breaths(notes.write(latest(all, 2 * strokes_judged)))
+  Balance { leads: turns.leads(turns.measure(strokes, breaths)), strokes }
 }
 
-// A hand that rushes leaves a short gap before its turn, and a long one after. That needs no
-// metronome, and a change of tempo counts against both hands alike.
-fn leads_in(strokes: [Stroke]) -> List<Int> {
-  var leads = List<Int>(), turn_start = 0
-  for i in 1..strokes.size {
-    if strokes[i].hand == strokes[i - 1].hand { continue }
-    if turn_start > 0 and earliness(strokes, turn_start, i) is some(early) {
-      leads.push(if strokes[turn_start].hand == :left { early } else { -early })
-    }
-
-    turn_start = i
-  }
-
-  leads
-}
-
-// How early the strokes from `start` up to `end` were. It's none if the gaps on their two sides
-// don't seem meant to be equal.
-fn earliness(strokes: [Stroke], start: Size, end: Size) -> Int? {
-  before = strokes[start].at - strokes[start - 1].at
-  after = strokes[end].at - strokes[end - 1].at
-  (shorter, longer) = (min(before, after), max(before, after))
-  if longer > longest_gap or 10 * longer >= 17 * shorter { return none }
-  if not are_alike(strokes[start - 1].kind, strokes[end - 1].kind) { return none }
-  (after - before) / 2
-}
-
-table are_alike(first: Kind, second: Kind) -> Bool {
-  :single       | :single       => true
-  :double(_, _) | :double(_, _) => true
-  :buzz         | :buzz         => true
-  _             | _             => false
-}
+fn latest(all: [Stroke], count: Size) -> [Stroke] { all[max(0, all.size - count)..] }
 
 pub fn Balance.left_lead(self) -> Int? {
   if @leads.size < fewest_measurements { none } else { @leads.sum() / @leads.size }

@@ -157,6 +157,36 @@ test "no rudiment's long last note is blamed on a hand, after any stroke" {
   }
 }
 
+test "a Swiss army triplet that limps isn't excused as a long last note" {
+  early = each(8..100)
+  var strokes = List<Stroke>()
+  for i, stroke in hurried(tapped("RRL".repeat(8), [200], :left), :left, early) {
+    if i % 3 == 0 {
+      strokes.push(Stroke { hand: :left, at: stroke.at - 30, opens_flam: true })
+    }
+
+    strokes.push(stroke)
+  }
+
+  expect rush_of(:left, strokes) == early
+}
+
+test "a long last note neither hides a hand that rushes, nor adds to its blame" {
+  hand = each(Hand.all)
+  early = each(10, 20, 40, 60, 90)
+  fours = tapped("RLRL".repeat(8), [150, 150, 150, 300], :left)
+  expect rush_of(hand, hurried(fours, hand, early)) == early
+}
+
+test "a long gap that repeats is judged until the sheet shows it as a rest" {
+  // The first stroke that counts falls on each note of the pattern.
+  sticking = "RRLL".repeat(20).first_bytes(each(77..=80))
+  expect rush_of(:left, tapped(sticking, [200, 101, 200, 499], :left)) == 199
+  expect Balance(tapped(sticking, [200, 100, 200, 500], :left)).leads == []
+  expect rush_of(:left, tapped("RL".repeat(16), [100, 1500], :left)) == 700
+  expect Balance(tapped("RL".repeat(16), [100, 1501], :left)).leads == []
+}
+
 test "speeding up, resting and a flam are nobody's fault" {
   var quickening = played("RLRLRLRL"), resting = played("RLRLRLRL"), flammed = played("RLRLRLRL")
   for i in 0..8 { quickening[i].at -= 10 * i * i }

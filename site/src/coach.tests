@@ -37,7 +37,8 @@ test "a gallop is named, and the needle stays in sight at that end of its scale"
   tap_rhythm(tab, sticking.repeat(16), [100, 300])
   expect tab.texts(css(".timing .finding")) == ["Your {name} hand rushes by 100 ms."]
   expect tab.attribute(css(".needle"), "d") == "M {x} 0 v 30"
-  expect tab.bounding_box(css(".needle")).overlaps(tab.bounding_box(css(".timing svg")))
+  (needle, scale) = (tab.bounding_box(css(".needle")), tab.bounding_box(css(".timing svg")))
+  expect scale.x < needle.x < scale.x + scale.width
 }
 
 test "a hand that's slow to lift its stick lands weakly" {

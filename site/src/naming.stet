@@ -13,7 +13,7 @@ fn Match.overlaps(self, other: Match) -> Bool { @start < other.end and other.sta
 spec fn Match.outdoes(self, other: Match) -> Bool { @overlaps(other) and @size() >= other.size() }
 
 // Whether the whole pattern is played from `start`.
-fn fits(notes: [Note], start: Size, pattern: Pattern, lead: Hand) -> Bool {
+pub fn fits(notes: [Note], start: Size, pattern: Pattern, lead: Hand) -> Bool {
   start + pattern.steps.size <= notes.size
     and every i in 0..pattern.steps.size { pattern.steps[i].accepts(notes[start + i], lead) }
 }
