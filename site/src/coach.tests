@@ -41,6 +41,29 @@ test "a gallop is named, and the needle stays in sight at that end of its scale"
   expect scale.x < needle.x < scale.x + scale.width
 }
 
+test "four singles are too few to judge" {
+  tab = open_page()
+  tap_rhythm(tab, each("RLRL", "LRLR"), [200])
+  expect tab.texts(css(".timing .finding")) == ["Play a few strokes with each hand."]
+}
+
+test "Timing says when it can't compare the hands, and suggests a rhythm that it can judge" {
+  set_time_limit(3m)
+  (tapping, bouncing) = each(("R", "f"), ("L", "j"))
+  tab = open_page()
+  for _ in 0..12 {
+    tap_rhythm(tab, tapping, [160])
+    hold(tab, bouncing, 220ms)
+    wait(100ms)
+  }
+
+  expect tab.texts(css(".timing .finding"))
+    == ["The page can't compare your hands in this rhythm. Try steady single strokes."]
+  wait(2s)
+  play(tab, "RLRLRL")
+  expect tab.texts(css(".timing .finding")) == ["Your hands are evenly spaced."]
+}
+
 test "a hand that's slow to lift its stick lands weakly" {
   tab = open_page()
   for _ in 0..4 {
