@@ -207,6 +207,33 @@ test "there's no verdict on too few strokes, or on one hand" {
   expect balance.rushing() == :unknown and balance.weakness() == :unknown
 }
 
+test "more strokes are asked for just until there's a verdict, or each hand has eight of the last 32" (
+  rhythm: [(Hand, notes.Mark, u8); 4],
+) {
+  var strokes = List<Stroke>(), at = 0
+  for i in 0..40 {
+    (hand, mark, gap) = rhythm[i % 4]
+    kind: stroke.Kind = match mark {
+      :tap | :grace => :single
+      :bounce => :double(at + 160, 5500)
+      :buzz => :buzz
+    }
+
+    strokes.push(Stroke { hand, at, kind, opens_flam: mark == :grace })
+    at += if mark == :grace { 30 } else { 200 + 8 * Int(gap) }
+  }
+
+  // Then the right hand goes on alone, until the left's strokes no longer count.
+  for i in 0..32 { strokes.push(Stroke { hand: :right, at: at + 200 * i }) }
+  for end in 0..=strokes.size {
+    counted = strokes[max(0, end - 32)..end]
+    lefts = counted.count(stroke => stroke.hand == :left)
+    are_few = lefts < 8 or counted.size - lefts < 8
+    balance = Balance(strokes[..end])
+    expect (balance.rushing() == :unknown) == (are_few and balance.left_lead() is none)
+  }
+}
+
 test "the weaker hand is found, and forgiven once it has played well for a while" {
   var strokes = played("RL".repeat(20))
   for i in [1, 3, 5, 7] { strokes[i].drop = 6000 }
