@@ -34,13 +34,15 @@ A short-then-long limp that repeats turn after turn is judged however lopsided i
 
 These aren't judged, and so blame neither hand:
 
-- A rest, which is any gap with a barline in it.
+- A rest, which is any gap with a barline in it. Nor is a gap before a rest compared with one after it.
 - A flam's grace note. The gaps run to and from the main note.
 - A hesitation, the long last note of a rudiment or a sudden change of speed, where a gap is 1.7 times as long as its neighbor or more. Any limp in the turns around it is allowed for first. A milder one goes into the average like any other wobble.
 - A stumble: gaps that lopsided, which are over within three turns.
 - Two gaps that follow different kinds of stroke, such as a tap and a bounced double.
 
 A triple stroke roll or a Swiss army triplet gives each hand just one turn, so repeating one with a long last note is also a limp. It's taken as a long last note if the rudiment's own gaps are even, to within a fifth, and otherwise as a limp.
+
+A verdict takes four judged turns. Until then Timing asks for a few more strokes. But once the last 32 include eight from each hand, counting grace notes, it says that it can't compare the hands in this rhythm, and suggests single strokes.
 
 ## The rules that it keeps
 

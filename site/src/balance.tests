@@ -187,6 +187,11 @@ test "a long gap that repeats is judged until the sheet shows it as a rest" {
   expect Balance(tapped("RL".repeat(16), [100, 1501], :left)).leads == []
 }
 
+test "a hand that ends one phrase and opens a slower one isn't blamed" {
+  strokes = tapped("RLRLLRLR", [160, 160, 160, 2000, 260, 260, 260], :left)
+  expect Balance(strokes).leads == [0, 0, 0, 0]
+}
+
 test "speeding up, resting and a flam are nobody's fault" {
   var quickening = played("RLRLRLRL"), resting = played("RLRLRLRL"), flammed = played("RLRLRLRL")
   for i in 0..8 { quickening[i].at -= 10 * i * i }

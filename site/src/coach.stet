@@ -116,6 +116,9 @@ view Strength() {
 view Finding(verdict: Verdict, fault: Str, praise: Str) {
   match verdict {
     :unknown => <p class="finding waiting">"Play a few strokes with each hand."</p>
+    :incomparable => <p class="finding waiting">
+      "The page can't compare your hands in this rhythm. Try steady single strokes."
+    </p>
     :even => <p class="finding">{praise}</p>
     :blames(hand) => <p class="finding hand-{hand.name}">"Your {hand.name} hand {fault}."</p>
   }

@@ -100,7 +100,7 @@ pub proof fn favors_neither_hand(turns: [Turn], swapped: [Turn], i: Size) {
   claim swapped[i].lean() == -turns[i].lean()
 }
 
-// Every turn whose two gaps can be compared: neither is a breath, and they follow like strokes.
+// Every turn whose two gaps follow like strokes, and have no breath in or between them.
 pub fn measure(strokes: [Stroke], breaths: [Int]) -> List<Turn> {
   var turns = List<Turn>(), start = 0
   for end in 1..strokes.size {
@@ -114,16 +114,13 @@ pub fn measure(strokes: [Stroke], breaths: [Int]) -> List<Turn> {
 
 fn turn_between(strokes: [Stroke], start: Size, end: Size, breaths: [Int]) -> Turn? {
   if not are_alike(strokes[start - 1].kind, strokes[end - 1].kind) { return none }
-  (before, after) = (try gap_before(strokes, start, breaths), try gap_before(strokes, end, breaths))
+  if breaths.any(at => strokes[start - 1].at < at <= strokes[end].at) { return none }
+  before = strokes[start].at - strokes[start - 1].at
+  after = strokes[end].at - strokes[end - 1].at
   match strokes[start].hand {
     :left => Turn { before_left: before, before_right: after }
     :right => Turn { before_left: after, before_right: before }
   }
-}
-
-fn gap_before(strokes: [Stroke], i: Size, breaths: [Int]) -> Int? {
-  (from, to) = (strokes[i - 1].at, strokes[i].at)
-  if breaths.any(at => from < at <= to) { none } else { to - from }
 }
 
 table are_alike(first: Kind, second: Kind) -> Bool {
