@@ -1,8 +1,14 @@
 import random
-import test_tabs { css, open_tab, wait }
-import ./helpers { hold, letters, names, open_page, play }
+import test_tabs { BrowserTab, css, open_tab, wait }
+import ./helpers { hold, letters, names, open_page, play, tap_rhythm }
 
 with test_tabs
+
+// The letters that are drawn, with a "|" for each barline.
+fn barred_letters(tab: BrowserTab) -> Text {
+  marks = tab.texts(css(".staff :is(.letter, .barline)"))
+  marks.map(text => if text.is_empty() { "|" } else { text }).join("")
+}
 
 test "paradiddles are written down, and named in the color of the leading hand" {
   tab = open_page()
@@ -106,4 +112,14 @@ test "the letters run left to right under their notes, and a box covers just its
 
   box = tab.bounding_box(css(".box"))
   expect shown.map(letter => letter.overlaps(box)) == [false, false, true, true, true, true, false]
+}
+
+test "a rest has its barline, even where the line breaks" {
+  set_time_limit(3m)
+  tab = open_page()
+  tab.resize(each(1366, 390), 800)
+  tap_rhythm(tab, "RLRRLRLL".repeat(4), [200])
+  wait(2s)
+  tap_rhythm(tab, "RRRLLL", [200])
+  expect barred_letters(tab) == "RLRRLRLL".repeat(4) + "|RRRLLL"
 }
