@@ -123,3 +123,19 @@ test "a rest has its barline, even where the line breaks" {
   tap_rhythm(tab, "RRRLLL", [200])
   expect barred_letters(tab) == "RLRRLRLL".repeat(4) + "|RRRLLL"
 }
+
+test "at any width, there's one barline at each rest and none elsewhere" {
+  set_time_limit(3m)
+  var rng = random.new(each(0..2))
+  phrases = List.filled_by(8, _ => ["R", "L", "RL", "LLR", "RLRR"][rng.below(5)])
+  tab = open_page()
+  for phrase in phrases {
+    wait(2s)
+    play(tab, phrase)
+  }
+
+  for width in 320..1400 by 45 {
+    tab.resize(width, 800)
+    expect barred_letters(tab) == phrases.join("|")
+  }
+}
