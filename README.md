@@ -21,7 +21,7 @@ The keys, the bounce and the metronome's tempo are remembered. The sheet lasts u
 ## Reading the page
 
 - A double is two notes joined by a slur, a buzz is one note with a z, and a flam opens with a small note. A cross is on the rim, and a fainter note was weaker. The sheet shows the order of the notes, but not their rhythm.
-- A barline is a rest, and no rudiment reaches across one. That's a gap of over 1.5 seconds, or one of at least 0.4 seconds that's 2.5 times as long as each of the three before it.
+- A barline is a rest, and no rudiment reaches across one. That's a gap of over 1.5 seconds, or one of at least 0.4 seconds that's 2.5 times as long as each of the three before it. If a line breaks at a rest, the barline opens the new line.
 - Rudiments are known by their sticking alone, and a double may be bounced or tapped twice. Of two overlapping matches that are equally long, the earlier wins, except that a single stroke four gives way. Five stroke rolls need a rest between them, since otherwise they spell a longer paradiddle-diddle.
 - A hand **rushes** if the gaps before its turns are shorter than the gaps after them. It's compared with the other hand, and not with the metronome. Timing averages over your last 32 strokes, and calls anything under 8 ms even.
 - A key can't tell how hard it's hit, so **strength** is the height that the stick fell from. A hand that's hurried, or lets go late, hasn't raised its stick as far.
@@ -55,6 +55,8 @@ A verdict takes four judged turns. Until then Timing asks for a few more strokes
 **A hand that's named for rushing in a steady roll stays named as it gets earlier,** until its strokes become flams or rests. It's proved that every turn of an exactly repeating limp is judged, and that bringing a hand earlier doesn't change which turns are taken for hesitations or stumbles, and leans each one further its way (turns.stet). Measuring the turns, leaving out rests and the long last notes of those two rudiments, and averaging are only tested.
 
 **Swapping the hands only swaps which is named.** It's proved that the same turns are judged, and that each leans the other way (turns.stet). Measuring and averaging them are only tested.
+
+**At any width, the sheet has one barline for each rest,** and none before the first note. That's only tested.
 
 Everything else is only tested: the times that divide singles, doubles and buzzes, the rest of the verdicts on the hands, the pointer, the demonstrations and the settings. Tests check the synthesized samples and what the page asks the speaker to play, but none listens to the browser's output.
 

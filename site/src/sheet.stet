@@ -54,7 +54,7 @@ pub view Sheet() {
       follow={player.written.size + @lines.size}
     >
       for i, line in @lines key i row_height 102 {
-        <div><Staff figures={line} width={@staff_width}/></div>
+        <div><Staff figures={line} width={@staff_width} is_first_line={i == 0}/></div>
       }
       if @is_blank and not player.is_demonstrating { <Invitation/> }
     </div>

@@ -13,13 +13,14 @@ const line_y = 62
 // A stem rises from the right side of its note's head.
 const stem_x = 6
 
-pub view Staff(figures: [Figure], width: Int) {
+// Every phrase but the sheet's first follows a rest, and so opens with a barline.
+pub view Staff(figures: [Figure], width: Int, is_first_line: Bool) {
   <svg class="staff" viewBox="0 0 {width} {height}" role="img" aria-label={score.as_text(figures)}>
     <path class="rule" d="M 0 {line_y} H {width}"/>
     <path class="clef" d="M 8 {line_y - 10} v 20 m 8 0 v -20"/>
     for i, figure in figures key i {
       <g transform="translate({clef_width + figures[..i].sum(it => it.width())} 0)">
-        if figure.opens_phrase and i > 0 {
+        if figure.opens_phrase and not (is_first_line and i == 0) {
           <path class="barline" d="M {barline_width / 2} {line_y - 16} v 32"/>
         }
         <Group figure={figure}/>
