@@ -36,11 +36,11 @@ These aren't judged, and so blame neither hand:
 
 - A rest, which is any gap with a barline in it. Nor is a gap before a rest compared with one after it.
 - A flam's grace note. The gaps run to and from the main note.
-- A hesitation, the long last note of a rudiment or a sudden change of speed, where a gap is 1.7 times as long as its neighbor or more. Any limp in the turns around it is allowed for first. A milder one goes into the average like any other wobble.
-- A stumble: gaps that lopsided, which are over within three turns.
+- A hesitation, the long last note of a rudiment or a sudden change of speed, if it makes a gap at least 1.7 times its neighbor, after allowing for any limp in the turns around it. A milder one goes into the average, like any other wobble.
+- A lone stroke that's so early or late that its gaps are as unequal as that.
 - Two gaps that follow different kinds of stroke, such as a tap and a bounced double.
 
-A triple stroke roll or a Swiss army triplet gives each hand just one turn, so repeating one with a long last note is also a limp. It's taken as a long last note if the rudiment's own gaps are even, to within a fifth, and otherwise as a limp.
+A triple stroke roll or a Swiss army triplet gives each hand just one turn, so repeating one with a long last note also goes short and long. That blames neither hand if the rudiment's own gaps are even to within a fifth, and its last note is at least 1.7 times as long. Otherwise it's a limp.
 
 A verdict takes four judged turns. Until then Timing asks for a few more strokes. But once the last 32 include eight from each hand, counting grace notes, it says that it can't compare the hands in this rhythm, and suggests single strokes.
 
@@ -52,7 +52,7 @@ A verdict takes four judged turns. Until then Timing asks for a few more strokes
 
 **An undriven stick's bounces always get lower.** It's proved that each bounce peaks below the height that it fell from and below every earlier bounce, and never goes above its peak (bounce.stet). That the drawn stick follows those bounces is only tested. Once you let go of the key, the hand is lifting the stick again.
 
-**A hand that's named for rushing in a steady roll stays named as it gets earlier,** until its strokes become flams or rests. It's proved that every turn of an exactly repeating limp is judged, and that bringing a hand earlier doesn't change which turns are taken for hesitations or stumbles, and leans each one further its way (turns.stet). Measuring the turns, leaving out rests and the long last notes of those two rudiments, and averaging are only tested.
+**A hand that's named for rushing in a steady roll stays named as it gets earlier,** until its strokes become flams or rests. A steady roll is one that would be even but for that hand. It's proved that every turn of an exactly repeating limp is judged, and that bringing a hand earlier doesn't change which turns are taken for hesitations or stumbles, and leans each one further its way (turns.stet). Measuring the turns, leaving out rests and the long last notes of those two rudiments, and averaging are only tested.
 
 **Swapping the hands only swaps which is named.** It's proved that the same turns are judged, and that each leans the other way (turns.stet). Measuring and averaging them are only tested.
 
@@ -66,7 +66,7 @@ It's all in site/src.
 
 | | |
 |-|-|
-| Rules, with no vars or views | bounce, stick, stroke, session, notes, rudiments, naming, score, balance, aim, keys, lesson, timbre |
+| Rules, with no vars or views | bounce, stick, stroke, session, notes, rudiments, naming, score, turns, balance, aim, keys, lesson, timbre |
 | State and the browser | player, keyboard, preferences, metronome, speaker |
 | Views | app, controls, stage, drum, snare, sheet, staff, coach, book |
 

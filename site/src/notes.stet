@@ -4,7 +4,7 @@ import ./stroke { Hand, Spot, Stroke }
 
 // These are in milliseconds. A gap between the two is a rest only if it stands out.
 const shortest_rest = 400
-pub const longest_gap = 1500
+const longest_gap = 1500
 
 // How many gaps before it a rest is compared with.
 const gaps_compared = 3

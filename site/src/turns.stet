@@ -52,6 +52,7 @@ fn is_judged(turns: [Turn], i: Size) -> Bool { is_habit(turns, i) and not is_dra
 
 // How early the left hand was at each turn that's judged.
 pub fn leads(turns: [Turn]) -> List<Int> {
+  // This carries the rules below over to what the student is shown.
   claim result
     == range_list(0, turns.size).filter(i => is_judged(turns, i)).map(i => turns[i].lean() / 2)
 
