@@ -33,19 +33,32 @@ table landing_after(earlier_landings: Size) -> Landing {
   else => :buzzing
 }
 
+// Whether the bounces come one after another, and each is lower than all those before it.
+pub spec fn dies_away(path: [Bounce]) -> Bool {
+  every later in 0..path.size {
+    every earlier in 0..later {
+      path[later].peak < path[earlier].peak
+        and path[earlier].at + path[earlier].flight <= path[later].at
+    }
+  }
+}
+
 // Every bounce of a stick that falls from `drop`, and is never lifted or thrown again.
 pub fn bounces(drop: Height, rebound: Rebound) -> List<Bounce> {
-  claim every later in 0..result.size {
-    every earlier in 0..later { result[later].peak < result[earlier].peak }
-  }
-
+  claim dies_away(result)
   claim every bounce in result { bounce.peak < bounce.fell_from <= drop }
   claim every i in 1..result.size { result[i].fell_from == result[i - 1].peak }
   claim result.is_empty() == (drop == 0)
 
+  // The first landing is the stroke itself, and each of the others ends the bounce before it.
+  claim if result.first() is some(first) { first.at == 0 and first.fell_from == drop }
+  claim every i in 1..result.size { result[i].at == result[i - 1].at + result[i - 1].flight }
+
   var found = List<Bounce>()
   var at = 0, height: Height = drop, flight: Int = rebound
   while height > 0 and flight > shortest_flight {
+    invariant if found.is_empty() { at == 0 and height == drop } else { found[0].at == 0 and found[0].fell_from == drop }
+
     landing = landing_after(found.size)
     peak = height * landing.height_kept / 100
     flight = flight * landing.flight_kept / 100
@@ -62,6 +75,9 @@ pub fn Bounce.end(self) -> Int { @at + @flight }
 // The parabola that the tip follows, which is on the head before and after this bounce.
 pub fn Bounce.height_at(self, time: Int) -> Height {
   claim result <= @peak
+  claim if time <= @at or time >= @at + @flight { result == 0 }
+  claim if 2 * (time - @at) == @flight { result == @peak }
+  claim if @flight <= 4 * (time - @at) <= 3 * @flight { result >= 3 * @peak / 4 }
 
   if time <= @at or time >= @end() { return 0 }
   flown = time - @at

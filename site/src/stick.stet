@@ -1,5 +1,5 @@
 // One stick, which is either bouncing under a held key or being lifted by its hand.
-import ./bounce { Bounce, Height, Rebound, bounces, full_height }
+import ./bounce { Bounce, Height, Rebound, bounces, dies_away, full_height }
 
 // A hand takes this many milliseconds to bring its stick all the way up.
 pub const lift_time = 450
@@ -13,6 +13,31 @@ pub type Stick =
   | lifting(since: Int, from: Height, landed: List<Bounce>)
 
 pub fn Stick.height_at(self, now: Int) -> Height {
+  claim if self is :ready { result == full_height }
+
+  // A lift starts where the stick was caught, never dips below that, and ends at the top.
+  claim if self is :lifting(since, from, _) {
+    result >= from
+      and (now > since or result == from)
+      and (now < since + lift_time or result == full_height)
+  }
+
+  // A thrown stick follows each bounce in turn, and then lies on the head.
+  claim if self is :thrown(at, path) and dies_away(path) {
+    every hop in path {
+      if hop.at <= now - at < hop.at + hop.flight { result == hop.height_at(now - at) }
+    }
+  }
+
+  claim if self is :thrown(at, path) and every hop in path { hop.at + hop.flight <= now - at } {
+    result == 0
+  }
+
+  // Once it has landed, it never again goes above the peak of that bounce.
+  claim if self is :thrown(at, path) and dies_away(path) {
+    every hop in path { now - at < hop.at or result <= hop.peak }
+  }
+
   match self {
     :ready => full_height
     :thrown(at, path) => path.last_where(it => it.at <= now - at)?.height_at(now - at) else 0
@@ -23,10 +48,19 @@ pub fn Stick.height_at(self, now: Int) -> Height {
   }
 }
 
+// After any landing, an undriven stick is never again as high as it fell from.
+pub proof fn stays_lower(thrown_at: Int, drop: Height, rebound: Rebound, now: Int) {
+  claim if bounces(drop, rebound) returns path
+      and Stick.thrown(thrown_at, path).height_at(now) returns height {
+    every hop in path { now < thrown_at + hop.at or height < hop.fell_from }
+  }
+}
+
 // A key can't tell how hard it's hit, so a stroke is as strong as its stick is high. This returns
 // the height that it fell from.
 pub fn Stick.throw(edit self, now: Int, rebound: Rebound) -> Height {
   claim self == :thrown(now, bounces(result, rebound))
+  claim result == max(old @height_at(now), weakest_drop)
 
   drop = max(@height_at(now), weakest_drop)
   self = :thrown(now, bounces(drop, rebound))
@@ -35,6 +69,13 @@ pub fn Stick.throw(edit self, now: Int, rebound: Rebound) -> Height {
 
 // The hand catches the stick wherever it has bounced to, and starts to raise it from there.
 pub fn Stick.lift(edit self, now: Int) {
+  claim self is not :thrown(_, _)
+  claim if old self is :thrown(_, _) {
+    @height_at(now) == old @height_at(now)
+  } else {
+    self == old self
+  }
+
   if self is :thrown(_, _) { self = :lifting(now, @height_at(now), @landings(now)) }
 }
 

@@ -28,17 +28,26 @@ test "lifting twice doesn't start the lift again" {
   expect stick == :lifting(0, 1000, [])
 }
 
-test "watched a millisecond at a time, each hop is lower" (from: Height, rebound: Rebound) {
+// The height that a held stick falls from, and then the top of each hop as it's drawn.
+fn tops(from: Height, rebound: Rebound) -> List<Int> {
   var stick = Stick.lifting(0, from, [])
-  var last_top: Int = stick.throw(0, rebound), top = 0, hops = 0
+  var found: List<Int> = [stick.throw(0, rebound)], top = 0
   for now in 0..2000 {
     height = stick.height_at(now)
     top = max(top, height)
-    if height == 0 and top > 0 {
-      expect top < last_top
-      (last_top, top, hops) = (top, 0, hops + 1)
-    }
+    if height == 0 and top > 0 { found.push(replace(edit top, 0)) }
   }
 
-  expect hops >= 10 and top == 0
+  expect top == 0
+  found
+}
+
+test "watched a millisecond at a time, each hop is lower" (from: Height, rebound: Rebound) {
+  seen = tops(from, rebound)
+  expect seen.size > 10 and every i in 1..seen.size { seen[i] < seen[i - 1] }
+}
+
+test "rounding never levels the last hops of the weakest stroke" {
+  seen = tops(0, Rebound(each(100..=260)))
+  expect seen.size > 10 and every i in 1..seen.size { seen[i] < seen[i - 1] }
 }
