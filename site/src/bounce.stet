@@ -5,6 +5,9 @@ pub const quickest_rebound = 100
 pub const slowest_rebound = 260
 pub const usual_rebound = 160
 
+// Even a stick that starts on the head gets a flick of the wrist.
+pub const weakest_drop = 2000
+
 // A bounce that would be over sooner than this doesn't happen, and the stick lies on the head.
 const shortest_flight = 13
 
@@ -54,10 +57,24 @@ pub fn bounces(drop: Height, rebound: Rebound) -> List<Bounce> {
   claim if result.first() is some(first) { first.at == 0 and first.fell_from == drop }
   claim every i in 1..result.size { result[i].at == result[i - 1].at + result[i - 1].flight }
 
+  // How hard a stroke is makes no difference to when it lands again.
+  claim if drop >= weakest_drop {
+    result.size >= 3 and result[1].at == rebound and result[2].at == 19 * rebound / 10
+  }
+
   var found = List<Bounce>()
   var at = 0, height: Height = drop, flight: Int = rebound
   while height > 0 and flight > shortest_flight {
-    invariant if found.is_empty() { at == 0 and height == drop } else { found[0].at == 0 and found[0].fell_from == drop }
+    invariant if found.is_empty() {
+      at == 0 and height == drop
+    } else {
+      found[0].at == 0 and found[0].fell_from == drop
+    }
+
+    invariant if found.size <= 1 { flight == rebound and height >= drop / 2 }
+    invariant if found.size == 2 { flight == 9 * rebound / 10 and height >= drop / 8 }
+    invariant if found.size >= 1 { found[0].flight == rebound }
+    invariant if found.size >= 2 { found[1].flight == 9 * rebound / 10 }
 
     landing = landing_after(found.size)
     peak = height * landing.height_kept / 100

@@ -1,11 +1,8 @@
 // One stick, which is either bouncing under a held key or being lifted by its hand.
-import ./bounce { Bounce, Height, Rebound, bounces, dies_away, full_height }
+import ./bounce { Bounce, Height, Rebound, bounces, dies_away, full_height, weakest_drop }
 
 // A hand takes this many milliseconds to bring its stick all the way up.
 pub const lift_time = 450
-
-// Even a stick that starts on the head gets a flick of the wrist.
-const weakest_drop = 2000
 
 pub type Stick =
   | ready

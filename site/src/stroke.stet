@@ -1,5 +1,5 @@
 // A stroke is what one press of a key plays. Times are in milliseconds.
-import ./bounce { Bounce, Height, full_height }
+import ./bounce { Bounce, Height, Rebound, bounces, dies_away, full_height, weakest_drop }
 
 pub table Hand | letter: Str | title: Str {
   left         | "L"         | "Left"
@@ -44,9 +44,38 @@ pub data Stroke {
 
 // What a stroke has become if its key stays down until `now`, going by how often it has landed.
 pub fn kind_by(now: Int, thrown_at: Int, path: [Bounce]) -> Kind {
+  spec landed_twice = path.size > 1 and thrown_at + path[1].at <= now
+  spec landed_thrice = path.size > 2 and thrown_at + path[2].at <= now
+  claim if dies_away(path) {
+    match result {
+      :single => not landed_twice
+      :double(at, drop) => landed_twice
+        and not landed_thrice
+        and at == thrown_at + path[1].at
+        and drop == path[1].fell_from
+      :buzz => landed_thrice
+    }
+  }
+
   match path.filter(it => thrown_at + it.at <= now) {
     [] | [_] => :single
     [_, second] => :double(thrown_at + second.at, second.fell_from)
     else => :buzz
+  }
+}
+
+// A press is a single until one rebound has passed, and a buzz from 1.9 rebounds on. Between those
+// it's a double, whose second note is the weaker.
+pub proof fn longer_presses_bounce_more(now: Int, thrown_at: Int, drop: Height, rebound: Rebound) {
+  require drop >= weakest_drop
+
+  spec held = now - thrown_at
+  claim if bounces(drop, rebound) returns path and kind_by(now, thrown_at, path) returns kind {
+    match kind {
+      :single => held < rebound
+      :double(at, second_drop) =>
+        rebound <= held < 19 * rebound / 10 and at == thrown_at + rebound and second_drop < drop
+      :buzz => held >= 19 * rebound / 10
+    }
   }
 }
