@@ -11,7 +11,7 @@ test "chosen keys replace the old ones, and are remembered" {
   tab.press("m")
   expect letters(tab) == ""
   tab.reload()
-  for key in ["m", "f", "z", "j"] { tab.press(key) }
+  for key in ["m", "f", "z", "j"] { hold(tab, key, 80ms) }
   expect letters(tab) == "R L" and tab.texts(css(".pad kbd")) == ["Z", "M"]
 }
 

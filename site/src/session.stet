@@ -41,13 +41,15 @@ pub fn Session.press(
   claim @strokes.size == old @strokes.size + 1 and keeps(old @strokes, @strokes)
   claim @strokes.last() is some(newest) and newest.hand == hand and newest.at == now
 
-  if @grip(hand.other()).held is some(i) and now - @strokes[i].at <= widest_flam {
-    @strokes[i].opens_flam = true
+  var stick = @stick(hand)
+  var stroke = Stroke { hand, at: now, drop: stick.throw(now, rebound), spot }
+  if @strokes.find_last_where(it => it.hand != hand) is some(i)
+      and (now - @strokes[i].at).abs() <= widest_flam {
+    // A key and a touch may be reported out of order, so their times say which came first.
+    if @strokes[i].at <= now { @strokes[i].opens_flam = true } else { stroke.opens_flam = true }
   }
 
-  var stick = @stick(hand)
-  drop = stick.throw(now, rebound)
-  @strokes.push(Stroke { hand, at: now, drop, spot })
+  @strokes.push(stroke)
   newest = @strokes.size - 1
   @grip(hand) = Grip { stick, held: newest }
 }

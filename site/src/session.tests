@@ -41,3 +41,20 @@ test "the first of two sticks that land together opens a flam" {
   session.press(:right, gap)
   expect session.strokes.map(stroke => stroke.opens_flam) == [gap <= 45, false]
 }
+
+test "a tap opens a flam even if its key is up before the other stick lands" {
+  gap = each(35, 45, 46)
+  var session = Session()
+  session.press(:left, 0)
+  session.release(:left, 25)
+  session.press(:right, gap)
+  expect session.strokes.map(stroke => stroke.opens_flam) == [gap <= 45, false]
+}
+
+test "of two presses that are reported out of order, it's the earlier that opens a flam" {
+  gap = each(1, 45, 46)
+  var session = Session()
+  session.press(:left, 100)
+  session.press(:right, 100 - gap)
+  expect session.strokes.map(stroke => stroke.opens_flam) == [false, gap <= 45]
+}
