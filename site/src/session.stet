@@ -1,5 +1,5 @@
 // Two sticks, and every stroke that they've played.
-import ./bounce { Rebound, usual_rebound }
+import ./bounce { Rebound, bounces, dies_away, usual_rebound, weakest_drop }
 import ./stick { Stick }
 import ./stroke { Hand, Spot, Stroke, kind_by }
 
@@ -10,11 +10,27 @@ const widest_flam = 45
 data Grip { stick: Stick = :ready, held: Size? = none }
 
 pub type Session { pub readonly strokes: List<Stroke>, left: Grip, right: Grip }
-  // A key can only lengthen a stroke of its own hand.
-  claim if @left.held is some(i) { i < @strokes.size and @strokes[i].hand == :left }
-  claim if @right.held is some(i) { i < @strokes.size and @strokes[i].hand == :right }
+  claim @left.goes_with(@strokes, :left) and @right.goes_with(@strokes, :right)
 
-pub fn Session.new() -> Session { Session { strokes: [], left: Grip {}, right: Grip {} } }
+// A key can only lengthen the newest stroke of its own hand. Its stick is thrown just while it's
+// down, and then bounces from that stroke.
+spec fn Grip.goes_with(self, strokes: [Stroke], hand: Hand) -> Bool {
+  i = @held else return @stick is not :thrown(_, _)
+  :thrown(at, path) = @stick else return false
+  is_last_by(hand, strokes, i) and strokes[i].at == at and dies_away(path)
+}
+
+spec fn is_last_by(hand: Hand, strokes: [Stroke], i: Int) -> Bool {
+  0 <= i < strokes.size
+    and strokes[i].hand == hand
+    and every later in i + 1..strokes.size { strokes[later].hand != hand }
+}
+
+pub fn Session.new() -> Session {
+  claim result.strokes.is_empty()
+
+  Session { strokes: [], left: Grip {}, right: Grip {} }
+}
 
 // Whether `after` begins with the strokes of `before`, each with the same hand and time.
 spec fn keeps(before: [Stroke], after: [Stroke]) -> Bool {
@@ -40,6 +56,28 @@ pub fn Session.press(
 ) {
   claim @strokes.size == old @strokes.size + 1 and keeps(old @strokes, @strokes)
   claim @strokes.last() is some(newest) and newest.hand == hand and newest.at == now
+  claim @strokes.last() is some(newest)
+    and newest.kind == :single
+    and newest.spot == spot
+    and newest.drop == max(old @stick(hand).height_at(now), weakest_drop)
+    and @stick(hand) == :thrown(now, bounces(newest.drop, rebound))
+  claim @is_held(hand) and @grip(hand.other()) == old @grip(hand.other())
+
+  // If the other hand's last stroke is within 45 ms, the earlier of the two opens a flam. No other
+  // stroke changes at all.
+  claim every i, stroke in old @strokes {
+    @strokes[i]
+      == if is_last_by(hand.other(), old @strokes, i) and 0 <= now - stroke.at <= 45 {
+        Stroke { ..stroke, opens_flam: true }
+      } else {
+        stroke
+      }
+  }
+
+  claim @strokes.last() is some(newest)
+    and newest.opens_flam == any i, stroke in old @strokes {
+      is_last_by(hand.other(), old @strokes, i) and 0 < stroke.at - now <= 45
+    }
 
   var stick = @stick(hand)
   var stroke = Stroke { hand, at: now, drop: stick.throw(now, rebound), spot }
@@ -54,10 +92,24 @@ pub fn Session.press(
   @grip(hand) = Grip { stick, held: newest }
 }
 
+// Whether the stroke under a hand's key has become what its landings make it, and that's all that
+// has changed since `before`.
+spec fn Session.has_grown(self, before: Session, hand: Hand, now: Int) -> Bool {
+  @strokes.size == before.strokes.size and every i, stroke in before.strokes {
+    if before.grip(hand).held == i and before.grip(hand).stick is :thrown(at, path) {
+      @strokes[i] == Stroke { ..stroke, kind: kind_by(now, at, path) }
+    } else {
+      @strokes[i] == stroke
+    }
+  }
+}
+
 // Lets a held stroke grow into a double, and then into a buzz.
 pub fn Session.hold(edit self, hand: Hand, now: Int) {
   claim @strokes.size == old @strokes.size and keeps(old @strokes, @strokes)
   claim every i, stroke in old @strokes { stroke.hand == hand or @strokes[i] == stroke }
+  claim @has_grown(old self, hand, now)
+  claim @left == old @left and @right == old @right
 
   i = @grip(hand).held else return
   :thrown(at, path) = @stick(hand) else return
@@ -68,7 +120,12 @@ pub fn Session.hold(edit self, hand: Hand, now: Int) {
 // longer.
 pub fn Session.release(edit self, hand: Hand, now: Int) {
   claim @strokes.size == old @strokes.size and keeps(old @strokes, @strokes)
-  claim not @is_held(hand)
+  claim every i, stroke in old @strokes { stroke.hand == hand or @strokes[i] == stroke }
+  claim @has_grown(old self, hand, now)
+  claim not @is_held(hand) and @grip(hand.other()) == old @grip(hand.other())
+  claim if old @is_held(hand) {
+    @stick(hand).height_at(now) == old @stick(hand).height_at(now)
+  }
 
   @hold(hand, now)
   edit grip = @grip(hand)
