@@ -59,8 +59,29 @@ pub proof fn credits_each_hand(strokes: [Stroke], hand: Hand) {
   if strokes.size > 0 { credits_each_hand(strokes[..strokes.size - 1], hand) }
 }
 
+spec fn gap_before(notes: [Note], i: Int) -> Int {
+  require 0 < i < notes.size
+
+  notes[i].at - notes[i - 1].at
+}
+
+// A phrase opens at the first note and after each rest. This has README.md's numbers, and not the
+// constants above, so that a slip in one of those is caught.
+pub spec fn opens_phrase(notes: [Note], i: Int) -> Bool {
+  if i <= 0 or i >= notes.size { return i == 0 }
+  gap = gap_before(notes, i)
+  gap > 1500
+    or (gap >= 400
+      and i > 3
+      and 2 * gap
+        >= 5
+          * max(gap_before(notes, i - 1), max(gap_before(notes, i - 2), gap_before(notes, i - 3))))
+}
+
 // A rest is a long gap, or one that's two and a half times as long as each of the last few.
 fn follows_rest(notes: [Note], i: Size) -> Bool {
+  claim result == (i > 0 and opens_phrase(notes, i))
+
   if i == 0 { return false }
   gap = notes[i].at - notes[i - 1].at
   if gap > longest_gap { return true }
@@ -77,11 +98,28 @@ pub fn last_pause(notes: [Note]) -> Size {
   0
 }
 
+// Whether the parts are the notes up to `end`, with a rest between each two and none inside any.
+pub spec fn are_phrases(parts: [List<Note>], notes: [Note], end: Int) -> Bool {
+  last = parts.last() else return end == 0
+  start = end - last.size
+  0 <= start < end <= notes.size
+    and last == notes[start..end]
+    and opens_phrase(notes, start)
+    and (every i in start + 1..end { not opens_phrase(notes, i) })
+    and are_phrases(parts[..parts.size - 1], notes, start)
+}
+
 pub fn phrases(notes: [Note]) -> List<List<Note>> {
   claim result.flat_map(phrase => phrase) == notes
+  claim are_phrases(result, notes, notes.size)
 
   var found = List<List<Note>>(), phrase = List<Note>()
   for i, note in notes {
+    invariant phrase.size <= i and (i == 0 or phrase.size > 0)
+    invariant phrase == notes[i - phrase.size..i] and opens_phrase(notes, i - phrase.size)
+    invariant every j in i - phrase.size + 1..i { not opens_phrase(notes, j) }
+    invariant are_phrases(found, notes, i - phrase.size)
+
     if follows_rest(notes, i) { found.push(replace(edit phrase, [])) }
     phrase.push(note)
   }

@@ -34,3 +34,10 @@ test "slow or hesitant playing stays in one phrase" {
   expect phrase_sizes([0, 200, 400, 600, 1099]) == [5]
   expect phrase_sizes([0, 100, 200, 300, 699]) == [5]
 }
+
+test "a gap is a rest only if it stands out from each of the three before it" {
+  expect phrase_sizes([0, 100, 200, 300, 700]) == [4, 1]
+  expect phrase_sizes([0, 161, 261, 361, 761]) == [5]
+  expect phrase_sizes([0, 100, 200, 361, 761]) == [5]
+  expect phrase_sizes([0, 300, 400, 500, 600, 1000]) == [5, 1]
+}
