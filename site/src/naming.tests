@@ -43,3 +43,29 @@ test "a bounce can stand for a tap, but a buzz can't" {
   expect recognize(notes, patterns).map(it => it.rudiment) == [Rudiment.paradiddle]
   expect names("R L R Rz") == [] and names("") == []
 }
+
+// These are written out again here, since a test that read the table would share a slip in it.
+test "each of the sixteen has its standard sticking" {
+  (sticking, title) = each(
+    ("R L R L", "Single stroke four"),
+    ("R L R L R L R L", "Single stroke roll"),
+    ("R R L L R R L L", "Double stroke roll"),
+    ("Rz Lz Rz Lz", "Buzz roll"),
+    ("R L R R", "Paradiddle"),
+    ("R L R L R R", "Double paradiddle"),
+    ("R L R L R L R R", "Triple paradiddle"),
+    ("R L R R L L", "Paradiddle-diddle"),
+    ("R R L L R", "Five stroke roll"),
+    ("R R L L R R L", "Seven stroke roll"),
+    ("R R R L L L", "Triple stroke roll"),
+    ("l R", "Flam"),
+    ("l R R", "Flam tap"),
+    ("l R L R", "Flam accent"),
+    ("l R R L", "Swiss army triplet"),
+    ("l R L R R", "Flam paradiddle"),
+  )
+  notes = played(sticking)
+  expect notes.map(note => note.sticking()).join(" ") == sticking
+  expect recognize(notes, patterns).map(it => "{it.rudiment.title} {it.lead.letter} {it.size()}")
+    == ["{title} R {notes.size}"]
+}

@@ -30,9 +30,13 @@ pub fn Note.sticking(self) -> Text {
 }
 
 fn notes_of(stroke: Stroke) -> List<Note> {
-  claim every note in result { note.hand == stroke.hand }
+  claim every note in result { note.hand == stroke.hand and note.spot == stroke.spot }
   claim result.size == if stroke.kind is :double(_, _) { 2 } else { 1 }
   claim result[0].at == stroke.at and result.count(note => note.mark != :bounce) == 1
+  claim result[0].drop == stroke.drop and result[0].mark != :bounce
+  claim (result[0].mark == :buzz) == (stroke.kind is :buzz)
+  claim (result[0].mark == :grace) == (stroke.kind is :single and stroke.opens_flam)
+  claim if stroke.kind is :double(at, drop) { result[1].at == at and result[1].drop == drop }
 
   first = Note { hand: stroke.hand, at: stroke.at, drop: stroke.drop, spot: stroke.spot }
   match stroke.kind {

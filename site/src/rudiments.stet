@@ -49,5 +49,10 @@ pub fn Step.hand_for(self, lead: Hand) -> Hand {
 
 // A double may be two taps or one press that bounces, so a bounce counts as a tap.
 pub fn Step.accepts(self, note: Note, lead: Hand) -> Bool {
+  // Steps are spelled for a right-hand lead, so an R is whichever hand leads.
+  spec has_hand = (note.hand == lead) == (@hand == :right)
+  spec has_mark = if @mark == :tap { note.mark is :tap | :bounce } else { note.mark == @mark }
+  claim result == (has_hand and has_mark)
+
   note.hand == @hand_for(lead) and (note.mark == @mark or (note.mark == :bounce and @mark == :tap))
 }
