@@ -38,6 +38,13 @@ fn match_at(start: Size, pattern: Pattern, lead: Hand) -> Match {
   Match { rudiment: pattern.rudiment, lead, start, end: start + pattern.steps.size }
 }
 
+// Whether the match's notes are the whole of one of the patterns.
+pub spec fn Match.is_in(self, notes: [Note], patterns: [Pattern]) -> Bool {
+  any pattern in patterns {
+    fits(notes, @start, pattern, @lead) and self == match_at(@start, pattern, @lead)
+  }
+}
+
 // Every complete match in the phrase, and nothing else.
 fn all_matches(notes: [Note], patterns: [Pattern]) -> List<Match> {
   claim every start in 0..notes.size {
@@ -48,12 +55,7 @@ fn all_matches(notes: [Note], patterns: [Pattern]) -> List<Match> {
     }
   }
 
-  claim every found in result {
-    any pattern in patterns {
-      fits(notes, found.start, pattern, found.lead)
-        and found == match_at(found.start, pattern, found.lead)
-    }
-  }
+  claim every found in result { found.is_in(notes, patterns) }
 
   var matches = List<Match>()
   for start in 0..notes.size {

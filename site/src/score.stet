@@ -1,5 +1,5 @@
 // Groups the notes under their names, and breaks them into lines.
-import ./naming { recognize }
+import ./naming { Match, fits, recognize }
 import ./notes { Note, phrases }
 import ./rudiments { Rudiment, patterns }
 import ./stroke { Hand }
@@ -15,9 +15,36 @@ pub data Name { rudiment: Rudiment, lead: Hand }
 // The notes of one rudiment, or else a single note that's in none.
 pub data Figure { notes: List<Note>, name: Name? = none, opens_phrase: Bool = false }
 
+// Whether a figure's notes are the whole of the rudiment that it's named for, from that hand.
+pub spec fn Figure.is_well_named(self) -> Bool {
+  name = @name else return @notes.size == 1
+  any pattern in patterns {
+    pattern.rudiment == name.rudiment
+      and pattern.steps.size == @notes.size
+      and fits(@notes, 0, pattern, name.lead)
+  }
+}
+
+// Each name, with the positions of the notes that it stands over.
+spec fn named_spans(all: [Figure]) -> [(Name, Int, Int)] {
+  last = all.last() else return []
+  earlier = all[..all.size - 1]
+  start = earlier.sum(figure => figure.notes.size)
+  named_spans(earlier)
+    + if last.name is some(name) { [(name, start, start + last.notes.size)] } else { [] }
+}
+
+spec fn span_of(found: Match) -> (Name, Int, Int) {
+  (Name { rudiment: found.rudiment, lead: found.lead }, found.start, found.end)
+}
+
 fn loose(notes: [Note], from: Size, to: Size) -> List<Figure> {
   require from <= to <= notes.size
   claim result.flat_map(figure => figure.notes) == notes[from..to]
+  claim result.size == to - from
+  claim every i, figure in result {
+    figure.name is none and figure.notes.size == 1 and figure.opens_phrase == (from + i == 0)
+  }
 
   var figures = List<Figure>()
   for i in from..to {
@@ -27,26 +54,58 @@ fn loose(notes: [Note], from: Size, to: Size) -> List<Figure> {
   figures
 }
 
+fn named(phrase: [Note], found: Match) -> Figure {
+  proved require found.is_in(phrase, patterns)
+  claim result.is_well_named()
+
+  Figure {
+    notes: phrase[found.start..found.end],
+    name: Name { rudiment: found.rudiment, lead: found.lead },
+    opens_phrase: found.start == 0,
+  }
+}
+
 fn figures_in(phrase: [Note]) -> List<Figure> {
   claim result.flat_map(figure => figure.notes) == phrase
+  claim every figure in result { figure.is_well_named() }
+
+  // Every match that won is written, over its own notes, and no other name is.
+  claim named_spans(result) == recognize(phrase, patterns).map(span_of)
+  claim every i, figure in result { figure.opens_phrase == (i == 0) }
 
   var figures = List<Figure>(), next = 0
-  for found in recognize(phrase, patterns) {
-    figures.append(loose(phrase, next, found.start))
-    figures.push(Figure {
-      notes: phrase[found.start..found.end],
-      name: Name { rudiment: found.rudiment, lead: found.lead },
-      opens_phrase: found.start == 0,
-    })
+  winners = recognize(phrase, patterns)
+  for done, found in winners {
+    invariant next <= phrase.size and figures.flat_map(figure => figure.notes) == phrase[..next]
+    invariant figures.sum(figure => figure.notes.size) == next and figures.is_empty() == (next == 0)
+    invariant named_spans(figures) == winners[..done].map(span_of)
+    invariant every i, figure in figures { figure.opens_phrase == (i == 0) }
 
+    skipped = loose(phrase, next, found.start)
+    proof loose_notes_add_no_name(figures, skipped)
+    figures.append(skipped)
+    figures.push(named(phrase, found))
     next = found.end
   }
 
-  figures + loose(phrase, next, phrase.size)
+  left_over = loose(phrase, next, phrase.size)
+  proof loose_notes_add_no_name(figures, left_over)
+  figures + left_over
+}
+
+proof fn loose_notes_add_no_name(earlier: [Figure], added: [Figure]) {
+  require every figure in added { figure.name is none and figure.notes.size == 1 }
+
+  claim named_spans(earlier + added) == named_spans(earlier)
+  claim added.sum(figure => figure.notes.size) == added.size
+
+  if added.size > 0 { loose_notes_add_no_name(earlier, added[..added.size - 1]) }
 }
 
 pub fn figures(notes: [Note]) -> List<Figure> {
   claim result.flat_map(figure => figure.notes) == notes
+  claim every figure in result { figure.is_well_named() }
+  claim result == phrases(notes).flat_map(phrase => figures_in(phrase))
 
   var found = List<Figure>()
   for phrase in phrases(notes) { found.append(figures_in(phrase)) }
