@@ -93,10 +93,18 @@ fn follows_rest(notes: [Note], i: Size) -> Bool {
   every j in i - gaps_compared..i { 2 * gap >= 5 * (notes[j].at - notes[j - 1].at) }
 }
 
-// Where the notes after the last long gap begin. Nothing later can rename the ones before it.
+// A pause is a gap so long that it's a rest whatever came before it.
+pub fn follows_pause(notes: [Note], i: Size) -> Bool {
+  0 < i < notes.size and notes[i].at - notes[i - 1].at > longest_gap
+}
+
+// Where the notes after the last pause begin. Nothing later can rename the ones before it.
 pub fn last_pause(notes: [Note]) -> Size {
+  claim result == 0 or follows_pause(notes, result)
+  claim every i in result + 1..notes.size { not follows_pause(notes, i) }
+
   for i in reverse 1..notes.size {
-    if notes[i].at - notes[i - 1].at > longest_gap { return i }
+    if follows_pause(notes, i) { return i }
   }
 
   0
@@ -130,4 +138,67 @@ pub fn phrases(notes: [Note]) -> List<List<Note>> {
 
   if not phrase.is_empty() { found.push(phrase) }
   found
+}
+
+// The notes on each side of a pause can be divided into phrases separately.
+pub proof fn divides_at_pause(
+  notes: [Note],
+  pause: Size,
+  all: [List<Note>],
+  before: [List<Note>],
+  after: [List<Note>],
+) {
+  require 0 < pause < notes.size and gap_before(notes, pause) > longest_gap
+  require are_phrases(all, notes, notes.size)
+  require are_phrases(before, notes[..pause], pause)
+  require are_phrases(after, notes[pause..], notes.size - pause)
+
+  claim all == before + after
+
+  later_notes_move_no_rest(before, notes, pause, pause)
+  earlier_notes_move_no_rest(before, after, notes, pause, notes.size - pause)
+  divides_one_way(all, before + after, notes, notes.size)
+}
+
+proof fn later_notes_move_no_rest(parts: [List<Note>], notes: [Note], cut: Size, end: Int) {
+  require cut <= notes.size and are_phrases(parts, notes[..cut], end)
+
+  claim are_phrases(parts, notes, end)
+
+  if parts.last() is some(last) {
+    later_notes_move_no_rest(parts[..parts.size - 1], notes, cut, end - last.size)
+  }
+}
+
+// A gap just after a pause can't stand out from that pause, so it's a rest only if it's another.
+proof fn earlier_notes_move_no_rest(
+  before: [List<Note>],
+  after: [List<Note>],
+  notes: [Note],
+  pause: Size,
+  end: Int,
+) {
+  require 0 < pause < notes.size and gap_before(notes, pause) > longest_gap
+  require are_phrases(before, notes, pause) and are_phrases(after, notes[pause..], end)
+
+  claim are_phrases(before + after, notes, pause + end)
+
+  prove every i in pause..notes.size {
+    opens_phrase(notes, i) == opens_phrase(notes[pause..], i - pause)
+  }
+
+  if after.last() is some(last) {
+    earlier_notes_move_no_rest(before, after[..after.size - 1], notes, pause, end - last.size)
+  }
+}
+
+proof fn divides_one_way(parts: [List<Note>], others: [List<Note>], notes: [Note], end: Int) {
+  require are_phrases(parts, notes, end) and are_phrases(others, notes, end)
+
+  claim parts == others
+
+  if parts.last() is some(last) and others.last() is some(other) {
+    prove last.size == other.size
+    divides_one_way(parts[..parts.size - 1], others[..others.size - 1], notes, end - last.size)
+  }
 }

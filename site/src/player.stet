@@ -35,9 +35,13 @@ pub live is_demonstrating = @set_aside is not none
 // rewriting the sheet, and a stroke from renaming all that came before the last pause.
 live strokes = @played.strokes
 pub live written = notes.write(@strokes)
-live settled: List<notes.Note> = @written[..notes.last_pause(@written)]
-live settled_figures = score.figures(@settled)
-pub live figures = @settled_figures + score.figures(@written[@settled.size..])
+live before_pause: List<notes.Note> = @written[..notes.last_pause(@written)]
+live settled = score.Settled(@before_pause)
+pub live figures = @settled.figures_for(@written)
+
+// The sheet is never behind the strokes, and a stick is down just while something is holding it.
+tested claim @figures == score.figures(notes.write(@played.strokes))
+tested claim every hand in Hand.all { @played.is_held(hand) == @holders.has(hand) }
 
 pub live own_strokes = if @set_aside is some(own) { own.strokes } else { @strokes }
 

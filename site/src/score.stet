@@ -1,6 +1,6 @@
 // Groups the notes under their names, and breaks them into lines.
 import ./naming { Match, fits, recognize }
-import ./notes { Note, phrases }
+import ./notes { Note, are_phrases, divides_at_pause, follows_pause, phrases }
 import ./rudiments { Rudiment, patterns }
 import ./stroke { Hand }
 
@@ -102,14 +102,43 @@ proof fn loose_notes_add_no_name(earlier: [Figure], added: [Figure]) {
   if added.size > 0 { loose_notes_add_no_name(earlier, added[..added.size - 1]) }
 }
 
+// Whether the figures are those of each phrase in turn, so that none reaches across a rest.
+spec fn are_figures(all: [Figure], notes: [Note]) -> Bool {
+  phrases(notes) returns _ and all == phrases(notes).flat_map(phrase => figures_in(phrase))
+}
+
 pub fn figures(notes: [Note]) -> List<Figure> {
   claim result.flat_map(figure => figure.notes) == notes
   claim every figure in result { figure.is_well_named() }
-  claim result == phrases(notes).flat_map(phrase => figures_in(phrase))
+  claim are_figures(result, notes)
 
   var found = List<Figure>()
   for phrase in phrases(notes) { found.append(figures_in(phrase)) }
   found
+}
+
+// Some notes whose figures have been worked out already, so that they needn't be at every stroke.
+pub type Settled { notes: List<Note>, figures: List<Figure> }
+  claim are_figures(@figures, @notes)
+
+pub fn Settled.new(notes: [Note]) -> Settled { Settled { notes, figures: figures(notes) } }
+
+fn Settled.opens(self, all: [Note]) -> Bool {
+  follows_pause(all, @notes.size) and all[..@notes.size] == @notes
+}
+
+// The figures for all the notes, which is quick if they're the settled ones, a pause and some more.
+pub fn Settled.figures_for(self, all: [Note]) -> List<Figure> {
+  claim if figures(all) returns afresh { result == afresh }
+
+  if not @opens(all) { return figures(all) }
+  prove if phrases(all) returns _ and phrases(all[@notes.size..]) returns _ {
+    phrases(all) == phrases(@notes) + phrases(all[@notes.size..])
+  } by {
+    divides_at_pause(all, @notes.size, phrases(all), phrases(@notes), phrases(all[@notes.size..]))
+  }
+
+  @figures + figures(all[@notes.size..])
 }
 
 pub fn width_of(note: Note) -> Int {

@@ -45,4 +45,13 @@ test "the notes on each side of the last pause can be named separately" (
 
   pause = last_pause(all)
   expect figures(all[..pause]) + figures(all[pause..]) == figures(all)
+
+  // No proof would notice if the settled figures were never used, and a long sheet got slow.
+  expect Settled(all[..pause]).opens(all) == (pause > 0)
+}
+
+test "settled figures that are stale, or that no pause follows, are worked out again" {
+  all = played("R L R R") + played("L R L L", from: 5000)
+  settled = Settled(played(each("", "R L", "R L R R", "R L R L")))
+  expect as_text(settled.figures_for(all)) == "[Paradiddle: R L R R]\n[Paradiddle: L R L L]"
 }
