@@ -12,6 +12,17 @@ fn Match.overlaps(self, other: Match) -> Bool { @start < other.end and other.sta
 
 spec fn Match.outdoes(self, other: Match) -> Bool { @overlaps(other) and @size() >= other.size() }
 
+// The longer match comes first. Failing that a single stroke four gives way, and then the later
+// one.
+spec fn Match.outranks(self, other: Match) -> Bool {
+  if @size() != other.size() { return @size() > other.size() }
+  if (@rudiment == :single_four) != (other.rudiment == :single_four) {
+    return other.rudiment == :single_four
+  }
+
+  @start < other.start
+}
+
 // Whether the whole pattern is played from `start`.
 pub fn fits(notes: [Note], start: Size, pattern: Pattern, lead: Hand) -> Bool {
   start + pattern.steps.size <= notes.size
@@ -73,7 +84,7 @@ fn all_matches(notes: [Note], patterns: [Pattern]) -> List<Match> {
 fn longest_first(matches: [Match]) -> List<Match> {
   claim is_permutation(result, matches)
   claim every later in 0..result.size {
-    every earlier in 0..later { result[earlier].size() >= result[later].size() }
+    every earlier in 0..later { not result[later].outranks(result[earlier]) }
   }
 
   matches.sorted_by(it => (-it.size(), it.rudiment == :single_four, it.start))
@@ -94,15 +105,24 @@ pub fn recognize(notes: [Note], patterns: [Pattern]) -> List<Match> {
     any winner in result { winner.outdoes(candidate) }
   }
 
+  // Nor does it lose to one that it outranks, which settles the ties.
+  claim every candidate in candidates {
+    any winner in result {
+      winner.overlaps(candidate) and not candidate.outranks(winner)
+    }
+  }
+
   var winners = List<Match>()
   ranked = longest_first(all_matches(notes, patterns))
   for done, candidate in ranked {
     invariant every i in 0..done {
-      any winner in winners { winner.outdoes(ranked[i]) }
+      any winner in winners {
+        winner.overlaps(ranked[i]) and not ranked[i].outranks(winner)
+      }
     }
 
     invariant every winner in winners {
-      every i in done..ranked.size { winner.size() >= ranked[i].size() }
+      every i in done..ranked.size { not ranked[i].outranks(winner) }
     }
 
     place = winners.partition_point(winner => winner.end <= candidate.start)
