@@ -3,6 +3,8 @@ import ./notes { Note }
 import ./rudiments { Pattern, Rudiment }
 import ./stroke { Hand }
 
+part proofs/naming
+
 // The notes from `start` up to `end` spell this rudiment.
 pub data Match { rudiment: Rudiment, lead: Hand, start: Size, end: Size } where start < end
 
@@ -29,6 +31,14 @@ pub fn fits(notes: [Note], start: Size, pattern: Pattern, lead: Hand) -> Bool {
     and every i in 0..pattern.steps.size { pattern.steps[i].accepts(notes[start + i], lead) }
 }
 
+spec fn are_swapped(notes: [Note], swapped: [Note]) -> Bool {
+  swapped.size == notes.size and every i, note in notes {
+    swapped[i].hand != note.hand and swapped[i].mark == note.mark
+  }
+}
+
+spec fn Match.mirrored(self) -> Match { Match { ..self, lead: @lead.other() } }
+
 // Swapping the hands of what's played only changes which hand leads.
 pub proof fn either_hand_leads(
   notes: [Note],
@@ -37,10 +47,7 @@ pub proof fn either_hand_leads(
   pattern: Pattern,
   lead: Hand,
 ) {
-  require swapped.size == notes.size
-  require every i, note in notes {
-    swapped[i].hand != note.hand and swapped[i].mark == note.mark
-  }
+  require are_swapped(notes, swapped)
 
   claim fits(swapped, start, pattern, lead.other()) == fits(notes, start, pattern, lead)
 }
@@ -106,9 +113,9 @@ pub fn recognize(notes: [Note], patterns: [Pattern]) -> List<Match> {
   }
 
   // Nor does it lose to one that it outranks, which settles the ties.
-  claim every candidate in candidates {
-    any winner in result {
-      winner.overlaps(candidate) and not candidate.outranks(winner)
+  claim every found: Match {
+    if found.is_in(notes, patterns) {
+      any winner in result { winner.overlaps(found) and not found.outranks(winner) }
     }
   }
 
@@ -132,4 +139,23 @@ pub fn recognize(notes: [Note], patterns: [Pattern]) -> List<Match> {
   }
 
   winners
+}
+
+// Swapping the hands in a phrase gives the same names over the same notes, with the other lead.
+pub proof fn names_either_lead_alike(notes: [Note], swapped: [Note]) {
+  require are_swapped(notes, swapped)
+
+  claim recognize(swapped, rudiments.patterns)
+    == recognize(notes, rudiments.patterns).map(it => it.mirrored())
+
+  prove rudiments.has_no_twins
+  prove rudiments.are_distinct(rudiments.patterns)
+
+  winners_are_mirrored(
+    recognize(notes, rudiments.patterns),
+    notes,
+    recognize(swapped, rudiments.patterns),
+    swapped,
+    rudiments.patterns,
+  )
 }

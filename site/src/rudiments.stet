@@ -29,6 +29,25 @@ pub data Pattern { rudiment: Rudiment, steps: List<Step> } where steps.size > 0
 pub const patterns: List<Pattern> =
   Rudiment.all.map(rudiment => Pattern { rudiment, steps: read_steps(rudiment.sticking) })
 
+// No notes spell two of the rudiments, whichever hand leads. Otherwise the table's order would
+// decide between them.
+pub const has_no_twins: Bool = are_distinct(patterns)
+
+pub fn are_distinct(all: [Pattern]) -> Bool {
+  all.all(first => {
+    all.all(second => first == second or first.differs_from(second))
+  })
+}
+
+fn Pattern.differs_from(self, other: Pattern) -> Bool {
+  @steps.size != other.steps.size or any i in 0..@steps.size { @shape_at(i) != other.shape_at(i) }
+}
+
+// What a step asks of its note, in terms that don't depend on the lead.
+fn Pattern.shape_at(self, i: Size) -> (Bool, Bool, Bool) {
+  (@steps[i].hand == @steps[0].hand, @steps[i].mark == :grace, @steps[i].mark == :buzz)
+}
+
 pub fn read_steps(sticking: Str) -> List<Step> {
   sticking.words().list().map(word => read_step(word))
 }
