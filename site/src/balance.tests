@@ -171,6 +171,15 @@ test "a Swiss army triplet that limps isn't excused as a long last note" {
   expect rush_of(:left, strokes) == early
 }
 
+test "a triple roll's last note is excused from 1.7 times its gaps, if those are within a fifth" {
+  hand = each(Hand.all)
+  sticking = "RRRLLL".repeat(5)
+  expect rush_of(hand, tapped(sticking, [200, 200, 200, 200, 200, 340], hand)) is none
+  expect rush_of(hand, tapped(sticking, [200, 200, 200, 200, 200, 339], hand)) == 69
+  expect rush_of(hand, tapped(sticking, [160, 240, 200, 200, 200, 340], hand)) is none
+  expect rush_of(hand, tapped(sticking, [159, 241, 200, 200, 200, 340], hand)) == 70
+}
+
 test "a long last note neither hides a hand that rushes, nor adds to its blame" {
   hand = each(Hand.all)
   early = each(10, 20, 40, 60, 90)

@@ -124,6 +124,13 @@ pub spec fn are_phrases(parts: [List<Note>], notes: [Note], end: Int) -> Bool {
 pub fn phrases(notes: [Note]) -> List<List<Note>> {
   claim result.flat_map(phrase => phrase) == notes
   claim are_phrases(result, notes, notes.size)
+  claim every i, note in notes {
+    not opens_phrase(notes, i) or any phrase in result { phrase.first() == note }
+  }
+
+  claim every phrase in result {
+    any i, note in notes { opens_phrase(notes, i) and phrase.first() == note }
+  }
 
   var found = List<List<Note>>(), phrase = List<Note>()
   for i, note in notes {

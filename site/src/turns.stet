@@ -1,7 +1,7 @@
 // Decides which gaps say something about the hands. A turn is the strokes that one hand plays in a
 // row. Times are in milliseconds.
 import ./naming { fits }
-import ./notes { Note, phrases }
+import ./notes { Note, opens_phrase, phrases }
 import ./rudiments { Pattern, patterns }
 import ./stroke { Hand, Kind, Stroke }
 
@@ -101,10 +101,57 @@ pub proof fn favors_neither_hand(turns: [Turn], swapped: [Turn], i: Size) {
   claim swapped[i].lean() == -turns[i].lean()
 }
 
+// The first stroke of the turn that stroke `i` is in.
+spec fn turn_start(strokes: [Stroke], i: Int) -> Int {
+  require 0 <= i < strokes.size
+  claim 0 <= result <= i and (result == 0 or changes_hand(strokes, result))
+  claim every j in result..i { strokes[j].hand == strokes[i].hand }
+
+  if i == 0 or changes_hand(strokes, i) { i } else { turn_start(strokes, i - 1) }
+}
+
+spec fn changes_hand(strokes: [Stroke], i: Int) -> Bool {
+  0 < i < strokes.size and strokes[i].hand != strokes[i - 1].hand
+}
+
+// Whether a turn ends just before `end`, and has the other hand on both sides of it.
+pub spec fn ends_turn(strokes: [Stroke], end: Int) -> Bool {
+  changes_hand(strokes, end) and turn_start(strokes, end - 1) > 0
+}
+
+// Of the gaps on the two sides of that turn, the one before a stroke of this hand.
+pub spec fn gap_before(hand: Hand, strokes: [Stroke], end: Int) -> Int {
+  if not ends_turn(strokes, end) { return 0 }
+  i = if strokes[end].hand == hand { end } else { turn_start(strokes, end - 1) }
+  strokes[i].at - strokes[i - 1].at
+}
+
+spec fn is_measured(strokes: [Stroke], breaths: [Int], end: Int) -> Bool {
+  if not ends_turn(strokes, end) { return false }
+  previous = strokes[turn_start(strokes, end - 1) - 1]
+  last = strokes[end - 1]
+  (previous.kind is :single) == (last.kind is :single)
+    and (previous.kind is :buzz) == (last.kind is :buzz)
+    and every at in breaths { at <= previous.at or at > strokes[end].at }
+}
+
+spec fn measured_gaps(strokes: [Stroke], breaths: [Int], up_to: Int) -> [(Int, Int)] {
+  range_list(1, up_to)
+    .filter(end => is_measured(strokes, breaths, end))
+    .map(end => (gap_before(:left, strokes, end), gap_before(:right, strokes, end)))
+}
+
 // Every turn whose two gaps follow like strokes, and have no breath in or between them.
 pub fn measure(strokes: [Stroke], breaths: [Int]) -> List<Turn> {
+  claim result.map(turn => (turn.before_left, turn.before_right))
+    == measured_gaps(strokes, breaths, strokes.size)
+
   var turns = List<Turn>(), start = 0
   for end in 1..strokes.size {
+    invariant strokes.is_empty() or start == turn_start(strokes, end - 1)
+    invariant turns.map(turn => (turn.before_left, turn.before_right))
+      == measured_gaps(strokes, breaths, end)
+
     if strokes[end].hand == strokes[end - 1].hand { continue }
     if start > 0 and turn_between(strokes, start, end, breaths) is some(turn) { turns.push(turn) }
     start = end
@@ -114,6 +161,13 @@ pub fn measure(strokes: [Stroke], breaths: [Int]) -> List<Turn> {
 }
 
 fn turn_between(strokes: [Stroke], start: Size, end: Size, breaths: [Int]) -> Turn? {
+  proved require ends_turn(strokes, end) and start == turn_start(strokes, end - 1)
+  claim (result is not none) == is_measured(strokes, breaths, end)
+  claim if result is some(turn) {
+    turn.before_left == gap_before(:left, strokes, end)
+      and turn.before_right == gap_before(:right, strokes, end)
+  }
+
   if not are_alike(strokes[start - 1].kind, strokes[end - 1].kind) { return none }
   if breaths.any(at => strokes[start - 1].at < at <= strokes[end].at) { return none }
   before = strokes[start].at - strokes[start - 1].at
@@ -131,20 +185,49 @@ table are_alike(first: Kind, second: Kind) -> Bool {
   _             | _             => false
 }
 
+// Whether this is the first note after a triple stroke roll or a Swiss army triplet, but for any
+// grace notes.
+spec fn follows_two_turns(notes: [Note], i: Int) -> Bool {
+  any start in 0..notes.size {
+    any pattern in two_turn_patterns {
+      end = start + pattern.steps.size
+      (fits(notes, start, pattern, :right) or fits(notes, start, pattern, :left))
+        and end <= i <= notes.size
+        and every j in end..i { notes[j].mark == :grace }
+    }
+  }
+}
+
 // When each breath ends. A breath is a rest on the sheet, or a long last note that would pass for a
 // limp.
 pub fn breaths(notes: [Note]) -> List<Int> {
+  claim every i, note in notes { not opens_phrase(notes, i) or result.has(note.at) }
+  claim every at in result {
+    any i, note in notes {
+      note.at == at and (opens_phrase(notes, i) or follows_two_turns(notes, i))
+    }
+  }
+
   var ends = phrases(notes).map(phrase => phrase[0].at)
   for start in 0..notes.size {
     for pattern in two_turn_patterns {
-      if not Hand.all.any(lead => fits(notes, start, pattern, lead)) { continue }
-      end = start + pattern.steps.size
-      next = notes[end..].first_where(note => note.mark != :grace) else continue
-      if ends_long(notes[start..end], next.at) { ends.push(next.at) }
+      if after_long_note(notes, start, pattern) is some(next) { ends.push(notes[next].at) }
     }
   }
 
   ends
+}
+
+// If the pattern is played from `start` and its last note is long, this is the note that comes
+// next.
+fn after_long_note(notes: [Note], start: Size, pattern: Pattern) -> Size? {
+  proved require two_turn_patterns.has(pattern)
+  claim if result is some(next) { next < notes.size and follows_two_turns(notes, next) }
+
+  if not Hand.all.any(lead => fits(notes, start, pattern, lead)) { return none }
+  end = start + pattern.steps.size
+  next = end + try notes[end..].find_where(note => note.mark != :grace)
+  if ends_long(notes[start..end], notes[next].at) { next } else { none }
 }
 
 // Whether a rudiment's gaps are all within a fifth of their average, and its last note is 1.7 times
