@@ -2,7 +2,7 @@
 import ./bounce { full_height }
 import ./notes
 import ./stroke { Hand, Stroke }
-import ./turns
+import ./turns { earliness, ends_turn }
 
 pub const strokes_judged = 32
 
@@ -25,9 +25,22 @@ pub type Balance {
   strokes: List<Stroke>,
   has_plenty: Bool,
 }
+  // Each lead comes from a turn that was really played.
+  claim every lead in @leads {
+    any end in 1..@strokes.size {
+      ends_turn(@strokes, end) and lead == earliness(:left, @strokes, end)
+    }
+  }
 
 // A grace note is meant to be early, so it's left out, except as a stroke that its hand has played.
 pub fn Balance.new(all: [Stroke]) -> Balance {
+  spec last_32 = all[max(0, all.size - 32)..]
+  claim result.strokes == last_32.filter(stroke => not stroke.opens_flam)
+  claim result.has_plenty
+    == (last_32.count(it => it.hand == :left) >= 8 and last_32.count(it => it.hand == :right) >= 8)
+  spec heard = notes.write(all[max(0, all.size - 64)..])
+  claim result.leads == turns.leads(turns.measure(result.strokes, turns.breaths(heard)))
+
   counted = latest(all, strokes_judged)
   has_plenty = Hand.all.all(hand => counted.count(it => it.hand == hand) >= plenty_of_strokes)
   strokes = counted.filter(stroke => not stroke.opens_flam)
@@ -40,10 +53,33 @@ pub fn Balance.new(all: [Stroke]) -> Balance {
 fn latest(all: [Stroke], count: Size) -> [Stroke] { all[max(0, all.size - count)..] }
 
 pub fn Balance.left_lead(self) -> Int? {
+  claim if result is some(lead) {
+    @leads.size >= 4 and lead == @leads.sum() / @leads.size
+  } else {
+    @leads.size < 4
+  }
+
   if @leads.size < fewest_measurements { none } else { @leads.sum() / @leads.size }
 }
 
+// Whether the hand is at least 8 ms early, on average over the judged turns.
+spec fn Balance.is_early(self, hand: Hand) -> Bool {
+  (if hand == :left { @leads.sum() } else { -@leads.sum() }) >= 8 * @leads.size
+}
+
 pub fn Balance.rushing(self) -> Verdict {
+  claim match result {
+    :unknown => @leads.size < 4 and not @has_plenty
+    :incomparable => @leads.size < 4 and @has_plenty
+    :even => @leads.size >= 4 and not @is_early(:left) and not @is_early(:right)
+    :blames(hand) => @leads.size >= 4 and @is_early(hand)
+  }
+
+  // A hand that never came early is never blamed, whichever turns are judged.
+  claim if result is :blames(hand) {
+    any end in 1..@strokes.size { earliness(hand, @strokes, end) >= 8 }
+  }
+
   lead = @left_lead() else return if @has_plenty { :incomparable } else { :unknown }
   if lead.abs() < noticeable_lead {
     :even
@@ -52,19 +88,77 @@ pub fn Balance.rushing(self) -> Verdict {
   }
 }
 
+// A hand that's equally early at every turn is named, and told by just how much.
+pub proof fn names_a_steady_rush(balance: Balance, hand: Hand, early: Int) {
+  require early >= 8 and balance.leads.size >= 4
+  require every end in 1..balance.strokes.size {
+    if ends_turn(balance.strokes, end) { earliness(hand, balance.strokes, end) == early }
+  }
+
+  claim if balance.rushing() returns verdict { verdict == :blames(hand) }
+  claim if balance.left_lead() returns some(lead) { lead.abs() == early }
+}
+
+spec fn Balance.played_by(self, hand: Hand) -> [Stroke] {
+  @strokes.filter(stroke => stroke.hand == hand)
+}
+
+spec fn Balance.percent(self, hand: Hand) -> Int { percent_of(@played_by(hand)) }
+
+spec fn percent_of(strokes: [Stroke]) -> Int {
+  if strokes.is_empty() { return 0 }
+  100 * strokes.sum(stroke => stroke.drop) / (strokes.size * full_height)
+}
+
 // The average height that a hand's strokes fell from, as a percentage of the highest.
 pub fn Balance.strength(self, hand: Hand) -> Int? {
+  claim (result is none) == @played_by(hand).is_empty()
+  claim if result is some(percent) { percent == @percent(hand) and 0 <= percent <= 100 }
+
   own = @strokes.filter(stroke => stroke.hand == hand)
   if own.is_empty() { return none }
   100 * own.sum(stroke => stroke.drop) / (own.size * full_height)
 }
 
 pub fn Balance.weakness(self) -> Verdict {
+  spec has_enough = @played_by(:left).size >= 4 and @played_by(:right).size >= 4
+  claim match result {
+    :unknown => not has_enough
+    :incomparable => false
+    :even => has_enough and (@percent(:left) - @percent(:right)).abs() < 8
+    :blames(hand) => has_enough and @percent(hand) + 8 <= @percent(hand.other())
+  }
+
+  // A hand that never landed softer than the other is never blamed.
+  claim if result is :blames(hand) {
+    any weak in @played_by(hand) {
+      any strong in @played_by(hand.other()) { weak.drop < strong.drop }
+    }
+  }
+
   if Hand.all.any(hand => @strokes.count(stroke => stroke.hand == hand) < fewest_measurements) {
     return :unknown
   }
 
   (some(left), some(right)) = (@strength(:left), @strength(:right)) else return :unknown
   if (left - right).abs() < noticeable_percent { return :even }
-  :blames(if left < right { :left } else { :right })
+  weaker: Hand = if left < right { :left } else { :right }
+  proof lower_average_has_a_softer_stroke(@played_by(weaker), @played_by(weaker.other()))
+  :blames(weaker)
+}
+
+proof fn lower_average_has_a_softer_stroke(weak: [Stroke], strong: [Stroke]) {
+  require weak.size > 0 and strong.size > 0 and percent_of(weak) < percent_of(strong)
+
+  claim any softer in weak {
+    any harder in strong { softer.drop < harder.drop }
+  }
+
+  if weak.min_by(stroke => stroke.drop) is some(softest)
+      and every stroke in strong { stroke.drop <= softest.drop } {
+    sum_bounds(weak, stroke => stroke.drop, softest.drop, full_height)
+    sum_bounds(strong, stroke => stroke.drop, 0, softest.drop)
+    prove percent_of(weak) >= softest.drop / 100
+    prove percent_of(strong) <= softest.drop / 100
+  }
 }

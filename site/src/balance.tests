@@ -256,3 +256,24 @@ test "the weaker hand is found, and forgiven once it has played well for a while
   expect early.strength(:left) == 60 and early.strength(:right) == 100
   expect Balance(strokes).strength(:left) == 100 and Balance(strokes).weakness() == :even
 }
+
+test "a hand is weak from eight points below the other" {
+  hand = each(Hand.all)
+  (drop, verdict) = each((9300, Verdict.even), (9200, Verdict.blames(hand)))
+  var strokes = played("RLRLRLRL")
+  for edit stroke in strokes {
+    if stroke.hand == hand { stroke.drop = drop }
+  }
+
+  expect Balance(strokes).weakness() == verdict
+}
+
+test "on a long sheet, looking back 64 strokes finds the same rests as the sheet shows" (
+  rhythm: [(Hand, u8); 7],
+) {
+  sticking = rhythm.map(((hand, _)) => hand.letter).join("").repeat(12)
+  gaps = rhythm.map(((_, gap)) => [150, 150, 160, 170, 180, 450][gap % 6])
+  strokes = tapped(sticking, gaps, :left)
+  breaths = turns.breaths(notes.write(strokes))
+  expect Balance(strokes).leads == turns.leads(turns.measure(strokes[strokes.size - 32..], breaths))
+}

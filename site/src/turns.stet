@@ -126,6 +126,11 @@ pub spec fn gap_before(hand: Hand, strokes: [Stroke], end: Int) -> Int {
   strokes[i].at - strokes[i - 1].at
 }
 
+// Half of what the gap before the hand falls short of the gap before the other, at that turn.
+pub spec fn earliness(hand: Hand, strokes: [Stroke], end: Int) -> Int {
+  (gap_before(hand.other(), strokes, end) - gap_before(hand, strokes, end)) / 2
+}
+
 spec fn is_measured(strokes: [Stroke], breaths: [Int], end: Int) -> Bool {
   if not ends_turn(strokes, end) { return false }
   previous = strokes[turn_start(strokes, end - 1) - 1]
