@@ -25,5 +25,8 @@ pub fn Keys.key_for(self, hand: Hand) -> Key {
 }
 
 pub fn Keys.hand_on(self, code: Str) -> Hand? {
+  claim (result == Hand.left) == (code == @left.code)
+  claim (result == Hand.right) == (code == @right.code)
+
   Hand.all.first_where(hand => @key_for(hand).code == code)
 }

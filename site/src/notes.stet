@@ -22,6 +22,8 @@ pub data Note {
 
 // The note as a drummer would type it, such as "R", "l" for a grace note, or "Rz" for a buzz.
 pub fn Note.sticking(self) -> Text {
+  claim if @hand == :left { result is "L" | "l" | "Lz" } else { result is "R" | "r" | "Rz" }
+
   match @mark {
     :tap | :bounce => @hand.letter
     :grace => @hand.letter.lower_ascii()
@@ -51,7 +53,13 @@ fn notes_of(stroke: Stroke) -> List<Note> {
 pub fn write(strokes: [Stroke]) -> List<Note> {
   claim is_permutation(result, strokes.flat_map(notes_of))
   claim every i in 1..result.size { result[i - 1].at <= result[i].at }
+  claim every hand: Hand {
+    result.count(note => note.hand == hand and note.mark != :bounce)
+      == strokes.count(stroke => stroke.hand == hand)
+  }
 
+  proof credits_each_hand(strokes, :left)
+  proof credits_each_hand(strokes, :right)
   strokes.flat_map(notes_of).sorted_by(note => note.at)
 }
 

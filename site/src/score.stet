@@ -153,8 +153,15 @@ pub fn Figure.width(self) -> Int {
 pub fn lines(all: [Figure], width: Int) -> List<List<Figure>> {
   claim result.flat_map(line => line) == all
 
+  // Notes that ran off the paper would be lost to the reader.
+  claim every line in result {
+    line.size == 1 or (line.size > 1 and line.sum(figure => figure.width()) <= width)
+  }
+
   var found = List<List<Figure>>(), line = List<Figure>(), used = 0
   for figure in all {
+    invariant used == line.sum(it => it.width()) and (line.size <= 1 or used <= width)
+
     if used + figure.width() > width and not line.is_empty() {
       found.push(replace(edit line, []))
       used = 0
@@ -185,6 +192,18 @@ pub fn as_text(all: [Figure]) -> Text {
 
 // The last rudiment that was named, and how many times running it was played.
 pub fn latest_run(all: [Figure]) -> (Name, Int)? {
+  claim match result {
+    none => every figure in all { figure.name is none }
+    some((name, times)) => any last in 0..all.size {
+      first = last + 1 - times
+      all[last].name == name
+        and (every i in last + 1..all.size { all[i].name is none })
+        and 0 <= first <= last
+        and (every i in first..last { all[i].name?.rudiment == name.rudiment })
+        and (first == 0 or all[first - 1].name?.rudiment != name.rudiment)
+    }
+  }
+
   last = try all.find_last_where(figure => figure.name is not none)
   name = try all[last].name
   before = all[..last].find_last_where(figure => figure.name?.rudiment != name.rudiment)
