@@ -47,3 +47,12 @@ test "Stop gives the student's sheet back, with the stroke that they were holdin
   wait(10s)
   expect letters(tab) == "L"
 }
+
+test "changing the bounce ends a demonstration that was timed for the old one" {
+  tab = open_page()
+  play(tab, "L")
+  tab.click("Hear the Double stroke roll")
+  wait(1s)
+  tab.type("Bounce", "260")
+  expect letters(tab) == "L"
+}

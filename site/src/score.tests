@@ -10,6 +10,10 @@ fn played(sticking: Str, from: Int = 0) -> List<Note> {
   })
 }
 
+fn swapped(notes: [Note]) -> List<Note> {
+  notes.map(note => Note { ..note, hand: note.hand.other() })
+}
+
 test "a rudiment's notes are grouped, and the others stand alone" {
   found = figures(played("L L L R L L Rz"))
   expect found.map(figure => figure.notes.size) == [1, 1, 4, 1]
@@ -54,4 +58,25 @@ test "settled figures that are stale, or that no pause follows, are worked out a
   all = played("R L R R") + played("L R L L", from: 5000)
   settled = Settled(played(each("", "R L", "R L R R", "R L R L")))
   expect as_text(settled.figures_for(all)) == "[Paradiddle: R L R R]\n[Paradiddle: L R L L]"
+}
+
+test "the copied text has every note, named or not, and a line for each phrase" {
+  all = played("L L L R L L Rz") + played("L", from: 5000) + played("r L", from: 9000)
+  expect as_text(figures(all)) == "L L [Paradiddle: L R L L] Rz\nL\n[Flam: r L]"
+}
+
+test "swapping the hands on a whole sheet only swaps its letters and leads" (
+  playing: [(Hand, u8); 24],
+) {
+  var usual = List<Note>(), at = 0
+  for (hand, choice) in playing {
+    at += if choice % 11 == 10 { 600 } else { 150 }
+    usual.push(Note { hand, at, mark: if choice % 7 == 6 { :grace } else { :tap } })
+  }
+
+  expect figures(swapped(usual)) == figures(usual).map(figure => Figure {
+    ..figure,
+    notes: swapped(figure.notes),
+    name: figure.name.map(name => Name { ..name, lead: name.lead.other() }),
+  })
 }

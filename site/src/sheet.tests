@@ -139,3 +139,27 @@ test "at any width, there's one barline at each rest and none elsewhere" {
     expect barred_letters(tab) == phrases.join("|")
   }
 }
+
+test "the longest rudiment fits on the narrowest paper" {
+  set_time_limit(3m)
+  tab = open_page()
+  tab.resize(320, 800)
+  play(tab, "RLRLRLRR")
+  (paper, box) = (tab.bounding_box(css(".staff")), tab.bounding_box(css(".box")))
+  expect paper.x < box.x and box.x + box.width < paper.x + paper.width
+}
+
+test "a double has a slur, a buzz has a z, and a grace note has a flag" {
+  tab = open_page()
+  hold(tab, "j", 200ms)
+  hold(tab, "f", 400ms)
+  hold(tab, "j", 30ms)
+  hold(tab, "f", 80ms)
+  expect letters(tab) == "R R Lz r L"
+  expect tab.texts(css(".note.hand-left .letter")) == ["Lz", "L"]
+  for mark in ["bounce", "buzz", "grace"] {
+    expect tab.count(css(".note.{mark} .head + path")) == 1
+  }
+
+  expect tab.count(css(".note.tap .head + path")) == 0 and tab.count(css(".buzz .press")) == 1
+}

@@ -3,9 +3,9 @@ import ./helpers { hold, letters, open_page, play }
 
 with test_tabs
 
-// How many degrees the right stick is drawn above the head.
-fn right_angle(tab: BrowserTab) -> F64 {
-  transform = tab.attribute(css(".hand-right .stick"), "transform") else panic("no stick")
+// How many degrees a stick is drawn above the head.
+fn angle(tab: BrowserTab, hand: Str) -> F64 {
+  transform = tab.attribute(css(".hand-{hand} .stick"), "transform") else panic("no stick")
   transform.replace("rotate(", "").cut(' ').0.to_float() else panic("no angle")
 }
 
@@ -23,19 +23,20 @@ test "a pad follows its key from a single through a double to a buzz" {
 }
 
 test "a held stick is drawn hopping lower until it rests, and rises when it's let go" {
+  (key, hand, other) = each(("j", "right", "left"), ("f", "left", "right"))
   tab = open_tab("/")
-  expect right_angle(tab) == 17.0
-  tab.key_down("j")
-  expect right_angle(tab) == 0.0
+  expect angle(tab, hand) == 17.0
+  tab.key_down(key)
+  expect angle(tab, hand) == 0.0 and angle(tab, other) == 17.0
   wait(88ms)
-  expect right_angle(tab).is_near(17.0 * 0.55, 0.2)
+  expect angle(tab, hand).is_near(17.0 * 0.55, 0.2)
   wait(152ms)
-  expect right_angle(tab).is_near(17.0 * 0.55 * 0.75, 0.2)
+  expect angle(tab, hand).is_near(17.0 * 0.55 * 0.75, 0.2)
   wait(5s)
-  expect right_angle(tab) == 0.0
-  tab.key_up("j")
+  expect angle(tab, hand) == 0.0 and angle(tab, other) == 17.0
+  tab.key_up(key)
   wait(500ms)
-  expect right_angle(tab) == 17.0
+  expect angle(tab, hand) == 17.0
 }
 
 test "a tap stays a single after its key is up" {
@@ -95,6 +96,18 @@ test "a click plays the hand on that side of the drum, and may end anywhere" {
   tab.pointer_up()
   wait(1s)
   expect letters(tab) == "L L"
+}
+
+test "the drum's two halves meet in the middle" {
+  tab = open_page()
+  for x in [395.0, 405.0] {
+    tab.point_at(css(".drum"), x, 146.0)
+    tab.pointer_down()
+    wait(80ms)
+    tab.pointer_up()
+  }
+
+  expect letters(tab) == "L R"
 }
 
 test "two fingers hold the two pads, and an interrupted touch lets go" {
