@@ -2,6 +2,8 @@
 import ./bounce { Height, full_height }
 import ./stroke { Hand, Spot, Stroke }
 
+part proofs/notes
+
 // These are in milliseconds. A gap between the two is a rest only if it stands out.
 const shortest_rest = 400
 const longest_gap = 1500
@@ -132,6 +134,8 @@ pub spec fn are_phrases(parts: [List<Note>], notes: [Note], end: Int) -> Bool {
 pub fn phrases(notes: [Note]) -> List<List<Note>> {
   claim result.flat_map(phrase => phrase) == notes
   claim are_phrases(result, notes, notes.size)
+
+  // Timing finds the rests by the phrases' first notes.
   claim every i, note in notes {
     not opens_phrase(notes, i) or any phrase in result { phrase.first() == note }
   }
@@ -173,47 +177,4 @@ pub proof fn divides_at_pause(
   later_notes_move_no_rest(before, notes, pause, pause)
   earlier_notes_move_no_rest(before, after, notes, pause, notes.size - pause)
   divides_one_way(all, before + after, notes, notes.size)
-}
-
-proof fn later_notes_move_no_rest(parts: [List<Note>], notes: [Note], cut: Size, end: Int) {
-  require cut <= notes.size and are_phrases(parts, notes[..cut], end)
-
-  claim are_phrases(parts, notes, end)
-
-  if parts.last() is some(last) {
-    later_notes_move_no_rest(parts[..parts.size - 1], notes, cut, end - last.size)
-  }
-}
-
-// A gap just after a pause can't stand out from that pause, so it's a rest only if it's another.
-proof fn earlier_notes_move_no_rest(
-  before: [List<Note>],
-  after: [List<Note>],
-  notes: [Note],
-  pause: Size,
-  end: Int,
-) {
-  require 0 < pause < notes.size and gap_before(notes, pause) > longest_gap
-  require are_phrases(before, notes, pause) and are_phrases(after, notes[pause..], end)
-
-  claim are_phrases(before + after, notes, pause + end)
-
-  prove every i in pause..notes.size {
-    opens_phrase(notes, i) == opens_phrase(notes[pause..], i - pause)
-  }
-
-  if after.last() is some(last) {
-    earlier_notes_move_no_rest(before, after[..after.size - 1], notes, pause, end - last.size)
-  }
-}
-
-proof fn divides_one_way(parts: [List<Note>], others: [List<Note>], notes: [Note], end: Int) {
-  require are_phrases(parts, notes, end) and are_phrases(others, notes, end)
-
-  claim parts == others
-
-  if parts.last() is some(last) and others.last() is some(other) {
-    prove last.size == other.size
-    divides_one_way(parts[..parts.size - 1], others[..others.size - 1], notes, end - last.size)
-  }
 }

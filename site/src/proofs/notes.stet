@@ -1,0 +1,45 @@
+// The steps by which divides_at_pause is proved.
+part of notes
+
+proof fn later_notes_move_no_rest(parts: [List<Note>], notes: [Note], cut: Size, end: Int) {
+  require cut <= notes.size and are_phrases(parts, notes[..cut], end)
+
+  claim are_phrases(parts, notes, end)
+
+  if parts.last() is some(last) {
+    later_notes_move_no_rest(parts[..parts.size - 1], notes, cut, end - last.size)
+  }
+}
+
+// A gap just after a pause can't stand out from that pause, so it's a rest only if it's another.
+proof fn earlier_notes_move_no_rest(
+  before: [List<Note>],
+  after: [List<Note>],
+  notes: [Note],
+  pause: Size,
+  end: Int,
+) {
+  require 0 < pause < notes.size and gap_before(notes, pause) > longest_gap
+  require are_phrases(before, notes, pause) and are_phrases(after, notes[pause..], end)
+
+  claim are_phrases(before + after, notes, pause + end)
+
+  prove every i in pause..notes.size {
+    opens_phrase(notes, i) == opens_phrase(notes[pause..], i - pause)
+  }
+
+  if after.last() is some(last) {
+    earlier_notes_move_no_rest(before, after[..after.size - 1], notes, pause, end - last.size)
+  }
+}
+
+proof fn divides_one_way(parts: [List<Note>], others: [List<Note>], notes: [Note], end: Int) {
+  require are_phrases(parts, notes, end) and are_phrases(others, notes, end)
+
+  claim parts == others
+
+  if parts.last() is some(last) and others.last() is some(other) {
+    prove last.size == other.size
+    divides_one_way(parts[..parts.size - 1], others[..others.size - 1], notes, end - last.size)
+  }
+}
