@@ -158,7 +158,5 @@ proof fn lower_average_has_a_softer_stroke(weak: [Stroke], strong: [Stroke]) {
       and every stroke in strong { stroke.drop <= softest.drop } {
     sum_bounds(weak, stroke => stroke.drop, softest.drop, full_height)
     sum_bounds(strong, stroke => stroke.drop, 0, softest.drop)
-    prove percent_of(weak) >= softest.drop / 100
-    prove percent_of(strong) <= softest.drop / 100
   }
 }

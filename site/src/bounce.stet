@@ -72,6 +72,8 @@ pub fn bounces(drop: Height, rebound: Rebound) -> List<Bounce> {
     }
 
     invariant if found.size <= 1 { flight == rebound and height >= drop / 2 }
+
+    // Even the weakest stroke is still high enough to land a third time.
     invariant if found.size == 2 { flight == 9 * rebound / 10 and height >= drop / 8 }
     invariant if found.size >= 1 { found[0].flight == rebound }
     invariant if found.size >= 2 { found[1].flight == 9 * rebound / 10 }

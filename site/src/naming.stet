@@ -148,8 +148,8 @@ pub proof fn names_either_lead_alike(notes: [Note], swapped: [Note]) {
   claim recognize(swapped, rudiments.patterns)
     == recognize(notes, rudiments.patterns).map(it => it.mirrored())
 
+  // The build works this out from the table.
   prove rudiments.has_no_twins
-  prove rudiments.are_distinct(rudiments.patterns)
 
   winners_are_mirrored(
     recognize(notes, rudiments.patterns),

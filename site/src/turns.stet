@@ -55,6 +55,9 @@ pub fn leads(turns: [Turn]) -> List<Int> {
   // This carries the rules below over to what the student is shown.
   claim result
     == range_list(0, turns.size).filter(i => is_judged(turns, i)).map(i => turns[i].lean() / 2)
+  claim every lead in result {
+    any turn in turns { lead == (turn.before_right - turn.before_left) / 2 }
+  }
 
   var found = List<Int>()
   for i, turn in turns {
@@ -120,7 +123,7 @@ pub spec fn ends_turn(strokes: [Stroke], end: Int) -> Bool {
 }
 
 // Of the gaps on the two sides of that turn, the one before a stroke of this hand.
-pub spec fn gap_before(hand: Hand, strokes: [Stroke], end: Int) -> Int {
+spec fn gap_before(hand: Hand, strokes: [Stroke], end: Int) -> Int {
   if not ends_turn(strokes, end) { return 0 }
   i = if strokes[end].hand == hand { end } else { turn_start(strokes, end - 1) }
   strokes[i].at - strokes[i - 1].at
@@ -150,6 +153,12 @@ spec fn measured_gaps(strokes: [Stroke], breaths: [Int], up_to: Int) -> [(Int, I
 pub fn measure(strokes: [Stroke], breaths: [Int]) -> List<Turn> {
   claim result.map(turn => (turn.before_left, turn.before_right))
     == measured_gaps(strokes, breaths, strokes.size)
+  claim every turn in result {
+    any end in 1..strokes.size {
+      ends_turn(strokes, end)
+        and (turn.before_right - turn.before_left) / 2 == earliness(:left, strokes, end)
+    }
+  }
 
   var turns = List<Turn>(), start = 0
   for end in 1..strokes.size {
@@ -190,8 +199,8 @@ table are_alike(first: Kind, second: Kind) -> Bool {
   _             | _             => false
 }
 
-// Whether this is the first note after a triple stroke roll or a Swiss army triplet, but for any
-// grace notes.
+// Whether a triple stroke roll or a Swiss army triplet comes before this note, with nothing but
+// grace notes between them.
 spec fn follows_two_turns(notes: [Note], i: Int) -> Bool {
   any start in 0..notes.size {
     any pattern in two_turn_patterns {

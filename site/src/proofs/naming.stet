@@ -76,6 +76,7 @@ proof fn winners_are_mirrored(
   }
 
   prove every other in others { winners.has(other.mirrored()) } by {
+    // The same argument runs the other way.
     winner_is_mirrored(other, others, swapped, winners, notes, patterns)
   }
 

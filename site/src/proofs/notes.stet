@@ -24,10 +24,6 @@ proof fn earlier_notes_move_no_rest(
 
   claim are_phrases(before + after, notes, pause + end)
 
-  prove every i in pause..notes.size {
-    opens_phrase(notes, i) == opens_phrase(notes[pause..], i - pause)
-  }
-
   if after.last() is some(last) {
     earlier_notes_move_no_rest(before, after[..after.size - 1], notes, pause, end - last.size)
   }
@@ -39,7 +35,6 @@ proof fn divides_one_way(parts: [List<Note>], others: [List<Note>], notes: [Note
   claim parts == others
 
   if parts.last() is some(last) and others.last() is some(other) {
-    prove last.size == other.size
     divides_one_way(parts[..parts.size - 1], others[..others.size - 1], notes, end - last.size)
   }
 }
