@@ -12,7 +12,7 @@ It's written in Stet, whose pages are experimental. It has only been tried in Ch
 ## Playing
 
 - **F** is the left hand and **J** is the right, until you choose others with Keys. You can also click or touch the pads, or either half of the drum.
-- **Tap** for a single stroke, **press** for 160 ms for a double, and **hold** past about 300 ms for a buzz. The Bounce slider changes those times. Both keys within 45 ms make a flam.
+- **Tap** for a single stroke, **press** for 160 ms for a double, and **hold** past about 300 ms for a buzz. The Bounce slider changes those times. Both keys within 45 ms make a flam, even if the first is already up.
 - **Point** at the drum to move the sticks from the center to the rim. They go back to the center when the mouse leaves. The slider under the drum moves them too.
 - Each rudiment's button demonstrates it from both hands. Your own sheet comes back afterward, or as soon as you play.
 
@@ -35,7 +35,7 @@ A short-then-long limp that repeats turn after turn is judged however lopsided i
 These aren't judged, and so blame neither hand:
 
 - A rest, which is any gap with a barline in it. Nor is a gap before a rest compared with one after it.
-- A flam's grace note. The gaps run to and from the main note.
+- A flam's grace note. The gaps run to and from the main note. Strength leaves it out too, and both do even if it's held until it's written as a double or a buzz.
 - A hesitation, the long last note of a rudiment or a sudden change of speed, if it makes a gap at least 1.7 times its neighbor, after allowing for any limp in the turns around it. A milder one goes into the average, like any other wobble.
 - A lone stroke that's so early or late that its gaps are as unequal as that.
 - Two gaps that follow different kinds of stroke, such as a tap and a bounced double.
@@ -46,23 +46,61 @@ A verdict takes four judged turns. Until then Timing asks for a few more strokes
 
 ## The rules that it keeps
 
-**Every stroke appears once in the written sticking, with the correct hand.** It's proved that a press adds exactly one stroke of its hand, and that no press, hold or release removes a stroke or changes its hand (session.stet). It's proved that each stroke becomes one note of that hand, or two for a double (notes.stet), and that dividing the notes into phrases, rudiments and lines loses, repeats and reorders none (notes.stet, score.stet). Turning keys and touches into presses, joining those steps, and drawing the letters are only tested.
+The proofs run from a press and its time to the figures, heights and verdicts that the views are given. Turning keys and touches into presses, passing each result to the next step, and all of the drawing are only tested. A proof says nothing about a call that panics, as one would if a time overflowed. Indexes and sums that aren't proved safe are checked at run time.
 
-**A pattern is recognized from either leading hand, and the longest complete match wins.** It's proved that every complete match in a phrase is found, that swapping the hands only swaps the lead, that no note gets two names, and that a match only loses to an overlapping one that's at least as long (naming.stet). Which note satisfies a step of a pattern, how ties are broken, where phrases end, and putting each name over its notes are only tested.
+**Every stroke appears once in the written sticking, with the correct hand.**
 
-**An undriven stick's bounces always get lower.** It's proved that each bounce peaks below the height that it fell from and below every earlier bounce, and never goes above its peak (bounce.stet). That the drawn stick follows those bounces is only tested. Once you let go of the key, the hand is lifting the stick again.
+- Proved: each chosen key belongs to its own hand (keys.stet). A press adds exactly one stroke of its hand. No press, hold or release removes a stroke or changes its hand, and a hold or a release changes only the kind of the stroke under that key (session.stet).
+- Proved: each stroke becomes one note with that hand's letter, or two for a double, in order of time (notes.stet). Dividing the notes into phrases, rudiments and lines loses, repeats and reorders none, and only a lone figure can be wider than its line (notes.stet, score.stet).
+- Only tested: that a figure is drawn within its width, and that the longest fits the narrowest paper. After each event of a page test, the sheet is also compared with the strokes (player.stet).
 
-**A hand that's named for rushing in a steady roll stays named as it gets earlier,** until its strokes become flams or rests. A steady roll is one that would be even but for that hand. It's proved that every turn of an exactly repeating limp is judged, and that bringing a hand earlier doesn't change which turns are taken for hesitations or stumbles, and leans each one further its way (turns.stet). Measuring the turns, leaving out rests and the long last notes of those two rudiments, and averaging are only tested.
+**A quick press is a single, a longer one a double, and a hold a buzz.**
 
-**Swapping the hands only swaps which is named.** It's proved that the same turns are judged, and that each leans the other way (turns.stet). Measuring and averaging them are only tested.
+- Proved: a press is a double from the Bounce setting on, and a buzz from 1.9 times that, however strong it is (stroke.stet, session.stet). If the other hand's last stroke is within 45 ms, the earlier of the two opens a flam, and nothing else does (session.stet). Each gets its own mark (notes.stet).
 
-**At any width, the sheet has one barline for each rest,** and none before the first note. That's only tested.
+**A pattern is recognized from either leading hand, and the longest complete match wins.**
 
-Everything else is only tested: the times that divide singles, doubles and buzzes, the rest of the verdicts on the hands, the pointer, the demonstrations and the settings. Tests check the synthesized samples and what the page asks the speaker to play, but none listens to the browser's output.
+- Proved: a note satisfies a step just if it has that step's hand and mark, with a bounce counting as a tap (rudiments.stet). Every complete match in a phrase is found, and no note gets two names. A match only loses to an overlapping one that's at least as long, and ties go as described above (naming.stet).
+- Proved: swapping the hands in a phrase gives the same names over the same notes, with the other lead. No notes spell two rudiments at once (naming.stet).
+- Proved: each name stands over just the notes that spell it, and every match that won is written. Reusing the figures from before the last pause gives the same sheet as naming it all afresh. The coach's pattern is the last one named, with the length of its run (score.stet).
+- Only tested: that the sixteen stickings are the standard ones, and are read correctly from their table.
+
+**Phrases end just at the rests, and at any width the sheet has one barline for each,** with none before the first note.
+
+- Proved: every phrase but the first follows a rest, as described above, and none has a rest inside it (notes.stet). No figure reaches outside its phrase, and just the first of each is marked as opening it (score.stet).
+- Only tested: drawing a barline at each of those marks but the first.
+
+**An undriven stick's bounces always get lower.**
+
+- Proved: each bounce peaks below the height that it fell from, and below every earlier bounce (bounce.stet). The height that a held stick is drawn at follows those bounces, is never again as high as it fell from, and ends on the head. Once you let go, the hand lifts it from where it was (stick.stet, session.stet).
+- Only tested: turning that height into an angle, and that rounding to whole milliseconds never makes two of the tiniest hops equally high.
+
+**The hand that's named for rushing is the early one.**
+
+- Proved: the turns that are measured are just those of the last 32 strokes, without grace notes, whose two gaps follow like strokes and have no rest or excused last note in or between them. Each gap goes to the hand that ends it. Only a triple stroke roll or a Swiss army triplet gets that excuse (turns.stet, balance.stet).
+- Proved: a hand is named just if at least four turns are judged, and it averages at least 8 ms early over them. So a hand that was never that early is never named. With fewer turns, Timing asks for more strokes or says that it can't compare, as described above (balance.stet).
+- Only tested: which last notes are long enough to excuse, and which turns are taken for hesitations, stumbles or changes of speed. Timing looks for rests in the last 64 strokes, and that it finds the same ones as the whole sheet is only tested too.
+
+**A hand that's named for rushing in a steady roll stays named as it gets earlier,** until its strokes become flams or rests. A steady roll is one that would be even but for that hand.
+
+- Proved: every measured turn of an exactly repeating limp is judged. Bringing a hand earlier doesn't change which of the measured turns are judged, and leans each one further its way (turns.stet). Given four judged turns, a hand that's equally early at every turn, by 8 ms or more, is named with just that amount (balance.stet).
+- Only tested: that such a roll never gets the excuse of a long last note.
+
+**Swapping the hands only swaps which is named.**
+
+- Proved: of the measured turns the same ones are judged, and each leans the other way (turns.stet). The rules above for measuring and naming are the same for both hands.
+- Only tested: that the same last notes are excused, and so the rule as a whole.
+
+**The hand that's named for landing weakly is the weak one.**
+
+- Proved: a hand's strength is the average height that its strokes fell from, among the last 32 and without grace notes. It's named just if each hand has four of those, and it's at least 8 points below the other. So a hand that never landed softer than the other is never named (balance.stet). A stroke falls from the height of its stick, or from a fifth of full height if that's more (session.stet).
+- Only tested: how fast a stick rises between being caught and reaching the top.
+
+Everything else is only tested: the pointer, the copied text, the book's counts, the demonstrations and the settings. Tests check the synthesized samples and what the page asks the speaker to play, but none listens to the browser's output.
 
 ## The code
 
-It's all in site/src.
+It's all in site/src. The longer proofs are in site/src/proofs, and `stet prove` keeps its slowest searches in proofs/found.
 
 | | |
 |-|-|
