@@ -61,7 +61,7 @@ The proofs run from a press and its time to the figures, heights and verdicts th
 **A pattern is recognized from either leading hand, and the longest complete match wins.**
 
 - Proved: a note satisfies a step just if it has that step's hand and mark, with a bounce counting as a tap (rudiments.stet). Every complete match in a phrase is found, and no note gets two names. A match only loses to an overlapping one that's at least as long, and ties go as described above (naming.stet).
-- Proved: swapping the hands in a phrase gives the same names over the same notes, with the other lead. No notes spell two rudiments at once (naming.stet).
+- Proved: swapping the hands in a phrase gives the same names over the same notes, with the other lead. No two rudiments have the same sticking, from either hand (naming.stet).
 - Proved: each name stands over just the notes that spell it, and every match that won is written. Reusing the figures from before the last pause gives the same sheet as naming it all afresh. The coach's pattern is the last one named, with the length of its run (score.stet).
 - Only tested: that the sixteen stickings are the standard ones, and are read correctly from their table.
 
