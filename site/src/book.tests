@@ -1,4 +1,4 @@
-import test_tabs { css, in_row, wait }
+import test_tabs { becomes_true, css, in_row, wait }
 import ./helpers { letters, names, open_page, play }
 
 with test_tabs
@@ -55,4 +55,16 @@ test "changing the bounce ends a demonstration that was timed for the old one" {
   wait(1s)
   tab.type("Bounce", "260")
   expect letters(tab) == "L"
+}
+
+test "a click on Stop that comes just after the demonstration ends leaves the sheet alone" {
+  tab = open_page()
+  play(tab, "RLRR")
+  tab.click("Hear the Flam")
+  (paper, stop) = (tab.bounding_box(css(".paper")), tab.bounding_box("Stop"))
+  expect becomes_true(10s, () => tab.is_visible("Your sticking"))
+  tab.point_at(css(".paper"), stop.x + stop.width / 2.0 - paper.x, stop.y + 10.0 - paper.y)
+  tab.pointer_down()
+  tab.pointer_up()
+  expect letters(tab) == "R L R R"
 }
