@@ -1,4 +1,4 @@
-import test_tabs { becomes_true, css, in_row, wait }
+import test_tabs { BoundingBox, BrowserTab, becomes_true, css, in_row, wait }
 import ./helpers { letters, names, open_page, play }
 
 with test_tabs
@@ -67,4 +67,27 @@ test "a click on Stop that comes just after the demonstration ends leaves the sh
   tab.pointer_down()
   tab.pointer_up()
   expect letters(tab) == "R L R R"
+}
+
+// A demonstration ends by itself, so it may end while someone is reaching for one of its buttons.
+test "at any width, no button takes the place of a demonstration's" {
+  set_time_limit(3m)
+  tab = open_page()
+  play(tab, "R")
+  widths = [320, 360, 390, 480, 768, 1000, 1366, 1920]
+  own = widths.map(width => buttons_on_paper(tab, width))
+  tab.click("Hear the {each("Flam", "Single stroke four", "Swiss army triplet")}")
+  for i, width in widths {
+    for button in buttons_on_paper(tab, width) {
+      expect not own[i].any(other => other.overlaps(button))
+    }
+  }
+}
+
+// Each is measured from the paper's corner, since the page may have scrolled.
+fn buttons_on_paper(tab: BrowserTab, width: Int) -> List<BoundingBox> {
+  tab.resize(width, 800)
+  paper = tab.bounding_box(css(".paper"))
+  buttons = tab.bounding_boxes(css(".paper button"))
+  buttons.map(box => BoundingBox { ..box, x: box.x - paper.x, y: box.y - paper.y })
 }
