@@ -11,7 +11,6 @@
 
 header { display: flex; align-items: center; gap: 4px; padding-bottom: 4px; white-space: nowrap }
 h2 { margin: 0; font: 600 1.2rem var(--font-heading) }
-.lesson { margin-right: auto }
 .count { margin: 0 auto 0 8px; color: #6b5d4e; font-size: 0.85rem }
 .lines { height: 206px; overflow-y: auto; scrollbar-width: thin }
 .invitation { display: grid; place-content: center; gap: 8px; min-height: 90%; text-align: center }

@@ -38,10 +38,11 @@ pub view Sheet() {
   <section class="paper light" aria-label="Sticking">
     <header>
       if player.is_demonstrating {
-        <h2 class="lesson">"Hear it: {player.suggested.title}"</h2>
+        // A demonstration may end just before Stop is clicked, so that's kept away from Clear.
         <button class="ghost small" on.click={player.stop_demonstration()}>
           <Icon name={icons.square}/>"Stop"
         </button>
+        <h2>"Hear it: {player.suggested.title}"</h2>
       } else {
         <Toolbar/>
       }
