@@ -163,3 +163,11 @@ test "a double has a slur, a buzz has a z, and a grace note has a flag" {
 
   expect tab.count(css(".note.tap .head + path")) == 0 and tab.count(css(".buzz .press")) == 1
 }
+
+test "a buzz roll is named when it comes straight after quicker strokes" {
+  tab = open_page()
+  tap_rhythm(tab, "RRLLRRLL", [160])
+  for key in ["j", "f", "j", "f"] { hold(tab, key, 450ms) }
+  expect barred_letters(tab) == "RRLLRRLLRzLzRzLz"
+  expect names(tab) == ["Double stroke roll", "Buzz roll"]
+}
