@@ -1,3 +1,9 @@
+import ./bounce { Rebound }
+import ./session { Session }
+
+// Long enough for any buzz to die away, and for a pause to follow it.
+type Span = Int where 0 <= it <= 2000
+
 fn written(strokes: [Stroke]) -> Text { write(strokes).map(note => note.sticking()).join(" ") }
 
 fn phrase_sizes(times: [Int]) -> List<Int> {
@@ -40,4 +46,39 @@ test "a gap is a rest only if it stands out from each of the three before it" {
   expect phrase_sizes([0, 161, 261, 361, 761]) == [5]
   expect phrase_sizes([0, 100, 200, 361, 761]) == [5]
   expect phrase_sizes([0, 300, 400, 500, 600, 1000]) == [5, 1]
+}
+
+// Plays four quick taps and then holds a key, and returns when that stick last landed.
+fn taps_and_press(edit session: Session, hand: Hand, at: Int, held: Int, rebound: Rebound) -> Int {
+  for (from, time) in [(-400, 50), (-300, 50), (-200, 50), (-100, 50), (0, held)] {
+    session.press(hand, at + from, rebound: rebound)
+    session.release(hand, at + from + time)
+  }
+
+  session.stick(hand).landings(at + held).last()?.at else panic("a stroke always lands")
+}
+
+test "no stroke is followed by a rest until its stick has been quiet for 0.4 seconds" (
+  playing: List<(Hand, Span, Span)>,
+  rebound: Rebound,
+) {
+  var session = Session(), at = 0, too_soon = List<Int>()
+  for (hand, held, waited) in playing {
+    landed = taps_and_press(edit session, hand, at + 400, held, rebound)
+    at += 400 + held + waited / 4
+    if at - landed < 400 { too_soon.push(at) }
+  }
+
+  expect phrases(write(session.strokes)).all(phrase => not too_soon.has(phrase[0].at))
+}
+
+test "after quick taps and a buzz, 0.4 seconds of quiet is just enough for a rest" (
+  longer: Span,
+  rebound: Rebound,
+) {
+  (quiet, sizes) = each((399, List.filled(1, 6)), (400, [5, 1]))
+  var session = Session()
+  landed = taps_and_press(edit session, :right, 400, 2 * rebound + longer, rebound)
+  session.press(:left, landed + quiet, rebound: rebound)
+  expect phrases(write(session.strokes)).map(phrase => phrase.size) == sizes
 }
