@@ -146,7 +146,7 @@ test "no rudiment's long last note is blamed on a hand, after any stroke" {
       if step.mark == :grace {
         strokes.push(Stroke { hand, at: at - 30, opens_flam: true })
       } else {
-        strokes.push(Stroke { hand, at, kind: if step.mark == :buzz { :buzz } else { :single } })
+        strokes.push(Stroke { hand, at, kind: if step.mark == :buzz { :buzz(0) } else { :single } })
         at += gap
       }
 
@@ -230,7 +230,7 @@ test "more strokes are asked for just until there's a verdict, or each hand has 
     kind: stroke.Kind = match mark {
       :tap | :grace => :single
       :bounce => :double(at + 160, 5500)
-      :buzz => :buzz
+      :buzz => :buzz(0)
     }
 
     strokes.push(Stroke { hand, at, kind, opens_flam: mark == :grace })

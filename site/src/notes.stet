@@ -4,7 +4,8 @@ import ./stroke { Hand, Spot, Stroke }
 
 part proofs/notes
 
-// These are in milliseconds. A gap between the two is a rest only if it stands out.
+// These are in milliseconds. A rest has at least this much quiet in it, and unless it's over the
+// longest gap, it has to stand out too.
 const shortest_rest = 400
 const longest_gap = 1500
 
@@ -18,6 +19,8 @@ pub data Note {
   hand: Hand,
   mark: Mark = :tap,
   at: Int = 0,
+  // How long its stick goes on landing, which only a buzz's does.
+  length: Int = 0,
   drop: Height = full_height,
   spot: Spot = 0,
 }
@@ -38,7 +41,11 @@ fn notes_of(stroke: Stroke) -> List<Note> {
   claim result.size == if stroke.kind is :double(_, _) { 2 } else { 1 }
   claim result[0].at == stroke.at and result.count(note => note.mark != :bounce) == 1
   claim result[0].drop == stroke.drop and result[0].mark != :bounce
-  claim (result[0].mark == :buzz) == (stroke.kind is :buzz)
+  claim (result[0].mark == :buzz) == (stroke.kind is :buzz(_))
+  claim every note in result {
+    note.length == if stroke.kind is :buzz(length) { length } else { 0 }
+  }
+
   claim (result[0].mark == :grace) == (stroke.kind is :single and stroke.opens_flam)
   claim if stroke.kind is :double(at, drop) { result[1].at == at and result[1].drop == drop }
 
@@ -47,7 +54,7 @@ fn notes_of(stroke: Stroke) -> List<Note> {
     :single if stroke.opens_flam => [Note { ..first, mark: :grace }]
     :single => [first]
     :double(at, drop) => [first, Note { ..first, mark: :bounce, at, drop }]
-    :buzz => [Note { ..first, mark: :buzz }]
+    :buzz(length) => [Note { ..first, mark: :buzz, length }]
   }
 }
 
@@ -84,28 +91,33 @@ spec fn gap_before(notes: [Note], i: Int) -> Int {
 pub spec fn opens_phrase(notes: [Note], i: Int) -> Bool {
   if i <= 0 or i >= notes.size { return i == 0 }
   gap = gap_before(notes, i)
+  if gap - notes[i - 1].length < 400 { return false }
   gap > 1500
-    or (gap >= 400
-      and i > 3
+    or (i > 3
       and 2 * gap
         >= 5
           * max(gap_before(notes, i - 1), max(gap_before(notes, i - 2), gap_before(notes, i - 3))))
+}
+
+// Whether the note before this one had been over for long enough that a rest could come between.
+fn follows_quiet(notes: [Note], i: Size) -> Bool {
+  0 < i < notes.size and notes[i].at - notes[i - 1].at - notes[i - 1].length >= shortest_rest
 }
 
 // A rest is a long gap, or one that's two and a half times as long as each of the last few.
 fn follows_rest(notes: [Note], i: Size) -> Bool {
   claim result == (i > 0 and opens_phrase(notes, i))
 
-  if i == 0 { return false }
+  if not follows_quiet(notes, i) { return false }
   gap = notes[i].at - notes[i - 1].at
   if gap > longest_gap { return true }
-  if gap < shortest_rest or i <= gaps_compared { return false }
+  if i <= gaps_compared { return false }
   every j in i - gaps_compared..i { 2 * gap >= 5 * (notes[j].at - notes[j - 1].at) }
 }
 
 // A pause is a gap so long that it's a rest whatever came before it.
 pub fn follows_pause(notes: [Note], i: Size) -> Bool {
-  0 < i < notes.size and notes[i].at - notes[i - 1].at > longest_gap
+  follows_quiet(notes, i) and notes[i].at - notes[i - 1].at > longest_gap
 }
 
 // Where the notes after the last pause begin. Nothing later can rename the ones before it.
@@ -159,6 +171,10 @@ pub fn phrases(notes: [Note]) -> List<List<Note>> {
   found
 }
 
+spec fn is_pause(notes: [Note], i: Int) -> Bool {
+  0 < i < notes.size and opens_phrase(notes, i) and gap_before(notes, i) > longest_gap
+}
+
 // The notes on each side of a pause can be divided into phrases separately.
 pub proof fn divides_at_pause(
   notes: [Note],
@@ -167,7 +183,7 @@ pub proof fn divides_at_pause(
   before: [List<Note>],
   after: [List<Note>],
 ) {
-  require 0 < pause < notes.size and gap_before(notes, pause) > longest_gap
+  require is_pause(notes, pause)
   require are_phrases(all, notes, notes.size)
   require are_phrases(before, notes[..pause], pause)
   require are_phrases(after, notes[pause..], notes.size - pause)

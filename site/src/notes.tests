@@ -15,7 +15,7 @@ test "a double is two notes, a buzz is one, and a flam opens with a small letter
     Stroke { hand: :left, at: 0, opens_flam: true },
     Stroke { hand: :right, at: 20 },
     Stroke { hand: :left, at: 300, kind: :double(460, 5500) },
-    Stroke { hand: :right, at: 600, kind: :buzz },
+    Stroke { hand: :right, at: 600, kind: :buzz(304) },
   ]) == "l R L L Rz"
 }
 

@@ -10,7 +10,7 @@ fn kind_after(held: Int) -> Kind {
 test "a quick press is a single, a longer one a double, and a hold a buzz" {
   expect kind_after(0) == :single and kind_after(159) == :single
   expect kind_after(160) == :double(1160, 5500) and kind_after(303) == :double(1160, 5500)
-  expect kind_after(304) == :buzz and kind_after(60_000) == :buzz
+  expect kind_after(304) == :buzz(304) and kind_after(60_000) == :buzz(776)
 }
 
 test "a release that's heard late takes back a bounce that never happened" {
@@ -31,7 +31,7 @@ test "one hand can tap while the other holds" {
   session.release(:right, 150)
   session.release(:left, 500)
   expect session.strokes
-    == [Stroke { hand: :left, at: 0, kind: :buzz }, Stroke { hand: :right, at: 100, spot: 80 }]
+    == [Stroke { hand: :left, at: 0, kind: :buzz(495) }, Stroke { hand: :right, at: 100, spot: 80 }]
 }
 
 test "the first of two sticks that land together opens a flam" {

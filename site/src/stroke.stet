@@ -29,8 +29,9 @@ pub table zone_of(spot: Spot) -> Zone {
   else    => :rim
 }
 
-// A double has the time and the strength of its second note.
-pub type Kind = single | double(at: Int, drop: Height) | buzz
+// A double has the time and the strength of its second note. A buzz has the time from its first
+// landing to its latest.
+pub type Kind = single | double(at: Int, drop: Height) | buzz(length: Int)
 
 pub data Stroke {
   hand: Hand,
@@ -53,14 +54,17 @@ pub fn kind_by(now: Int, thrown_at: Int, path: [Bounce]) -> Kind {
         and not landed_thrice
         and at == thrown_at + path[1].at
         and drop == path[1].fell_from
-      :buzz => landed_thrice
+      :buzz(length) => landed_thrice
+        and thrown_at + length <= now
+        and (any hop in path { hop.at == length })
+        and every hop in path { hop.at <= length or thrown_at + hop.at > now }
     }
   }
 
   match path.filter(it => thrown_at + it.at <= now) {
     [] | [_] => :single
     [_, second] => :double(thrown_at + second.at, second.fell_from)
-    else => :buzz
+    [.., latest] => :buzz(latest.at)
   }
 }
 
@@ -75,7 +79,7 @@ pub proof fn longer_presses_bounce_more(now: Int, thrown_at: Int, drop: Height, 
       :single => held < rebound
       :double(at, second_drop) =>
         rebound <= held < 19 * rebound / 10 and at == thrown_at + rebound and second_drop < drop
-      :buzz => held >= 19 * rebound / 10
+      :buzz(_) => held >= 19 * rebound / 10
     }
   }
 }

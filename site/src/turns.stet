@@ -139,7 +139,7 @@ spec fn is_measured(strokes: [Stroke], breaths: [Int], end: Int) -> Bool {
   previous = strokes[turn_start(strokes, end - 1) - 1]
   last = strokes[end - 1]
   (previous.kind is :single) == (last.kind is :single)
-    and (previous.kind is :buzz) == (last.kind is :buzz)
+    and (previous.kind is :buzz(_)) == (last.kind is :buzz(_))
     and every at in breaths { at <= previous.at or at > strokes[end].at }
 }
 
@@ -195,7 +195,7 @@ fn turn_between(strokes: [Stroke], start: Size, end: Size, breaths: [Int]) -> Tu
 table are_alike(first: Kind, second: Kind) -> Bool {
   :single       | :single       => true
   :double(_, _) | :double(_, _) => true
-  :buzz         | :buzz         => true
+  :buzz(_)      | :buzz(_)      => true
   _             | _             => false
 }
 

@@ -19,7 +19,7 @@ proof fn earlier_notes_move_no_rest(
   pause: Size,
   end: Int,
 ) {
-  require 0 < pause < notes.size and gap_before(notes, pause) > longest_gap
+  require is_pause(notes, pause)
   require are_phrases(before, notes, pause) and are_phrases(after, notes[pause..], end)
 
   claim are_phrases(before + after, notes, pause + end)
