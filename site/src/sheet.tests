@@ -171,3 +171,14 @@ test "a buzz roll is named when it comes straight after quicker strokes" {
   expect barred_letters(tab) == "RRLLRRLLRzLzRzLz"
   expect names(tab) == ["Double stroke roll", "Buzz roll"]
 }
+
+test "a double's slur joins its own two notes, though the other hand lands between them" {
+  tab = open_page()
+  tab.key_down("j")
+  wait(100ms)
+  hold(tab, "f", 80ms)
+  tab.key_up("j")
+  expect letters(tab) == "R L R"
+  (heads, slur) = (tab.bounding_boxes(css(".head")), tab.bounding_box(css(".bounce .head + path")))
+  expect slur.x.is_near(heads[0].x + heads[0].width / 2.0, 4.0)
+}
