@@ -1,5 +1,5 @@
 import random
-import test_tabs { BrowserTab, css, open_tab, wait }
+import test_tabs { BoundingBox, BrowserTab, css, open_tab, wait }
 import ./helpers { hold, letters, names, open_page, play, tap_rhythm }
 
 with test_tabs
@@ -181,4 +181,42 @@ test "a double's slur joins its own two notes, though the other hand lands betwe
   expect letters(tab) == "R L R"
   (heads, slur) = (tab.bounding_boxes(css(".head")), tab.bounding_box(css(".bounce .head + path")))
   expect slur.x.is_near(heads[0].x + heads[0].width / 2.0, 4.0)
+}
+
+fn middle(box: BoundingBox) -> F64 { box.x + box.width / 2.0 }
+
+test "however the keys overlap and the lines break, each slur runs back to its double's first note" {
+  set_time_limit(3m)
+  var rng = random.new(each(0..3)), down = Set<Text>()
+  tab = open_page()
+  for _ in 0..30 {
+    key = if rng.chance(0.5) { "f" } else { "j" }
+    if down.swap_remove(key) {
+      tab.key_up(key)
+    } else {
+      down.add(key)
+      tab.key_down(key)
+    }
+
+    wait(Duration.from_ms(20 + rng.below(160)))
+  }
+
+  wait(2s)
+  hands = tab.texts(css(".staff .letter")).map(text => text.first_bytes(1).upper_ascii())
+  for width in 440..1000 by 70 {
+    tab.resize(width, 800)
+    heads = tab.bounding_boxes(css(".head"))
+    slurs = tab.bounding_boxes(css(".bounce .head + path"))
+    for i, bounce in tab.bounding_boxes(css(".bounce .head")) {
+      second = heads.find(bounce) else panic("a bounce is a note")
+      first = hands[..second].find_last_where(it => it == hands[second]) else panic("no first note")
+      on_line = heads.filter(head => head.y.is_near(bounce.y, 20.0))
+      expect (slurs[i].x + slurs[i].width).is_near(middle(bounce), 7.0)
+      if on_line.has(heads[first]) {
+        expect slurs[i].x.is_near(middle(heads[first]), 4.0)
+      } else {
+        expect slurs[i].x < on_line[0].x
+      }
+    }
+  }
 }
