@@ -19,29 +19,48 @@ pub view Staff(figures: [Figure], width: Int, is_first_line: Bool) {
     <path class="rule" d="M 0 {line_y} H {width}"/>
     <path class="clef" d="M 8 {line_y - 10} v 20 m 8 0 v -20"/>
     for i, figure in figures key i {
-      <g transform="translate({clef_width + figures[..i].sum(it => it.width())} 0)">
+      <g transform="translate({figure_x(figures, i)} 0)">
         if figure.opens_phrase and not (is_first_line and i == 0) {
           <path class="barline" d="M {barline_width / 2} {line_y - 16} v 32"/>
         }
-        <Group figure={figure}/>
+        <Group line={figures} place={i}/>
       </g>
     }
   </svg>
 }
+
+fn figure_x(line: [Figure], place: Size) -> Int { clef_width + line[..place].sum(it => it.width()) }
 
 // How far the middle of a note is from the start of its figure.
 fn note_x(figure: Figure, i: Size) -> Int {
   figure.width() - margin - figure.notes[i..].sum(width_of) + width_of(figure.notes[i]) / 2
 }
 
-view Group(figure: Figure) {
+// How far it is back to the same hand's last note, or to the clef if that's on an earlier line. The
+// other hand may land inside a double, so its first note needn't be the one just before.
+fn distance_back(line: [Figure], place: Size, i: Size) -> Int {
+  here = figure_x(line, place) + note_x(line[place], i)
+  for earlier in reverse 0..=place {
+    notes = line[earlier].notes
+    end = if earlier == place { i } else { notes.size }
+    if notes[..end].find_last_where(it => it.hand == line[place].notes[i].hand) is some(found) {
+      return here - figure_x(line, earlier) - note_x(line[earlier], found)
+    }
+  }
+
+  here - clef_width
+}
+
+view Group(line: [Figure], place: Size) {
+  figure = line[place]
+
   if figure.name is some(name) { <Heading figure={figure} name={name}/> }
   for i, note in figure.notes key i {
     <g
       class="note hand-{note.hand.name} {note.mark.name}"
       transform="translate({note_x(figure, i)} {line_y})"
     >
-      <Glyph note={note}/>
+      <Glyph note={note} distance_back={distance_back(line, place, i)}/>
       <text class="letter" y="28">{note.sticking()}</text>
     </g>
   }
@@ -63,7 +82,7 @@ view Heading(figure: Figure, name: score.Name) {
   </g>
 }
 
-view Glyph(note: Note) {
+view Glyph(note: Note, distance_back: Int) {
   force = F64(note.drop) / F64(full_height)
 
   <g class="glyph">
@@ -77,7 +96,7 @@ view Glyph(note: Note) {
     </g>
     match note.mark {
       :tap => {}
-      :bounce => <path d="M -33 8 q 14 7 28 0"/>
+      :bounce => <path d="M {1 - distance_back} 8 Q {-2 - distance_back / 2} 15 -5 8"/>
       :grace => <path d="M {stem_x} -34 c 2 10 14 10 9 24 M -3 -13 L 20 -29"/>
       :buzz => <path class="press" d="M 0 -24 h 12 l -12 10 h 12"/>
     }
