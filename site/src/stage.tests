@@ -133,3 +133,14 @@ test "a key can't let go of a stick that the mouse has taken over" {
   tab.pointer_up()
   expect letters(tab) == "R Rz"
 }
+
+test "a stick that's swept in from the far rim still hops lower each time" {
+  tab = open_tab("/")
+  tab.point_at(css(".drum"), 400.0, 50.0)
+  tab.key_down("j")
+  wait(88ms)
+  first_hop = angle(tab, "right")
+  tab.point_at(css(".drum"), 400.0, 146.0)
+  wait(152ms)
+  expect 0.0 < angle(tab, "right") < first_hop
+}
