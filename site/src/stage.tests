@@ -1,3 +1,4 @@
+import random
 import test_tabs { BrowserTab, css, open_tab, wait }
 import ./helpers { hold, letters, open_page, play }
 
@@ -143,4 +144,25 @@ test "a stick that's swept in from the far rim still hops lower each time" {
   tab.point_at(css(".drum"), 400.0, 146.0)
   wait(152ms)
   expect 0.0 < angle(tab, "right") < first_hop
+}
+
+test "wherever a held stick is moved, it hops just as high as it would have" {
+  set_time_limit(3m)
+  (key, hand, seed) = each(("j", "right", 0), ("f", "left", 1))
+  var rng = random.new(seed)
+  tab = open_tab("/")
+  for _ in 0..3 {
+    tab.point_at(css(".drum"), 200.0 + 400.0 * rng.float(), 20.0 + 130.0 * rng.float())
+    fell_from = angle(tab, hand)
+    tab.key_down(key)
+    for _ in 0..6 {
+      wait(50ms)
+      before = angle(tab, hand)
+      tab.point_at(css(".drum"), 200.0 + 400.0 * rng.float(), 20.0 + 230.0 * rng.float())
+      expect angle(tab, hand) == before and before < 0.56 * fell_from
+    }
+
+    tab.key_up(key)
+    wait(500ms)
+  }
 }
