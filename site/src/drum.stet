@@ -17,8 +17,8 @@ const ripple_time = 420
 
 data Point { x: F64, y: F64 }
 
-fn landing_point(hand: Hand) -> Point {
-  tip = player.target.tip(hand)
+fn landing_point(hand: Hand, place: Aim) -> Point {
+  tip = place.tip(hand)
   Point { x: center_x + radius_x * tip.x, y: center_y + radius_y * tip.y }
 }
 
@@ -56,16 +56,20 @@ pub view Drum() {
     <Snare/>
     <g clip-path="url(#head)">
       for hand in Hand.all {
-        <Ripples hand={hand} point={landing_point(hand)}/>
-        <Shadow hand={hand} point={landing_point(hand)}/>
+        <Ripples hand={hand} point={landing_point(hand, player.target)}/>
+        <Shadow hand={hand} point={landing_point(hand, player.target)}/>
       }
     </g>
-    for hand in Hand.all { <Drumstick hand={hand} point={landing_point(hand)}/> }
+    for hand in Hand.all { <Drumstick hand={hand} point={landing_point(hand, player.target)}/> }
   </svg>
 }
 
 // A stick at the far side of the drum is drawn with a smaller swing, which keeps it in the picture.
-fn swing_at(point: Point) -> F64 { swing * min(1.0, point.y / 115.0) }
+// It keeps the swing that it was thrown with, or moving it could make a later bounce the higher.
+fn swing_of(hand: Hand) -> F64 {
+  point = landing_point(hand, player.thrown_toward.get(hand) else player.target)
+  swing * min(1.0, point.y / 115.0)
+}
 
 // The stick is drawn from its tip to its butt, and then turned about the butt to raise it.
 view Drumstick(hand: Hand, point: Point) {
@@ -75,7 +79,7 @@ view Drumstick(hand: Hand, point: Point) {
   >
     <g
       class="stick"
-      transform="rotate({(swing_at(point) * raised(hand)).to_fixed(2)} {stick_length} 0)"
+      transform="rotate({(swing_of(hand) * raised(hand)).to_fixed(2)} {stick_length} 0)"
       fill="url(#hickory)"
     >
       <path d="M 6 -2.6 Q 50 -6 100 -6.5 L 330 -8.5 Q 339 0 330 8.5 L 100 6.5 Q 50 6 6 2.6 Z"/>

@@ -26,6 +26,9 @@ pub var now = 0
 var still_at = 0
 var holders = Map<Hand, Holder>()
 
+// Where each stick that's down was aimed when it was thrown.
+pub var thrown_toward = Map<Hand, Aim>()
+
 // The rudiment that was demonstrated last. Meanwhile the student's own strokes are set aside.
 pub var suggested = Rudiment.paradiddle
 var set_aside: Session? = none
@@ -66,6 +69,7 @@ pub fn press(hand: Hand, holder: Holder, time_stamp: F64) {
 fn throw(hand: Hand, holder: Holder, time: Int) {
   lift(hand, time)
   @holders[hand] = holder
+  @thrown_toward[hand] = @target
   @played.press(hand, time, spot: @target.spot(), rebound: preferences.rebound)
   if @played.stick(hand) is :thrown(_, path) { Speaker.strike(hand, @target.spot(), path) }
 }
@@ -82,6 +86,7 @@ pub fn release(holder: Holder, time_stamp: F64) {
 
 fn lift(hand: Hand, time: Int) {
   if @holders.swap_remove(hand) is none { return }
+  _ = @thrown_toward.swap_remove(hand)
   @played.release(hand, time)
   Speaker.catch_stick(hand, @played.stick(hand).landings(time).size)
 }
