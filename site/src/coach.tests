@@ -80,3 +80,19 @@ test "a hand that's slow to lift its stick lands weakly" {
   expect tab.texts(css(".finding"))
     == ["Your hands are evenly spaced.", "Your left hand lands weakly."]
 }
+
+test "Strength says that it can't compare a hand that only plays grace notes" {
+  set_time_limit(3m)
+  (grace, main) = each(("f", "j"), ("j", "f"))
+  tab = open_page()
+  for _ in 0..8 {
+    hold(tab, grace, 20ms)
+    hold(tab, main, 60ms)
+    wait(400ms)
+  }
+
+  expect tab.texts(css(".strength .finding"))
+    == ["The page can't compare your hands in this rhythm. Try steady single strokes."]
+  play(tab, "RLRLRLRL")
+  expect tab.texts(css(".strength .finding")) == ["Your hands are evenly matched."]
+}

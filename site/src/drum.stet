@@ -60,7 +60,9 @@ pub view Drum() {
         <Shadow hand={hand} point={landing_point(hand, player.target)}/>
       }
     </g>
-    for hand in Hand.all { <Drumstick hand={hand} point={landing_point(hand, player.target)}/> }
+    for hand in Hand.all {
+      <Drumstick hand={hand} point={landing_point(hand, player.target)}/>
+    }
   </svg>
 }
 
