@@ -123,8 +123,8 @@ pub fn Balance.strength(self, hand: Hand) -> Int? {
 pub fn Balance.weakness(self) -> Verdict {
   spec has_enough = @played_by(:left).size >= 4 and @played_by(:right).size >= 4
   claim match result {
-    :unknown => not has_enough
-    :incomparable => false
+    :unknown => not has_enough and not @has_plenty
+    :incomparable => not has_enough and @has_plenty
     :even => has_enough and (@percent(:left) - @percent(:right)).abs() < 8
     :blames(hand) => has_enough and @percent(hand) + 8 <= @percent(hand.other())
   }

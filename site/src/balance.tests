@@ -245,6 +245,7 @@ test "more strokes are asked for just until there's a verdict, or each hand has 
     are_few = lefts < 8 or counted.size - lefts < 8
     balance = Balance(strokes[..end])
     expect (balance.rushing() == :unknown) == (are_few and balance.left_lead() is none)
+    expect are_few or balance.weakness() != :unknown
   }
 }
 
