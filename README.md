@@ -42,7 +42,7 @@ These aren't judged, and so blame neither hand:
 
 A triple stroke roll or a Swiss army triplet gives each hand just one turn, so repeating one with a long last note also goes short and long. That blames neither hand if the rudiment's own gaps are even to within a fifth, and its last note is at least 1.7 times as long. Otherwise it's a limp.
 
-A verdict takes four judged turns. Until then Timing asks for a few more strokes. But once the last 32 include eight from each hand, counting grace notes, it says that it can't compare the hands in this rhythm, and suggests single strokes.
+A verdict takes four judged turns for Timing, and four strokes from each hand for Strength. Until then the page asks for a few more strokes. But once the last 32 include eight from each hand, counting grace notes, it says that it can't compare the hands in this rhythm, and suggests single strokes.
 
 ## The rules that it keeps
 
@@ -93,7 +93,7 @@ The proofs run from a press and its time to the figures, heights and verdicts th
 
 **The hand that's named for landing weakly is the weak one.**
 
-- Proved: a hand's strength is the average height that its strokes fell from, among the last 32 and without grace notes. It's named just if each hand has four of those, and it's at least 8 points below the other. So a hand that never landed softer than the other is never named (balance.stet). A stroke falls from the height of its stick, or from a fifth of full height if that's more (session.stet).
+- Proved: a hand's strength is the average height that its strokes fell from, among the last 32 and without grace notes. It's named just if each hand has four of those, and it's at least 8 points below the other. So a hand that never landed softer than the other is never named. With fewer strokes, Strength asks for more or says that it can't compare, as described above (balance.stet). A stroke falls from the height of its stick, or from a fifth of full height if that's more (session.stet).
 - Only tested: how fast a stick rises between being caught and reaching the top.
 
 Everything else is only tested: the pointer, the copied text, the book's counts, the demonstrations and the settings. Tests check the synthesized samples and what the page asks the speaker to play, but none listens to the browser's output.

@@ -67,6 +67,11 @@ spec fn Balance.is_early(self, hand: Hand) -> Bool {
   (if hand == :left { @leads.sum() } else { -@leads.sum() }) >= 8 * @leads.size
 }
 
+// What to say when there's too little to measure.
+fn Balance.no_verdict(self) -> Verdict {
+  if @has_plenty { :incomparable } else { :unknown }
+}
+
 pub fn Balance.rushing(self) -> Verdict {
   claim match result {
     :unknown => @leads.size < 4 and not @has_plenty
@@ -80,7 +85,7 @@ pub fn Balance.rushing(self) -> Verdict {
     any end in 1..@strokes.size { earliness(hand, @strokes, end) >= 8 }
   }
 
-  lead = @left_lead() else return if @has_plenty { :incomparable } else { :unknown }
+  lead = @left_lead() else return @no_verdict()
   if lead.abs() < noticeable_lead {
     :even
   } else {
@@ -137,10 +142,11 @@ pub fn Balance.weakness(self) -> Verdict {
   }
 
   if Hand.all.any(hand => @strokes.count(stroke => stroke.hand == hand) < fewest_measurements) {
-    return :unknown
+    return @no_verdict()
   }
 
-  (some(left), some(right)) = (@strength(:left), @strength(:right)) else return :unknown
+  (some(left), some(right)) =
+    (@strength(:left), @strength(:right)) else panic("each hand has strokes")
   if (left - right).abs() < noticeable_percent { return :even }
   weaker: Hand = if left < right { :left } else { :right }
   proof lower_average_has_a_softer_stroke(@played_by(weaker), @played_by(weaker.other()))
