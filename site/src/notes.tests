@@ -72,6 +72,22 @@ test "no stroke is followed by a rest until its stick has been quiet for 0.4 sec
   expect phrases(write(session.strokes)).all(phrase => not too_soon.has(phrase[0].at))
 }
 
+test "nor is there a rest while one stick buzzes under the other's taps" (
+  tapped: Span,
+  waited: Span,
+  rebound: Rebound,
+) {
+  var session = Session()
+  landed = taps_and_press(edit session, :right, 400, 2000, rebound)
+  (first, second) = (450 + tapped / 10, 500 + tapped / 10 + waited)
+  for at in [first, second] {
+    session.press(:left, at, rebound: rebound)
+    session.release(:left, at + 30)
+  }
+
+  expect second - landed >= 400 or phrases(write(session.strokes)).size == 1
+}
+
 test "after quick taps and a buzz, 0.4 seconds of quiet is just enough for a rest" (
   longer: Span,
   rebound: Rebound,
