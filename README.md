@@ -21,7 +21,7 @@ The keys, the bounce and the metronome's tempo are remembered. The sheet lasts u
 ## Reading the page
 
 - A double is two notes joined by a slur, which passes under any that the other hand plays between them. A buzz is one note with a z, and a flam opens with a small note. A cross is on the rim, and a fainter note was weaker. The sheet shows the order of the notes, but not their rhythm.
-- A barline is a rest, and no rudiment reaches across one. That's a gap of over 1.5 seconds, or one of at least 0.4 seconds that's 2.5 times as long as each of the three before it. A buzz isn't a rest, so the gap after one also has to have 0.4 seconds of quiet in it. If a line breaks at a rest, the barline opens the new line.
+- A barline is a rest, and no rudiment reaches across one. That's a gap of over 1.5 seconds, or one of at least 0.4 seconds that's 2.5 times as long as each of the three before it. Either way, any buzz has to have been over for 0.4 seconds. If a line breaks at a rest, the barline opens the new line.
 - Rudiments are known by their sticking alone, and a double may be bounced or tapped twice. Of two overlapping matches that are equally long, the earlier wins, except that a single stroke four gives way. Five stroke rolls need a rest between them, since otherwise they spell a longer paradiddle-diddle.
 - A hand **rushes** if the gaps before its turns are shorter than the gaps after them. It's compared with the other hand, and not with the metronome. Timing averages over your last 32 strokes, and calls anything under 8 ms even.
 - A key can't tell how hard it's hit, so **strength** is the height that the stick fell from. A hand that's hurried, or lets go late, hasn't raised its stick as far.

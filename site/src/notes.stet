@@ -20,10 +20,12 @@ pub data Note {
   mark: Mark = :tap,
   at: Int = 0,
   // How long its stick goes on landing, which only a buzz's does.
-  length: Int = 0,
+  length: Size = 0,
   drop: Height = full_height,
   spot: Spot = 0,
 }
+
+fn Note.end(self) -> Int { @at + @length }
 
 // The note as a drummer would type it, such as "R", "l" for a grace note, or "Rz" for a buzz.
 pub fn Note.sticking(self) -> Text {
@@ -91,7 +93,7 @@ spec fn gap_before(notes: [Note], i: Int) -> Int {
 pub spec fn opens_phrase(notes: [Note], i: Int) -> Bool {
   if i <= 0 or i >= notes.size { return i == 0 }
   gap = gap_before(notes, i)
-  if gap - notes[i - 1].length < 400 { return false }
+  if any j in 0..i { notes[i].at < notes[j].at + notes[j].length + 400 } { return false }
   gap > 1500
     or (i > 3
       and 2 * gap
@@ -99,16 +101,20 @@ pub spec fn opens_phrase(notes: [Note], i: Int) -> Bool {
           * max(gap_before(notes, i - 1), max(gap_before(notes, i - 2), gap_before(notes, i - 3))))
 }
 
-// Whether the note before this one had been over for long enough that a rest could come between.
-fn follows_quiet(notes: [Note], i: Size) -> Bool {
-  0 < i < notes.size and notes[i].at - notes[i - 1].at - notes[i - 1].length >= shortest_rest
+// Whether the notes before this one are over at just that time. One hand's buzz may outlast the
+// other's later notes.
+spec fn fall_quiet_at(notes: [Note], i: Int, time: Int) -> Bool {
+  0 < i <= notes.size
+    and (every j in 0..i { notes[j].at + notes[j].length <= time })
+    and any j in 0..i { notes[j].at + notes[j].length == time }
 }
 
 // A rest is a long gap, or one that's two and a half times as long as each of the last few.
-fn follows_rest(notes: [Note], i: Size) -> Bool {
+fn follows_rest(notes: [Note], i: Size, quiet_from: Int) -> Bool {
+  proved require i == 0 or fall_quiet_at(notes, i, quiet_from)
   claim result == (i > 0 and opens_phrase(notes, i))
 
-  if not follows_quiet(notes, i) { return false }
+  if i == 0 or notes[i].at - quiet_from < shortest_rest { return false }
   gap = notes[i].at - notes[i - 1].at
   if gap > longest_gap { return true }
   if i <= gaps_compared { return false }
@@ -117,7 +123,9 @@ fn follows_rest(notes: [Note], i: Size) -> Bool {
 
 // A pause is a gap so long that it's a rest whatever came before it.
 pub fn follows_pause(notes: [Note], i: Size) -> Bool {
-  follows_quiet(notes, i) and notes[i].at - notes[i - 1].at > longest_gap
+  0 < i < notes.size
+    and notes[i].at - notes[i - 1].at > longest_gap
+    and every j in 0..i { notes[i].at - notes[j].end() >= shortest_rest }
 }
 
 // Where the notes after the last pause begin. Nothing later can rename the ones before it.
@@ -156,15 +164,17 @@ pub fn phrases(notes: [Note]) -> List<List<Note>> {
     any i, note in notes { opens_phrase(notes, i) and phrase.first() == note }
   }
 
-  var found = List<List<Note>>(), phrase = List<Note>()
+  var found = List<List<Note>>(), phrase = List<Note>(), quiet_from = 0
   for i, note in notes {
     invariant phrase.size <= i and (i == 0 or phrase.size > 0)
     invariant phrase == notes[i - phrase.size..i] and opens_phrase(notes, i - phrase.size)
     invariant every j in i - phrase.size + 1..i { not opens_phrase(notes, j) }
     invariant are_phrases(found, notes, i - phrase.size)
+    invariant i == 0 or fall_quiet_at(notes, i, quiet_from)
 
-    if follows_rest(notes, i) { found.push(replace(edit phrase, [])) }
+    if follows_rest(notes, i, quiet_from) { found.push(replace(edit phrase, [])) }
     phrase.push(note)
+    quiet_from = if i == 0 { note.end() } else { max(quiet_from, note.end()) }
   }
 
   if not phrase.is_empty() { found.push(phrase) }

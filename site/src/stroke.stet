@@ -31,7 +31,7 @@ pub table zone_of(spot: Spot) -> Zone {
 
 // A double has the time and the strength of its second note. A buzz has the time from its first
 // landing to its latest.
-pub type Kind = single | double(at: Int, drop: Height) | buzz(length: Int)
+pub type Kind = single | double(at: Int, drop: Height) | buzz(length: Size)
 
 pub data Stroke {
   hand: Hand,
