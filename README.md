@@ -9,10 +9,20 @@ It's written in Stet, whose pages are experimental. It has only been tried in Ch
     stet test           # runs the tests, which need Chromium
     stet release        # writes the site to site/dist
 
+## Open questions for the owner
+
+SPEC.md doesn't settle these. Each says what the page does today.
+
+- **Should the metronome go as slow as 40 bpm?** A click is then 1.5 seconds, which is just where a gap becomes a rest. At one stroke to a click, any late stroke gets a barline, so rudiments go unnamed and Timing can't compare. Either the slowest tempo or the longest gap could be raised.
+- **Should a flam's first stick be allowed to bounce?** If that key is held for a double, the page writes what was heard, L R L, and names no flam. A run of those is named as paradiddles. The first stick could be kept from bouncing instead.
+- **Should a slightly long last note count as rushing?** Even seven stroke rolls whose last note is 1.5 times as long are told that a hand rushes. Timing could leave out the gap after every named rudiment, but would then have less to go on.
+- **Should Clear have an Undo, and should the sheet outlast a reload?** Either one loses it for good.
+- **Should the first keys follow the keyboard's layout?** They're the two in the places of F and J on QWERTY, and are labeled so even on Dvorak or Colemak, until Keys is used.
+
 ## Playing
 
 - **F** is the left hand and **J** is the right, until you choose others with Keys. You can also click or touch the pads, or either half of the drum.
-- **Tap** for a single stroke, **press** for 160 ms for a double, and **hold** past about 300 ms for a buzz. The Bounce slider changes those times. Both keys within 45 ms make a flam, even if the first is already up.
+- **Tap** for a single stroke, **press** for 160 ms for a double, and **hold** past about 300 ms for a buzz. The Bounce slider changes those times. Both keys within 45 ms make a flam, even if the first is already up, unless it's held until it bounces.
 - **Point** at the drum to move the sticks from the center to the rim. They go back to the center when the mouse leaves. The slider under the drum moves them too.
 - Each rudiment's button demonstrates it from both hands. Your own sheet comes back afterward, or as soon as you play.
 
@@ -57,6 +67,7 @@ The proofs run from a press and its time to the figures, heights and verdicts th
 **A quick press is a single, a longer one a double, and a hold a buzz.**
 
 - Proved: a press is a double from the Bounce setting on, and a buzz from 1.9 times that, however strong it is (stroke.stet, session.stet). If the other hand's last stroke is within 45 ms, the earlier of the two opens a flam, and nothing else does (session.stet). Each gets its own mark (notes.stet).
+- Only tested: spelling and drawing those marks, and that a slur joins the two notes of its own double.
 
 **A pattern is recognized from either leading hand, and the longest complete match wins.**
 
@@ -67,13 +78,13 @@ The proofs run from a press and its time to the figures, heights and verdicts th
 
 **Phrases end just at the rests, and at any width the sheet has one barline for each,** with none before the first note.
 
-- Proved: every phrase but the first follows a rest, as described above, and none has a rest inside it (notes.stet). No figure reaches outside its phrase, and just the first of each is marked as opening it (score.stet).
+- Proved: every phrase but the first follows a rest, as described above, and none has a rest inside it (notes.stet). A buzz lasts until its stick's last landing (stroke.stet). No figure reaches outside its phrase, and just the first of each is marked as opening it (score.stet).
 - Only tested: drawing a barline at each of those marks but the first.
 
 **An undriven stick's bounces always get lower.**
 
 - Proved: each bounce peaks below the height that it fell from, and below every earlier bounce (bounce.stet). The height that a held stick is drawn at follows those bounces, is never again as high as it fell from, and ends on the head. Once you let go, the hand lifts it from where it was (stick.stet, session.stet).
-- Only tested: turning that height into an angle, and that rounding to whole milliseconds never makes two of the tiniest hops equally high.
+- Only tested: turning that height into an angle, wherever the stick is moved, and that rounding to whole milliseconds never makes two of the tiniest hops equally high.
 
 **The hand that's named for rushing is the early one.**
 
