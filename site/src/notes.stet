@@ -121,7 +121,7 @@ fn follows_rest(notes: [Note], i: Size, quiet_from: Int) -> Bool {
   every j in i - gaps_compared..i { 2 * gap >= 5 * (notes[j].at - notes[j - 1].at) }
 }
 
-// A pause is a gap so long that it's a rest whatever came before it.
+// A pause is a rest that's so long that the pace before it makes no difference.
 pub fn follows_pause(notes: [Note], i: Size) -> Bool {
   0 < i < notes.size
     and notes[i].at - notes[i - 1].at > longest_gap
