@@ -21,14 +21,20 @@ pub fn play(tab: BrowserTab, sticking: Str) {
   }
 }
 
-// Taps for 50 ms each. The gaps run from one press to the next, and are used in turn.
-pub fn tap_rhythm(tab: BrowserTab, sticking: Str, gaps: [Int]) {
+// The gaps run from one press to the next, and are used in turn.
+pub fn tap_rhythm(tab: BrowserTab, sticking: Str, gaps: [Int], held: Duration = 50ms) {
   for i, letter in sticking.bytes {
-    hold(tab, if letter == 'L' { "f" } else { "j" }, 50ms)
-    wait(Duration.from_ms(gaps[i % gaps.size] - 50))
+    hold(tab, if letter == 'L' { "f" } else { "j" }, held)
+    wait(Duration.from_ms(gaps[i % gaps.size]) - held)
   }
 }
 
 pub fn letters(tab: BrowserTab) -> Text { tab.texts(css(".staff .letter")).join(" ") }
+
+// The letters that are drawn, with a "|" for each barline.
+pub fn barred_letters(tab: BrowserTab) -> Text {
+  marks = tab.texts(css(".staff :is(.letter, .barline)"))
+  marks.map(text => if text.is_empty() { "|" } else { text }).join("")
+}
 
 pub fn names(tab: BrowserTab) -> List<Text> { tab.texts(css(".staff .name")) }

@@ -1,14 +1,8 @@
 import random
 import test_tabs { BoundingBox, BrowserTab, css, open_tab, wait }
-import ./helpers { hold, letters, names, open_page, play, tap_rhythm }
+import ./helpers { barred_letters, hold, letters, names, open_page, play, tap_rhythm }
 
 with test_tabs
-
-// The letters that are drawn, with a "|" for each barline.
-fn barred_letters(tab: BrowserTab) -> Text {
-  marks = tab.texts(css(".staff :is(.letter, .barline)"))
-  marks.map(text => if text.is_empty() { "|" } else { text }).join("")
-}
 
 test "paradiddles are written down, and named in the color of the leading hand" {
   tab = open_page()
