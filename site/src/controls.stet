@@ -6,6 +6,7 @@ import ./keys { Key, Keys }
 import ./metronome
 import ./player
 import ./preferences
+import ./tempo { fastest_tempo, slowest_tempo }
 
 pub view Controls() {
   var is_choosing_keys = false
@@ -47,8 +48,8 @@ view Metronome() {
     <input
       type="range"
       aria-label="Tempo"
-      min={preferences.slowest_tempo}
-      max={preferences.fastest_tempo}
+      min={slowest_tempo}
+      max={fastest_tempo}
       step="2"
       value={preferences.tempo}
       on.input={preferences.set_tempo(value)}

@@ -82,6 +82,18 @@ pub proof fn credits_each_hand(strokes: [Stroke], hand: Hand) {
   if strokes.size > 0 { credits_each_hand(strokes[..strokes.size - 1], hand) }
 }
 
+// Single strokes that come one after another are written in that order, at their own times.
+pub proof fn writes_singles_as_played(strokes: [Stroke]) {
+  require every stroke in strokes { stroke.kind is :single }
+  require every i in 1..strokes.size { strokes[i - 1].at < strokes[i].at }
+
+  claim if write(strokes) returns written {
+    written.size == strokes.size and every i, note in written { note.at == strokes[i].at }
+  }
+
+  gives_singles_one_note(strokes)
+}
+
 spec fn gap_before(notes: [Note], i: Int) -> Int {
   require 0 < i < notes.size
 

@@ -3,11 +3,7 @@ import json { Json }
 import storage
 import ./bounce { Rebound, usual_rebound }
 import ./keys { Keys, home_keys }
-
-pub const slowest_tempo = 40
-pub const fastest_tempo = 200
-
-pub type Tempo = Int where slowest_tempo <= it <= fastest_tempo
+import ./tempo { Tempo }
 
 data Preferences { keys: Keys = home_keys, rebound: Rebound = usual_rebound, tempo: Tempo = 80 }
 Preferences is Json

@@ -1,5 +1,14 @@
-// The steps by which divides_at_pause is proved.
+// The steps by which writes_singles_as_played and divides_at_pause are proved.
 part of notes
+
+proof fn gives_singles_one_note(strokes: [Stroke]) {
+  require every stroke in strokes { stroke.kind is :single }
+
+  claim strokes.flat_map(notes_of).size == strokes.size
+  claim every i, note in strokes.flat_map(notes_of) { note.at == strokes[i].at }
+
+  if strokes.size > 0 { gives_singles_one_note(strokes[..strokes.size - 1]) }
+}
 
 proof fn later_notes_move_no_rest(parts: [List<Note>], notes: [Note], cut: Size, end: Int) {
   require cut <= notes.size and are_phrases(parts, notes[..cut], end)
