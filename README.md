@@ -13,7 +13,6 @@ It's written in Stet, whose pages are experimental. It has only been tried in Ch
 
 SPEC.md doesn't settle these. Each says what the page does today.
 
-- **Should the metronome go as slow as 40 bpm?** A click is then 1.5 seconds, which is just where a gap becomes a rest. At one stroke to a click, any late stroke gets a barline, so rudiments go unnamed and Timing can't compare. Either the slowest tempo or the longest gap could be raised.
 - **Should a flam's first stick be allowed to bounce?** If that key is held for a double, the page writes what was heard, L R L, and names no flam. A run of those is named as paradiddles. The first stick could be kept from bouncing instead.
 - **Should a slightly long last note count as rushing?** Even seven stroke rolls whose last note is 1.5 times as long are told that a hand rushes. Timing could leave out the gap after every named rudiment, but would then have less to go on.
 - **Should Clear have an Undo, and should the sheet outlast a reload?** Either one loses it for good.
@@ -24,14 +23,16 @@ SPEC.md doesn't settle these. Each says what the page does today.
 - **F** is the left hand and **J** is the right, until you choose others with Keys. You can also click or touch the pads, or either half of the drum.
 - **Tap** for a single stroke, **press** for 160 ms for a double, and **hold** past about 300 ms for a buzz. The Bounce slider changes those times. Both keys within 45 ms make a flam, even if the first is already up, unless it's held until it bounces.
 - **Point** at the drum to move the sticks from the center to the rim. They go back to the center when the mouse leaves. The slider under the drum moves them too.
+- The **metronome** runs from 50 to 200 bpm in steps of 2, and starts at 80.
 - Each rudiment's button demonstrates it from both hands. Your own sheet comes back afterward, or as soon as you play.
 
-The keys, the bounce and the metronome's tempo are remembered. The sheet lasts until you clear it or reload, and Copy gives it as text.
+The keys, the bounce and the metronome's tempo are remembered. A remembered tempo from 40 to 49 opens as 50, and saved settings that make no sense are ignored. The sheet lasts until you clear it or reload, and Copy gives it as text.
 
 ## Reading the page
 
 - A double is two notes joined by a slur, which passes under any that the other hand plays between them. A buzz is one note with a z, and a flam opens with a small note. A cross is on the rim, and a fainter note was weaker. The sheet shows the order of the notes, but not their rhythm.
 - A barline is a rest, and no rudiment reaches across one. That's a gap of over 1.5 seconds, or one of at least 0.4 seconds that's 2.5 times as long as each of the three before it. Either way, any buzz has to have been over for 0.4 seconds. If a line breaks at a rest, the barline opens the new line.
+- A rudiment that's tapped with gaps of over 1.5 seconds is too slow to be named.
 - Rudiments are known by their sticking alone, and a double may be bounced or tapped twice. Of two overlapping matches that are equally long, the earlier wins, except that a single stroke four gives way. Five stroke rolls need a rest between them, since otherwise they spell a longer paradiddle-diddle.
 - A hand **rushes** if the gaps before its turns are shorter than the gaps after them. It's compared with the other hand, and not with the metronome. Timing averages over your last 32 strokes, and calls anything under 8 ms even.
 - A key can't tell how hard it's hit, so **strength** is the height that the stick fell from. A hand that's hurried, or lets go late, hasn't raised its stick as far.
@@ -81,6 +82,11 @@ The proofs run from a press and its time to the figures, heights and verdicts th
 - Proved: every phrase but the first follows a rest, as described above, and none has a rest inside it (notes.stet). A buzz lasts until its stick's last landing (stroke.stet). No figure reaches outside its phrase, and just the first of each is marked as opening it (score.stet).
 - Only tested: drawing a barline at each of those marks but the first.
 
+**One tap to each click never gets a barline,** at any tempo that the metronome offers, if each tap is within a tenth of a beat of its click.
+
+- Proved: however many such single strokes there are, from either hand, they're written as one phrase (tempo.stet).
+- Only tested: that the slider offers just those tempos, and that the clicks keep to the one that's shown.
+
 **An undriven stick's bounces always get lower.**
 
 - Proved: each bounce peaks below the height that it fell from, and below every earlier bounce (bounce.stet). The height that a held stick is drawn at follows those bounces, is never again as high as it fell from, and ends on the head. Once you let go, the hand lifts it from where it was (stick.stet, session.stet).
@@ -115,7 +121,7 @@ It's all in site/src. The longer proofs are in site/src/proofs, and `stet prove`
 
 | | |
 |-|-|
-| Rules, with no vars or views | bounce, stick, stroke, session, notes, rudiments, naming, score, turns, balance, aim, keys, lesson, timbre |
+| Rules, with no vars or views | bounce, stick, stroke, session, notes, rudiments, naming, score, turns, balance, aim, keys, tempo, lesson, timbre |
 | State and the browser | player, keyboard, preferences, metronome, speaker |
 | Views | app, controls, stage, drum, snare, sheet, staff, coach, book |
 

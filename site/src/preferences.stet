@@ -3,16 +3,25 @@ import json { Json }
 import storage
 import ./bounce { Rebound, usual_rebound }
 import ./keys { Keys, home_keys }
-import ./tempo { Tempo }
+import ./tempo { Tempo, fastest_tempo, slowest_tempo }
 
-data Preferences { keys: Keys = home_keys, rebound: Rebound = usual_rebound, tempo: Tempo = 80 }
+// Earlier versions of the page saved tempos down to 40. Refusing one of those would lose the keys
+// and the bounce that were saved with it.
+type SavedTempo = Int where 40 <= it <= fastest_tempo
+
+data Preferences {
+  keys: Keys = home_keys,
+  rebound: Rebound = usual_rebound,
+  tempo: SavedTempo = 80,
+}
+
 Preferences is Json
 
 live saved = storage.slot("preferences", Preferences {})
 
 pub live chosen_keys = @saved.value.keys
 pub live rebound = @saved.value.rebound
-pub live tempo = @saved.value.tempo
+pub live tempo: Tempo = max(@saved.value.tempo, slowest_tempo)
 
 pub fn set_keys(chosen: Keys) { @saved.change(it => it.keys = chosen) }
 

@@ -108,6 +108,12 @@ test "the letters run left to right under their notes, and a box covers just its
   expect shown.map(letter => letter.overlaps(box)) == [false, false, true, true, true, true, false]
 }
 
+test "a gap is a rest once it's over 1.5 seconds" {
+  tab = open_page()
+  tap_rhythm(tab, "RLR", [1500, 1501], held: 70ms)
+  expect barred_letters(tab) == "RL|R"
+}
+
 test "a rest has its barline, even where the line breaks" {
   set_time_limit(3m)
   tab = open_page()

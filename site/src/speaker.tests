@@ -46,3 +46,21 @@ test "the metronome follows its tempo, and never clicks twice over"
   expect Speaker.start_clicks.calls.map(call => call.args.tempo) == [80, 120]
   expect Speaker.stop_clicks.calls.size == 2
 }
+
+test "at its slowest the metronome clicks every 1200 ms, even if a slower tempo was saved"
+    with test_tabs, Speaker = Silent {} {
+  tab = open_page()
+  tab.store(:local, "preferences", each(`{"tempo":40}`, `{"tempo":50}`))
+  tab.reload()
+  tab.click("Metronome")
+  wait(200ms)
+  for lit in 1..=4 {
+    wait(10ms)
+    expect tab.count(css(".beats .lit:nth-child({lit})")) == 1
+    wait(1180ms)
+    expect tab.count(css(".beats .lit:nth-child({lit})")) == 1
+    wait(10ms)
+  }
+
+  expect Speaker.start_clicks.calls.map(call => call.args.tempo) == [50]
+}

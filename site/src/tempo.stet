@@ -3,7 +3,7 @@ import ./notes { opens_phrase, phrases, write, writes_singles_as_played }
 import ./score { figures }
 import ./stroke { Stroke }
 
-pub const slowest_tempo = 40
+pub const slowest_tempo = 50
 pub const fastest_tempo = 200
 
 pub type Tempo = Int where slowest_tempo <= it <= fastest_tempo

@@ -30,3 +30,11 @@ test "a bar at 120 lasts two seconds, and clicks every half second" {
     expect bar[start + 10] > 0.5 and bar[start + 23_990].abs() < 0.001
   }
 }
+
+test "a bar at 50 clicks every 1.2 seconds" {
+  bar = clicks(4, 50)
+  expect bar.size == 230_400
+  for start in 0..230_400 by 57_600 {
+    expect bar[start + 10] > 0.5 and bar[start + 57_590].abs() < 0.001
+  }
+}
