@@ -113,7 +113,12 @@ The proofs run from a press and its time to the figures, heights and verdicts th
 - Proved: a hand's strength is the average height that its strokes fell from, among the last 32 and without grace notes. It's named just if each hand has four of those, and it's at least 8 points below the other. So a hand that never landed softer than the other is never named. With fewer strokes, Strength asks for more or says that it can't compare, as described above (balance.stet). A stroke falls from the height of its stick, or from a fifth of full height if that's more (session.stet).
 - Only tested: how fast a stick rises between being caught and reaching the top.
 
-Everything else is only tested: the pointer, the copied text, the book's counts, the demonstrations and the settings. Tests check the synthesized samples and what the page asks the speaker to play, but none listens to the browser's output.
+**The keys and the bounce that were saved are there when you come back.**
+
+- Proved: any settings that the page can save are read back from their text unchanged (preferences.stet).
+- Only tested: that the controls save them, that the browser gives them back, and that settings from an earlier version of the page still open. `stet check` also refuses a change to their types that would make those unreadable.
+
+Everything else is only tested: the pointer, the copied text, the book's counts, the demonstrations and what the settings do. Tests check the synthesized samples and what the page asks the speaker to play, but none listens to the browser's output.
 
 ## The code
 

@@ -17,6 +17,9 @@ data Preferences {
 
 Preferences is Json
 
+// Whatever the page saves, it can read at the next visit.
+claim every kept: Preferences { json.try_decode<Preferences>(json.encode(kept)) == kept }
+
 live saved = storage.slot("preferences", Preferences {})
 
 pub live chosen_keys = @saved.value.keys
