@@ -9,24 +9,18 @@ It's written in Stet, whose pages are experimental. It has only been tried in Ch
     stet test           # runs the tests, which need Chromium
     stet release        # writes the site to site/dist
 
-## Open questions for the owner
-
-SPEC.md doesn't settle these. Each says what the page does today.
-
-- **Should a flam's first stick be allowed to bounce?** If that key is held for a double, the page writes what was heard, L R L, and names no flam. A run of those is named as paradiddles. The first stick could be kept from bouncing instead.
-- **Should a slightly long last note count as rushing?** Even seven stroke rolls whose last note is 1.5 times as long are told that a hand rushes. Timing could leave out the gap after every named rudiment, but would then have less to go on.
-- **Should Clear have an Undo, and should the sheet outlast a reload?** Either one loses it for good.
-- **Should the first keys follow the keyboard's layout?** They're the two in the places of F and J on QWERTY, and are labeled so even on Dvorak or Colemak, until Keys is used.
-
 ## Playing
 
-- **F** is the left hand and **J** is the right, until you choose others with Keys. You can also click or touch the pads, or either half of the drum.
-- **Tap** for a single stroke, **press** for 160 ms for a double, and **hold** past about 300 ms for a buzz. The Bounce slider changes those times. Both keys within 45 ms make a flam, even if the first is already up, unless it's held until it bounces.
+- **F** is the left hand and **J** is the right, until you choose others with Keys. Those two go by their places on a QWERTY keyboard, and are labeled F and J on any layout. You can also click or touch the pads, or either half of the drum.
+- **Tap** for a single stroke, **press** for 160 ms for a double, and **hold** past about 300 ms for a buzz. The Bounce slider changes those times.
+- Both keys within 45 ms make a **flam**, even if the first is already up, and the earlier is the grace note. If that stick is held until it bounces, the sheet writes what was heard, such as L R L, and names no flam.
 - **Point** at the drum to move the sticks from the center to the rim. They go back to the center when the mouse leaves. The slider under the drum moves them too.
 - The **metronome** runs from 50 to 200 bpm in steps of 2, and starts at 80.
 - Each rudiment's button demonstrates it from both hands. Your own sheet comes back afterward, or as soon as you play.
 
-The keys, the bounce and the metronome's tempo are remembered. A remembered tempo from 40 to 49 opens as 50, and saved settings that make no sense are ignored. The sheet lasts until you clear it or reload, and Copy gives it as text.
+The keys, the bounce and the metronome's tempo are remembered. A remembered tempo from 40 to 49 opens as 50, and saved settings that make no sense are ignored.
+
+Copy gives the sheet as text. Clear has no Undo, and a reload starts a blank sheet.
 
 ## Reading the page
 
@@ -45,9 +39,9 @@ A short-then-long limp that repeats turn after turn is judged however lopsided i
 
 These aren't judged, and so blame neither hand:
 
-- A rest, which is any gap with a barline in it. Nor is a gap before a rest compared with one after it.
+- A rest, which is any gap with a barline in it. Nor is a turn with a rest inside it, since a gap before a rest is never compared with one after it.
 - A flam's grace note. The gaps run to and from the main note. Strength leaves it out too, and both do even if it's held until it's written as a double or a buzz.
-- A hesitation, the long last note of a rudiment or a sudden change of speed, if it makes a gap at least 1.7 times its neighbor, after allowing for any limp in the turns around it. A milder one goes into the average, like any other wobble.
+- A hesitation, the long last note of a rudiment or a sudden change of speed, if it makes a gap at least 1.7 times its neighbor, after allowing for any limp in the turns around it. A milder one goes into the average, like any other wobble. So does a last note that's only a little long, even after a seven stroke roll, since the page can't tell it from a late stroke.
 - A lone stroke that's so early or late that its gaps are as unequal as that.
 - Two gaps that follow different kinds of stroke, such as a tap and a bounced double.
 
