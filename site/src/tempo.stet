@@ -24,11 +24,10 @@ pub proof fn keeping_time_makes_no_rest(taps: [Stroke], first_click: Int, tempo:
     every i in 1..sheet.size { not sheet[i].opens_phrase }
   }
 
+  // Each gap is from 0.8 to 1.2 beats, so none is long and none stands out.
   prove every i in 1..taps.size {
     48_000 - 2 * tempo <= (taps[i].at - taps[i - 1].at) * tempo <= 72_000 + 2 * tempo
   }
-
-  prove every i in 1..taps.size { taps[i - 1].at < taps[i].at }
 
   writes_singles_as_played(taps)
   if write(taps) returns written and figures(written) returns _ {
