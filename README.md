@@ -1,6 +1,6 @@
 # Two Sticks and a Snare
 
-A snare drum for a student with no practice pad. You play it with two keys, and the page writes down your sticking, names sixteen rudiments, and shows which hand rushes or lands weakly. All of its sound is synthesized.
+A snare drum for a student with no practice pad. You play it with two keys, and the page writes down your sticking, names sixteen rudiments, shows which hand rushes or lands weakly, and drills you against a click. All of its sound is synthesized.
 
 It's written in Stet, whose pages are experimental. It has only been tried in Chromium.
 
@@ -8,6 +8,14 @@ It's written in Stet, whose pages are experimental. It has only been tried in Ch
     stet prove          # proves the claims
     stet test           # runs the tests, which need Chromium
     stet release        # writes the site to site/dist
+
+## Open questions
+
+The rules for drills didn't settle these, so the page does as follows until its owner says otherwise.
+
+- **Is a grace note into a buzz a flam or a buzz?** It's one note, and the wrong stroke for either.
+- **What's a grace note that leads into another,** as the first does in l r L? It's a tap of its own, since the sheet leaves it out of the flam.
+- **Is an average of 7.5 ms on the click?** No. It's rounded first, with a half going away from the click, and so it's 8.
 
 ## Playing
 
@@ -30,6 +38,40 @@ Copy gives the sheet as text. Clear has no Undo, and a reload starts a blank she
 - Rudiments are known by their sticking alone, and a double may be bounced or tapped twice. Of two overlapping matches that are equally long, the earlier wins, except that a single stroke four gives way. Five stroke rolls need a rest between them, since otherwise they spell a longer paradiddle-diddle.
 - A hand **rushes** if the gaps before its turns are shorter than the gaps after them. It's compared with the other hand, and not with the metronome. Timing averages over your last 32 strokes, and calls anything under 8 ms even.
 - A key can't tell how hard it's hit, so **strength** is the height that the stick fell from. A hand that's hurried, or lets go late, hasn't raised its stick as far.
+
+## Drills
+
+Each rudiment's card has a drill for each leading hand, at the slider's tempo. Starting one ends any demonstration and turns the metronome off. After half a second four clicks count you in, and then you play four bars of four clicks. All that you play, count-in included, goes on the sheet and to the coach as usual.
+
+**The line** repeats the rudiment, one note to a step, and each repeat is led by the hand that didn't play the note before. A flam is one note, with its main stroke's hand and time. A click has:
+
+- One step for the flam and the buzz roll.
+- Three for the single stroke four, double paradiddle, paradiddle-diddle, triple stroke roll, flam accent and Swiss army triplet.
+- Two for the others.
+
+A single stroke four takes two clicks, and a five or seven stroke roll takes four, ending in silent steps.
+
+**Marks.** Your notes are judged as the sheet writes them, so a bounced double is two taps. Each belongs to the nearest step, and isn't judged if that would be outside the four bars. A step keeps its nearest note, and the earlier wins either kind of tie. Its other notes, and any on a silent step, are extra. Each note of the line gets the first mark that fits:
+
+1. Missed.
+2. Wrong hand.
+3. Wrong stroke: a tap, a flam and a buzz all differ.
+4. Early or late, by more than a tenth of a beat.
+5. Good.
+
+Each mark has its own sign, which appears under its note as you play, and extras are counted above their step. In the buzz roll, a press isn't marked until it has become a buzz or been let go.
+
+**The result** comes a second after the last bar, and stays until you close it or start a drill or a demonstration. It counts the marks and the extras, and says how early or late each hand was, averaged over its good, early and late notes. Under 8 ms is "on the click". A drill is **clean** if every note is good and nothing is extra. Again repeats the drill at the slider's tempo. After a clean drill below 200 bpm, Faster repeats it 4 above that drill's tempo, or at 200 if that's less, and moves the slider there.
+
+**Best tempos.** Each card shows your fastest clean tempo for each lead. These survive Clear and a reload. They're saved apart from the settings, so if either can't be read, the other is kept.
+
+**Stopping.** A drill ends with no result if you use Stop, Clear, Keys or Metronome, move Tempo or Bounce, start a demonstration or another drill, or leave the window.
+
+These always hold:
+
+- In a finished drill, each note of the line has exactly one mark, and each of your notes that belongs to a step is counted exactly once, as kept or as extra.
+- A best tempo never falls, and only rises by finishing a clean drill of that rudiment, with that lead, at that tempo.
+- Swapping your hands and the lead gives the same marks.
 
 ## Which gaps are judged
 
