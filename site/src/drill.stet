@@ -1,0 +1,72 @@
+// What a drill asks for, and when. Times are in milliseconds from the click after the count-in.
+import ./rudiments { Rudiment, read_steps }
+import ./stroke { Hand }
+import ./tempo { Tempo }
+
+pub const clicks_in_bar = 4
+pub const bars = 4
+
+pub data Drill { rudiment: Rudiment, lead: Hand, tempo: Tempo }
+
+// No line asks for a grace note before a buzz, but a student can play one.
+pub type Sound = tap | flam | buzz | buzzed_flam
+
+// One note of a line. It doesn't say which hand leads, so the same line serves for both.
+pub data LineNote { is_by_lead: Bool, sound: Sound }
+
+// The note as a drummer would type it, such as "R", "lR" or "Rz".
+pub fn LineNote.sticking(self, lead: Hand) -> Text {
+  hand = @hand_for(lead)
+  grace = if @sound is :flam | :buzzed_flam { hand.other().letter.lower_ascii() } else { "" }
+  "{grace}{hand.letter}{if @sound is :buzz | :buzzed_flam { "z" } else { "" }}"
+}
+
+pub fn LineNote.hand_for(self, lead: Hand) -> Hand {
+  if @is_by_lead { lead } else { lead.other() }
+}
+
+pub type StepsPerClick = Int where 1 <= it <= 3
+
+pub table steps_per_click(rudiment: Rudiment) -> StepsPerClick {
+  :flam or :buzz_roll => 1
+  :single_four or :double_paradiddle or :paradiddle_diddle => 3
+  :triple_roll or :flam_accent or :swiss_triplet => 3
+  else                => 2
+}
+
+// These fill the single stroke four out to two clicks, and the two rolls to four.
+table silent_steps(rudiment: Rudiment) -> Size {
+  :single_four       => 2
+  :five_stroke_roll  => 3
+  :seven_stroke_roll => 1
+  else               => 0
+}
+
+// The rudiment's notes, with each grace note folded into its flam.
+fn once_through(rudiment: Rudiment) -> List<LineNote> {
+  var found = List<LineNote>(), follows_grace = false
+  for step in read_steps(rudiment.sticking) {
+    if step.mark != :grace {
+      sound: Sound = if step.mark == :buzz { :buzz } else if follows_grace { :flam } else { :tap }
+      found.push(LineNote { is_by_lead: step.hand == :right, sound })
+    }
+
+    follows_grace = step.mark == :grace
+  }
+
+  found
+}
+
+// What each step of the four bars asks for, which is none if it's silent.
+pub fn line(rudiment: Rudiment) -> List<LineNote?> {
+  notes = once_through(rudiment)
+  period = notes.size + silent_steps(rudiment)
+
+  // A repeat is led by the hand that didn't play the note before.
+  changes_lead = notes[notes.size - 1].is_by_lead
+  List.filled_by(bars * clicks_in_bar * steps_per_click(rudiment), step => {
+    note = try notes.get(step % period)
+    is_swapped = changes_lead and step / period % 2 == 1
+    LineNote { ..note, is_by_lead: note.is_by_lead != is_swapped }
+  })
+}
