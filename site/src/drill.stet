@@ -70,3 +70,26 @@ pub fn line(rudiment: Rudiment) -> List<LineNote?> {
     LineNote { ..note, is_by_lead: note.is_by_lead != is_swapped }
   })
 }
+
+// A step seldom falls on a whole millisecond, so distances from one are measured in ticks. Those
+// are exact at any tempo, and a millisecond has one for each step in a minute.
+pub const ticks_in_step = 60_000
+
+pub data Pace { tempo: Tempo, steps_per_click: StepsPerClick }
+
+pub fn Drill.pace(self) -> Pace {
+  Pace { tempo: @tempo, steps_per_click: steps_per_click(@rudiment) }
+}
+
+pub fn Pace.ticks_in_ms(self) -> Int { @tempo * @steps_per_click }
+
+// How many ticks a time is after a step, which is negative if it's early.
+pub fn Pace.offset(self, at: Int, step: Int) -> Int { at * @ticks_in_ms() - step * ticks_in_step }
+
+// The earlier step wins a tie. The answer may be outside the four bars.
+pub fn Pace.nearest_step(self, at: Int) -> Int {
+  (@offset(at, 0) - ticks_in_step / 2).ceil_div(ticks_in_step)
+}
+
+// A tenth of a beat, in ticks.
+pub fn Pace.leeway(self) -> Int { ticks_in_step * @steps_per_click / 10 }

@@ -1,4 +1,7 @@
 import test_tabs { BrowserTab, css, open_tab, wait }
+import ./drill { Drill, line, steps_per_click }
+import ./lesson { Cue }
+import ./stroke { Hand }
 
 // Strokes are timed by their events, so a test that doesn't watch the sticks needs few frames.
 pub fn open_page() -> BrowserTab {
@@ -38,3 +41,38 @@ pub fn barred_letters(tab: BrowserTab) -> Text {
 }
 
 pub fn names(tab: BrowserTab) -> List<Text> { tab.texts(css(".staff .name")) }
+
+// One press of a key, timed in milliseconds from the click after a drill's count-in.
+pub data Press { hand: Hand, at: Int, held: Int = 70 }
+
+pub const paradiddle_at_120 = Drill { rudiment: :paradiddle, lead: :right, tempo: 120 }
+
+// The presses that play a drill's line, each on the millisecond that's nearest to its step.
+pub fn exactly(drill: Drill) -> List<Press> {
+  steps_a_minute = drill.tempo * steps_per_click(drill.rudiment)
+  var presses = List<Press>()
+  for i, step in line(drill.rudiment) {
+    note = step else continue
+    (hand, at) = (note.hand_for(drill.lead), (60_000 * i + steps_a_minute / 2) / steps_a_minute)
+    if note.sound == :flam { presses.push(Press { hand: hand.other(), at: at - 25 }) }
+    presses.push(Press { hand, at, held: if note.sound == :buzz { 340 } else { 70 } })
+  }
+
+  presses
+}
+
+// The paradiddle at 120 with one slip of each kind but early, and a note that's nearly early.
+pub fn with_slips() -> List<Press> {
+  var presses = exactly(paradiddle_at_120)
+  presses[2].hand = :left
+  presses[8].at += 51
+  presses[9].at -= 50
+  _ = presses.remove(5)
+  presses + [Press { hand: :right, at: 2975 }, Press { hand: :left, at: 4100 }]
+}
+
+pub fn cues_for(presses: [Press]) -> List<Cue> {
+  downs = presses.map(it => Cue { at: it.at, hand: it.hand, is_press: true })
+  ups = presses.map(it => Cue { at: it.at + it.held, hand: it.hand, is_press: false })
+  (ups + downs).sorted_by(cue => cue.at)
+}
