@@ -7,6 +7,7 @@ import ./keyboard
 import ./sheet { Sheet }
 import ./speaker { Speaker, WebAudio }
 import ./stage { Stage }
+import ./stand { Stand }
 
 with Speaker = WebAudio {}
 
@@ -17,6 +18,7 @@ view Page() {
       <Controls/>
     </header>
     <Stage/>
+    <Stand/>
     <Sheet/>
     <Coach/>
     <Book/>

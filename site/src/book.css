@@ -16,11 +16,13 @@ ul {
 li { display: grid; grid-template-columns: 1fr auto; gap: 4px; margin: 0; padding: 12px 14px }
 li.played { border-color: #8a7345 }
 li.played h3 { color: var(--brass) }
-button { grid-row: span 2; align-self: start; border-radius: 50% }
+button.icon { grid-row: span 2; align-self: start; border-radius: 50% }
 .spelling { font-size: 1.05rem; font-weight: 700; word-spacing: 0.25em }
 .spelling span, .tally.earned { color: var(--hand) }
 .grace { font-family: var(--font-heading); font-style: italic }
-.tallies { display: flex; grid-column: 1 / -1; gap: 14px; color: var(--muted-foreground); font-size: 0.75rem }
+.tallies, .drills { display: grid; grid-column: 1 / -1; grid-template-columns: 1fr 1fr; gap: 4px 10px }
+.tallies { color: var(--muted-foreground); font-size: 0.75rem }
+.drills button { color: var(--hand) }
 
 @media (width >= 1000px) {
   .legend { margin-left: auto }

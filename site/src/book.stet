@@ -1,6 +1,7 @@
-// Lists the rudiments, with how often each has been played and a button to hear it.
+// Lists the rudiments, with how often each has been played and buttons to hear it and drill it.
 import icons { Icon }
 import ./player
+import ./practice
 import ./rudiments { Rudiment }
 import ./score { Name }
 import ./stroke { Hand }
@@ -32,6 +33,7 @@ view Entry(rudiment: Rudiment) {
       aria-label="Hear the {rudiment.title}"
       on.click={
         Window.scroll_to("top")
+        practice.stop()
         player.demonstrate(rudiment)
       }
     >
@@ -55,5 +57,18 @@ view Entry(rudiment: Rudiment) {
         </span>
       }
     </p>
+    <div class="drills">
+      for lead in [Hand.right, Hand.left] { <DrillButton rudiment={rudiment} lead={lead}/> }
+    </div>
   </li>
+}
+
+view DrillButton(rudiment: Rudiment, lead: Hand) {
+  <button
+    class="small hand-{lead.name}"
+    aria-label="Drill {lead.name} lead: {rudiment.title}"
+    on.click={practice.start(rudiment, lead)}
+  >
+    "Drill {lead.name}"
+  </button>
 }

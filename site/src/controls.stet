@@ -5,6 +5,7 @@ import ./bounce { quickest_rebound, slowest_rebound }
 import ./keys { Key, Keys }
 import ./metronome
 import ./player
+import ./practice
 import ./preferences
 import ./tempo { fastest_tempo, slowest_tempo }
 
@@ -25,12 +26,16 @@ pub view Controls() {
         on.input={
           // A demonstration's presses are timed for the bounce that it began with.
           player.stop_demonstration()
+          practice.stop()
           preferences.set_rebound(value)
         }
       />
       <span class="amount">"{preferences.rebound} ms"</span>
     </label>
-    <button class="small" on.click={@is_choosing_keys = true}>
+    <button class="small" on.click={
+      practice.stop()
+      @is_choosing_keys = true
+    }>
       <Icon name={icons.keyboard}/>"Keys"
     </button>
     if @is_choosing_keys { <KeyChooser on.close={@is_choosing_keys = false}/> }
@@ -39,7 +44,10 @@ pub view Controls() {
 
 view Metronome() {
   <div class="setting">
-    <button class="small" aria-pressed={metronome.is_on} on.click={metronome.toggle()}>
+    <button class="small" aria-pressed={metronome.is_on} on.click={
+      practice.stop()
+      metronome.toggle()
+    }>
       "Metronome"
       <span class="beats">
         for beat in 0..metronome.beats_in_bar { <span class.lit={metronome.beat == beat}></span> }
@@ -52,7 +60,10 @@ view Metronome() {
       max={fastest_tempo}
       step="2"
       value={preferences.tempo}
-      on.input={preferences.set_tempo(value)}
+      on.input={
+        practice.stop()
+        preferences.set_tempo(value)
+      }
     />
     <span class="amount">"{preferences.tempo} bpm"</span>
   </div>

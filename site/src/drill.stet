@@ -91,5 +91,18 @@ pub fn Pace.nearest_step(self, at: Int) -> Int {
   (@offset(at, 0) - ticks_in_step / 2).ceil_div(ticks_in_step)
 }
 
+// How long so many clicks take, rounded up to a millisecond.
+pub fn Pace.time_for(self, clicks: Int) -> Int { (60_000 * clicks).ceil_div(@tempo) }
+
+// The latest step whose time has come, which is negative in the count-in.
+pub fn Pace.step_reached(self, at: Int) -> Int { @offset(at, 0).floor_div(ticks_in_step) }
+
+// The next time after `at` that the latest step or the nearest one is different.
+pub fn Pace.next_change(self, at: Int) -> Int {
+  next_step = (@step_reached(at) + 1) * ticks_in_step
+  past_halfway = @nearest_step(at) * ticks_in_step + ticks_in_step / 2 + 1
+  min(next_step, past_halfway).ceil_div(@ticks_in_ms())
+}
+
 // A tenth of a beat, in ticks.
 pub fn Pace.leeway(self) -> Int { ticks_in_step * @steps_per_click / 10 }

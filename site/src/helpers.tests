@@ -71,6 +71,26 @@ pub fn with_slips() -> List<Press> {
   presses + [Press { hand: :right, at: 2975 }, Press { hand: :left, at: 4100 }]
 }
 
+// Starts a drill from its card, and returns how long it is until the click after the count-in.
+pub fn begin(tab: BrowserTab, drill: Drill) -> Int {
+  tab.type("Tempo", "{drill.tempo}")
+  tab.click("Drill {drill.lead.name} lead: {drill.rudiment.title}")
+  500 + 240_000.ceil_div(drill.tempo)
+}
+
+// Plays the presses and waits, from one time in a drill until another.
+pub fn perform(tab: BrowserTab, presses: [Press], from: Int, until: Int, keys: Str = "fj") {
+  var now = from
+  for cue in cues_for(presses) {
+    wait(Duration.from_ms(cue.at - now))
+    now = cue.at
+    key = if cue.hand == :left { keys[..1] } else { keys[1..] }
+    if cue.is_press { tab.key_down(key) } else { tab.key_up(key) }
+  }
+
+  wait(Duration.from_ms(until - now))
+}
+
 pub fn cues_for(presses: [Press]) -> List<Cue> {
   downs = presses.map(it => Cue { at: it.at, hand: it.hand, is_press: true })
   ups = presses.map(it => Cue { at: it.at + it.held, hand: it.hand, is_press: false })

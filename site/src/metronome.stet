@@ -9,6 +9,8 @@ pub var beat: Int? = none
 
 pub fn toggle() { @is_on = not @is_on }
 
+pub fn turn_off() { @is_on = false }
+
 task keep_time {
   restart on @is_on, preferences.tempo
 

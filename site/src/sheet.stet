@@ -3,6 +3,7 @@ import icons { Icon }
 import widgets/toasts
 import ./keyboard
 import ./player
+import ./practice
 import ./score
 import ./staff { Staff }
 
@@ -68,7 +69,10 @@ view Toolbar() {
   <button class="ghost small" disabled={@is_blank} on.click={copy_sticking()}>
     <Icon name={icons.clipboard_copy}/>"Copy"
   </button>
-  <button class="ghost small" disabled={@is_blank} on.click={player.clear()}>
+  <button class="ghost small" disabled={@is_blank} on.click={
+    practice.stop()
+    player.clear()
+  }>
     <Icon name={icons.eraser}/>"Clear"
   </button>
 }

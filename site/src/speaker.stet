@@ -17,6 +17,10 @@ pub port Speaker {
   catch_stick(hand: Hand, landed: Size)
   start_clicks(beats_in_bar: Int, tempo: Int)
   stop_clicks()
+
+  // Plays just so many bars, whose first click is heard after `delay`.
+  start_drill_clicks(bars: Int, beats_in_bar: Int, tempo: Int, delay: Duration)
+  stop_drill_clicks()
 }
 
 pub data WebAudio {}
@@ -30,6 +34,16 @@ pub WebAudio is Speaker {
   }
 
   fn stop_clicks(self) { end_clicks() }
+
+  fn start_drill_clicks(self, bars: Int, beats_in_bar: Int, tempo: Int, delay: Duration) {
+    due = window.performance.now() + F64(delay.ms())
+    bar = timbre.clicks(beats_in_bar, tempo)
+    var samples = List<F32>()
+    for _ in 0..bars { samples.extend(bar) }
+    play_on_time(samples, due)
+  }
+
+  fn stop_drill_clicks(self) { end_drill_clicks() }
 }
 
 data Output { context: AudioContext, mix: GainNode }
@@ -40,6 +54,7 @@ var hits = Map<(Spot, Int), AudioBuffer>()
 var landings_played = 0
 var scheduled = Map<Hand, List<AudioBufferSourceNode>>()
 var clicking: AudioBufferSourceNode? = none
+var drill_clicks: AudioBufferSourceNode? = none
 
 fn open() -> Output? {
   if @output is none and window.supports("AudioContext") { @output = connect(AudioContext()) }
@@ -137,4 +152,39 @@ fn loop_clicks(bar: List<F32>) {
 
 fn end_clicks() {
   if @clicking.take() is some(source) { source.stop() }
+}
+
+// A drill is marked by the page's clock, so its clicks have to leave the speaker by that clock too,
+// however long the device takes to wake or to pass a sound on.
+action play_on_time(samples: List<F32>, due: F64) {
+  restart if running
+
+  Output { context, mix } = open() else return
+  source = AudioBufferSourceNode(context, buffer: buffer_of([samples]))
+  source.connect(mix)
+  loop {
+    if audio_time(context, due) is some(time) {
+      // If it's already too late for the first clicks, the rest still come on time.
+      start = max(time, context.current_time)
+      source.start(start, start - time)
+      @drill_clicks = source
+      return
+    }
+
+    await sleep(20ms)
+  }
+}
+
+fn end_drill_clicks() {
+  play_on_time.stop()
+  if @drill_clicks.take() is some(source) { source.stop() }
+}
+
+// When to play a sound for it to be heard at a time on the page's clock. That's unknown until the
+// device has begun to play.
+fn audio_time(context: AudioContext, heard_at: F64) -> F64? {
+  stamp = context.get_output_timestamp()
+  (audio, page) = (try stamp.context_time, try stamp.performance_time)
+  if context.state != :running or audio <= 0.0 { return none }
+  audio + (heard_at - page) / 1000.0
 }

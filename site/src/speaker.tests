@@ -1,13 +1,15 @@
 import test_tabs { css, wait }
 import ./helpers { hold, letters, open_page }
 
-data Silent {}
+pub data Silent {}
 
-Silent is Speaker {
+pub Silent is Speaker {
   fn strike(self, _hand: Hand, _spot: Spot, _path: List<Bounce>) {}
   fn catch_stick(self, _hand: Hand, _landed: Size) {}
   fn start_clicks(self, _beats_in_bar: Int, _tempo: Int) {}
   fn stop_clicks(self) {}
+  fn start_drill_clicks(self, _bars: Int, _beats_in_bar: Int, _tempo: Int, _delay: Duration) {}
+  fn stop_drill_clicks(self) {}
 }
 
 test "the landings that are heard are the ones that are written"

@@ -1,0 +1,62 @@
+// The drill that's under way, and the clock that moves it. Times are in milliseconds.
+import browser
+import ./drill { Drill, bars, clicks_in_bar }
+import ./metronome
+import ./player
+import ./preferences
+import ./rudiments { Rudiment }
+import ./speaker { Speaker }
+import ./stroke { Hand }
+
+// This is time for the speaker to wake, and for the student to find the keys.
+const lead_in = 500
+
+// The last press may still be turning into a buzz when the last bar ends.
+const wait_for_result = 1000
+
+// `start` is when the click after the count-in comes, on the page's clock.
+pub data Run { drill: Drill, start: Int }
+
+pub var running: Run? = none
+
+// The time since that click, which is brought up to date twice in each step.
+pub var elapsed = 0
+
+fn page_time() -> Int { window.performance.now().floor().to_int_clamped() }
+
+pub fn start(rudiment: Rudiment, lead: Hand) {
+  stop()
+  player.stop_demonstration()
+  metronome.turn_off()
+  conduct(Drill { rudiment, lead, tempo: preferences.tempo })
+}
+
+action conduct(drill: Drill) {
+  restart if running
+
+  pace = drill.pace()
+  run = Run { drill, start: page_time() + lead_in + pace.time_for(clicks_in_bar) }
+  Speaker.start_drill_clicks(1 + bars, clicks_in_bar, drill.tempo, Duration.from_ms(lead_in))
+  @running = run
+  end = pace.time_for(bars * clicks_in_bar) + wait_for_result
+  loop {
+    @elapsed = page_time() - run.start
+    if @elapsed >= end { break }
+    await sleep(Duration.from_ms(min(pace.next_change(@elapsed), end) - @elapsed))
+  }
+
+  @running = none
+}
+
+// Ends the drill that's under way, if there is one.
+pub fn stop() {
+  conduct.stop()
+  if @running.take() is not none { Speaker.stop_drill_clicks() }
+}
+
+task stop_on_leaving {
+  loop {
+    await Window.wait_for(["blur", "visibilitychange"])
+    stop()
+  }
+}

@@ -1,0 +1,89 @@
+import test_tabs { BrowserTab, css, wait }
+import ./helpers { begin, exactly, letters, open_page, paradiddle_at_120, perform, play }
+import ./speaker { Silent }
+
+with test_tabs, Speaker = Silent {}
+
+test "a card's drill shows its line, for that lead and at the slider's tempo" {
+  tab = open_page()
+  _ = begin(tab, Drill { rudiment: :five_stroke_roll, lead: :left, tempo: 96 })
+  expect tab.texts(css(".stand hgroup > *")) == ["Five stroke roll", "Left lead, 96 bpm"]
+  expect tab.texts(css(".asked")).join(" ") == "L L R R L - - - R R L L R - - - ".repeat(2).trim()
+  expect tab.texts(css(".asked.hand-left")) == List.filled(10, "L")
+}
+
+test "four clicks count the student in, and then the place moves a step at a time" {
+  tab = open_page()
+  _ = begin(tab, paradiddle_at_120)
+  wait(499ms)
+  expect tab.texts(css(".counter")) == ["Ready"]
+  wait(1ms)
+  for beat in 1..=4 {
+    expect tab.texts(css(".counter")) == ["Count-in {beat}"]
+    expect tab.count(css(".step[aria-current]")) == 0
+    wait(500ms)
+  }
+
+  for step in 0..32 {
+    for time in [249ms, 1ms] {
+      expect tab.texts(css(".counter")) == ["Bar {step / 8 + 1} {step / 2 % 4 + 1}"]
+      here = ".bar:nth-child({step / 8 + 1}) .step:nth-child({step % 8 + 1})"
+      expect tab.attribute(css(here), "aria-current") == "step"
+      wait(time)
+    }
+  }
+
+  expect tab.texts(css(".counter")) == ["Done"] and tab.count(css(".step[aria-current]")) == 0
+}
+
+test "a drill ends a demonstration and the metronome, and has twenty clicks of its own" {
+  tab = open_page()
+  play(tab, "L")
+  tab.type("Tempo", "120")
+  tab.click("Metronome")
+  tab.click("Hear the Paradiddle")
+  wait(1s)
+  tab.click("Drill right lead: Paradiddle")
+  strikes = Speaker.strike.calls.size
+  expect letters(tab) == "L" and tab.attribute("Metronome", "aria-pressed") == "false"
+  wait(11_500ms)
+  expect Speaker.strike.calls.size == strikes
+  expect Speaker.start_clicks.calls.size == 1 and Speaker.stop_clicks.calls.size == 1
+  [asked] = Speaker.start_drill_clicks.calls.map(call => call.args) else panic("it starts once")
+  expect (asked.bars, asked.beats_in_bar, asked.tempo, asked.delay) == (5, 4, 120, 500ms)
+  expect Speaker.stop_drill_clicks.calls.is_empty()
+}
+
+type Interruption = stop | clear | keys | metronome | tempo | bounce | demonstration | leaving
+
+fn interrupt(tab: BrowserTab, way: Interruption) {
+  match way {
+    :stop => tab.click("Stop")
+    :clear => tab.click("Clear")
+    :keys => {
+      tab.click("Keys")
+      tab.click("Cancel")
+    }
+    :metronome => tab.click("Metronome")
+    :tempo => tab.type("Tempo", "122")
+    :bounce => tab.type("Bounce", "180")
+    :demonstration => tab.click("Hear the Flam")
+    :leaving => {
+      tab.hide()
+      tab.show()
+    }
+  }
+}
+
+test "a drill that's stopped falls silent, and leaves its notes on the sheet" {
+  set_time_limit(3m)
+  way = each(Interruption.all)
+  tab = open_page()
+  perform(tab, exactly(paradiddle_at_120), -begin(tab, paradiddle_at_120), 8500)
+  expect tab.is_visible(css(".stand"))
+  interrupt(tab, way)
+  expect not tab.is_visible(css(".stand")) and Speaker.stop_drill_clicks.calls.size == 1
+  wait(10s)
+  expect not tab.is_visible(css(".stand"))
+  expect tab.is_visible(if way == :clear { "0 notes" } else { "32 notes" })
+}

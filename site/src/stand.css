@@ -1,0 +1,25 @@
+.stand { grid-column: 1 / -1; container-type: inline-size; padding: 8px clamp(8px, 1.6vw, 20px) }
+h2, p, hgroup { margin: 0 }
+header { display: flex; align-items: center; gap: 10px; min-height: 38px; white-space: nowrap }
+hgroup { display: flex; flex: 1; flex-wrap: wrap; align-items: baseline; gap: 0 10px; min-width: 0 }
+h2 { font: 600 1.2rem / 1.2 var(--font-heading) }
+hgroup p, .counter { color: var(--muted-foreground); font-size: 0.85rem; line-height: 1.2 }
+.counter strong { margin-left: 4px; color: var(--brass); font-size: 1.8rem; font-variant-numeric: tabular-nums; vertical-align: -4px }
+
+.line { display: grid; grid-template-columns: repeat(4, minmax(0, 1fr)); gap: 4px 10px; margin-top: 4px }
+.bar { display: flex; margin: 0; padding: 0; overflow: hidden; border-radius: 6px; background: var(--room); list-style: none }
+.step { display: grid; flex: 1 1 0; place-items: center; min-width: 0; height: 46px; margin: 0; line-height: 1 }
+.step.on-click:not(:first-child) { box-shadow: inset 1px 0 #5c5147 }
+.step[aria-current] { border-radius: 6px; outline: 2px solid var(--brass); outline-offset: -2px; background: var(--panel-edge) }
+.asked { color: var(--hand, var(--muted-foreground)); font-weight: 700 }
+
+@container (width < 1100px) {
+  .line { grid-template-columns: repeat(2, minmax(0, 1fr)) }
+}
+
+@container (width < 560px) {
+  .line { grid-template-columns: minmax(0, 1fr) }
+  hgroup { display: grid }
+  h2 { font-size: 1rem }
+  hgroup p { font-size: 0.75rem }
+}

@@ -1,0 +1,71 @@
+// The music stand, which holds a drill's line under the drum.
+import icons { Icon }
+import ./drill { Drill, LineNote, bars, clicks_in_bar, line }
+import ./practice
+import ./stroke { Hand }
+
+pub view Stand() {
+  run = practice.running else return
+  place = run.drill.pace().step_reached(practice.elapsed)
+
+  <section id="stand" class="stand panel" aria-label="Drill">
+    <header>
+      // The sheet takes the stand's place when that goes, so Stop is kept away from Clear.
+      <button class="small" on.click={practice.stop()}><Icon name={icons.square}/>"Stop"</button>
+      <Title drill={run.drill}/>
+      <Count click={place.floor_div(run.drill.pace().steps_per_click)}/>
+    </header>
+    <Line drill={run.drill} place={place}/>
+  </section>
+}
+
+view Title(drill: Drill) {
+  <hgroup>
+    <h2>{drill.rudiment.title}</h2>
+    <p>"{drill.lead.title} lead, {drill.tempo} bpm"</p>
+  </hgroup>
+}
+
+// The clicks are numbered from the one after the count-in.
+view Count(click: Int) {
+  <p class="counter" role="timer">
+    if click < -clicks_in_bar {
+      "Ready"
+    } else if click < bars * clicks_in_bar {
+      if click < 0 { "Count-in " } else { "Bar {click / clicks_in_bar + 1} " }
+      <strong>"{click.floor_mod(clicks_in_bar) + 1}"</strong>
+    } else {
+      "Done"
+    }
+  </p>
+}
+
+view Line(drill: Drill, place: Int) {
+  live steps = line(drill.rudiment)
+  per_click = drill.pace().steps_per_click
+  per_bar = clicks_in_bar * per_click
+
+  <div class="line">
+    for bar in 0..bars {
+      <ol class="bar" aria-label="Bar {bar + 1}">
+        for i in bar * per_bar..(bar + 1) * per_bar {
+          <li
+            class="step"
+            class.on-click={i % per_click == 0}
+            aria-current={if i == place { "step" } else { none }}
+          >
+            <Asked note={@steps[i]} lead={drill.lead}/>
+          </li>
+        }
+      </ol>
+    }
+  </div>
+}
+
+view Asked(note: LineNote?, lead: Hand) {
+  if note is some(asked) {
+    <span class="asked hand-{asked.hand_for(lead).name}">{asked.sticking(lead)}</span>
+  } else {
+    <span class="asked">"-"</span>
+  }
+}
