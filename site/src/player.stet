@@ -54,6 +54,13 @@ pub live own_figures = if @set_aside is some(own) {
   @figures
 }
 
+// When a hand's key went down, if it's still down and its stroke isn't yet a buzz.
+pub fn growing_since(hand: Hand) -> Int? {
+  if not @played.is_held(hand) { return none }
+  stroke = try @strokes.last_where(it => it.hand == hand)
+  if stroke.kind is :buzz(_) { none } else { stroke.at }
+}
+
 pub fn clear() {
   let_go()
   @played = Session()

@@ -1,6 +1,7 @@
 // The drill that's under way, and the clock that moves it. Times are in milliseconds.
 import browser
 import ./drill { Drill, bars, clicks_in_bar }
+import ./marks { Marked }
 import ./metronome
 import ./player
 import ./preferences
@@ -21,6 +22,29 @@ pub var running: Run? = none
 
 // The time since that click, which is brought up to date twice in each step.
 pub var elapsed = 0
+
+// A buzz is written as a tap and then as a double while it grows. If the line asks for buzzes, the
+// marks wait at the earliest press that may still become one.
+live undecided_from: Int? = if @running?.drill.rudiment == Rudiment.buzz_roll {
+  Hand.all.filter_map(hand => player.growing_since(hand)).min()
+} else {
+  none
+}
+
+pub live marked_so_far: Marked? = if @running is some(run) {
+  decided = player.written.filter(note => note.at < (@undecided_from else Int.max_value()))
+  Marked(run.drill, decided, run.start)
+} else {
+  none
+}
+
+// A step isn't missed while a note could still belong to it.
+pub live first_open_step: Int = if @running is some(run) {
+  time = if @undecided_from is some(at) { min(@elapsed, at - run.start) } else { @elapsed }
+  run.drill.pace().nearest_step(time)
+} else {
+  0
+}
 
 fn page_time() -> Int { window.performance.now().floor().to_int_clamped() }
 

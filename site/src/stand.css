@@ -8,10 +8,18 @@ hgroup p, .counter { color: var(--muted-foreground); font-size: 0.85rem; line-he
 
 .line { display: grid; grid-template-columns: repeat(4, minmax(0, 1fr)); gap: 4px 10px; margin-top: 4px }
 .bar { display: flex; margin: 0; padding: 0; overflow: hidden; border-radius: 6px; background: var(--room); list-style: none }
-.step { display: grid; flex: 1 1 0; place-items: center; min-width: 0; height: 46px; margin: 0; line-height: 1 }
+.step { display: grid; flex: 1 1 0; grid-template: "extra" 14px "asked" 16px "sign" 19px / minmax(0, 1fr); place-items: center; min-width: 0; margin: 0; line-height: 1 }
 .step.on-click:not(:first-child) { box-shadow: inset 1px 0 #5c5147 }
 .step[aria-current] { border-radius: 6px; outline: 2px solid var(--brass); outline-offset: -2px; background: var(--panel-edge) }
 .asked { color: var(--hand, var(--muted-foreground)); font-weight: 700 }
+.step .asked { grid-area: asked }
+.step .sign { grid-area: sign }
+.step .extra { grid-area: extra }
+.sign { display: flex; color: #ff8585 }
+.sign :global(svg) { width: 14px; height: 14px; stroke-width: 3 }
+.mark-good { color: #8fdc7e }
+.mark-early, .mark-late { color: #ffd75e }
+.extra { color: #ff8585; font-size: 0.72rem; font-weight: 700 }
 
 @container (width < 1100px) {
   .line { grid-template-columns: repeat(2, minmax(0, 1fr)) }

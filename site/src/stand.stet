@@ -1,21 +1,22 @@
 // The music stand, which holds a drill's line under the drum.
 import icons { Icon }
-import ./drill { Drill, LineNote, bars, clicks_in_bar, line }
+import ./drill { Drill, LineNote, bars, clicks_in_bar }
+import ./marks { Mark, Marked }
 import ./practice
 import ./stroke { Hand }
 
 pub view Stand() {
-  run = practice.running else return
-  place = run.drill.pace().step_reached(practice.elapsed)
+  marked = practice.marked_so_far else return
+  place = marked.drill.pace().step_reached(practice.elapsed)
 
   <section id="stand" class="stand panel" aria-label="Drill">
     <header>
       // The sheet takes the stand's place when that goes, so Stop is kept away from Clear.
       <button class="small" on.click={practice.stop()}><Icon name={icons.square}/>"Stop"</button>
-      <Title drill={run.drill}/>
-      <Count click={place.floor_div(run.drill.pace().steps_per_click)}/>
+      <Title drill={marked.drill}/>
+      <Count click={place.floor_div(marked.drill.pace().steps_per_click)}/>
     </header>
-    <Line drill={run.drill} place={place}/>
+    <Line marked={marked} place={place} first_open_step={practice.first_open_step}/>
   </section>
 }
 
@@ -40,21 +41,29 @@ view Count(click: Int) {
   </p>
 }
 
-view Line(drill: Drill, place: Int) {
-  live steps = line(drill.rudiment)
-  per_click = drill.pace().steps_per_click
+view Line(marked: Marked, place: Int, first_open_step: Int) {
+  per_click = marked.drill.pace().steps_per_click
   per_bar = clicks_in_bar * per_click
 
   <div class="line">
     for bar in 0..bars {
       <ol class="bar" aria-label="Bar {bar + 1}">
         for i in bar * per_bar..(bar + 1) * per_bar {
+          step = marked.steps[i]
           <li
             class="step"
             class.on-click={i % per_click == 0}
             aria-current={if i == place { "step" } else { none }}
           >
-            <Asked note={@steps[i]} lead={drill.lead}/>
+            <Asked note={step.asked} lead={marked.drill.lead}/>
+            if step.mark is some(mark) and (mark != :missed or i < first_open_step) {
+              <Sign mark={mark}/>
+            }
+            if not step.extras.is_empty() {
+              <span class="extra" role="img" aria-label="{step.extras.size} extra">
+                "+{step.extras.size}"
+              </span>
+            }
           </li>
         }
       </ol>
@@ -68,4 +77,19 @@ view Asked(note: LineNote?, lead: Hand) {
   } else {
     <span class="asked">"-"</span>
   }
+}
+
+table icon_for(mark: Mark) -> icons.Drawing {
+  :good         => icons.check
+  :early        => icons.arrow_left
+  :late         => icons.arrow_right
+  :missed       => icons.circle_dashed
+  :wrong_hand   => icons.hand
+  :wrong_stroke => icons.x
+}
+
+view Sign(mark: Mark) {
+  <span class="sign mark-{mark.name}" role="img" aria-label={mark.title}>
+    <Icon name={icon_for(mark)}/>
+  </span>
 }
