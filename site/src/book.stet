@@ -33,7 +33,7 @@ view Entry(rudiment: Rudiment) {
       aria-label="Hear the {rudiment.title}"
       on.click={
         Window.scroll_to("top")
-        practice.stop()
+        practice.close()
         player.demonstrate(rudiment)
       }
     >

@@ -32,10 +32,13 @@ pub view Controls() {
       />
       <span class="amount">"{preferences.rebound} ms"</span>
     </label>
-    <button class="small" on.click={
-      practice.stop()
-      @is_choosing_keys = true
-    }>
+    <button
+      class="small"
+      on.click={
+        practice.stop()
+        @is_choosing_keys = true
+      }
+    >
       <Icon name={icons.keyboard}/>"Keys"
     </button>
     if @is_choosing_keys { <KeyChooser on.close={@is_choosing_keys = false}/> }
@@ -44,10 +47,14 @@ pub view Controls() {
 
 view Metronome() {
   <div class="setting">
-    <button class="small" aria-pressed={metronome.is_on} on.click={
-      practice.stop()
-      metronome.toggle()
-    }>
+    <button
+      class="small"
+      aria-pressed={metronome.is_on}
+      on.click={
+        practice.stop()
+        metronome.toggle()
+      }
+    >
       "Metronome"
       <span class="beats">
         for beat in 0..metronome.beats_in_bar { <span class.lit={metronome.beat == beat}></span> }

@@ -91,6 +91,11 @@ pub fn perform(tab: BrowserTab, presses: [Press], from: Int, until: Int, keys: S
   wait(Duration.from_ms(until - now))
 }
 
+// Plays the presses through a whole drill, and waits until its result is due.
+pub fn play_drill(tab: BrowserTab, drill: Drill, presses: [Press], keys: Str = "fj") {
+  perform(tab, presses, -begin(tab, drill), 960_000.ceil_div(drill.tempo) + 1000, keys: keys)
+}
+
 pub fn cues_for(presses: [Press]) -> List<Cue> {
   downs = presses.map(it => Cue { at: it.at, hand: it.hand, is_press: true })
   ups = presses.map(it => Cue { at: it.at + it.held, hand: it.hand, is_press: false })

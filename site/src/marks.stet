@@ -2,6 +2,9 @@
 import ./drill { Drill, LineNote, Pace, Sound, line }
 import ./notes { Note }
 import ./stroke { Hand }
+import ./tempo { Tempo, fastest_tempo }
+
+const speed_up = 4
 
 pub table Mark | title: Str {
   good         | "good"
@@ -81,6 +84,12 @@ pub fn Marked.extras(self) -> Int { @steps.sum(step => step.extras.size) }
 
 pub fn Marked.is_clean(self) -> Bool {
   @steps.all(step => step.extras.is_empty() and (step.asked is none or step.mark == Mark.good))
+}
+
+// The tempo to try next, if this drill has earned a faster one.
+pub fn Marked.faster_tempo(self) -> Tempo? {
+  if not @is_clean() or @drill.tempo == fastest_tempo { return none }
+  min(@drill.tempo + speed_up, fastest_tempo)
 }
 
 // How many milliseconds late a hand's good, early and late notes were on average, or early if it's

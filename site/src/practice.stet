@@ -8,6 +8,7 @@ import ./preferences
 import ./rudiments { Rudiment }
 import ./speaker { Speaker }
 import ./stroke { Hand }
+import ./tempo { Tempo }
 
 // This is time for the speaker to wake, and for the student to find the keys.
 const lead_in = 500
@@ -22,6 +23,9 @@ pub var running: Run? = none
 
 // The time since that click, which is brought up to date twice in each step.
 pub var elapsed = 0
+
+// The result of the last drill. It's a copy, so nothing that happens to the sheet changes it.
+pub var finished: Marked? = none
 
 // A buzz is written as a tap and then as a double while it grows. If the line asks for buzzes, the
 // marks wait at the earliest press that may still become one.
@@ -49,10 +53,15 @@ pub live first_open_step: Int = if @running is some(run) {
 fn page_time() -> Int { window.performance.now().floor().to_int_clamped() }
 
 pub fn start(rudiment: Rudiment, lead: Hand) {
-  stop()
+  close()
   player.stop_demonstration()
   metronome.turn_off()
   conduct(Drill { rudiment, lead, tempo: preferences.tempo })
+}
+
+pub fn start_faster(rudiment: Rudiment, lead: Hand, faster: Tempo) {
+  preferences.set_tempo(faster)
+  start(rudiment, lead)
 }
 
 action conduct(drill: Drill) {
@@ -70,12 +79,18 @@ action conduct(drill: Drill) {
   }
 
   @running = none
+  @finished = Marked(drill, player.written, run.start)
 }
 
-// Ends the drill that's under way, if there is one.
+// Ends the drill that's under way with no result. A finished drill's result stays.
 pub fn stop() {
   conduct.stop()
   if @running.take() is not none { Speaker.stop_drill_clicks() }
+}
+
+pub fn close() {
+  stop()
+  @finished = none
 }
 
 task stop_on_leaving {

@@ -1,5 +1,7 @@
 import test_tabs { BrowserTab, css, wait }
-import ./helpers { begin, exactly, letters, open_page, paradiddle_at_120, perform, play }
+import ./helpers {
+  begin, exactly, letters, open_page, paradiddle_at_120, perform, play, play_drill,
+}
 import ./speaker { Silent }
 
 with test_tabs, Speaker = Silent {}
@@ -75,7 +77,7 @@ fn interrupt(tab: BrowserTab, way: Interruption) {
   }
 }
 
-test "a drill that's stopped falls silent, and leaves its notes on the sheet" {
+test "a drill that's stopped falls silent and has no result, but leaves its notes on the sheet" {
   set_time_limit(3m)
   way = each(Interruption.all)
   tab = open_page()
@@ -86,4 +88,31 @@ test "a drill that's stopped falls silent, and leaves its notes on the sheet" {
   wait(10s)
   expect not tab.is_visible(css(".stand"))
   expect tab.is_visible(if way == :clear { "0 notes" } else { "32 notes" })
+}
+
+test "a drill that's started during another takes its place, and only it has a result" {
+  set_time_limit(3m)
+  tab = open_page()
+  perform(tab, [], -begin(tab, paradiddle_at_120), 8500)
+  tab.click("Drill left lead: Flam")
+  expect Speaker.stop_drill_clicks.calls.size == 1
+  wait(11_499ms)
+  expect not tab.is_visible(css(".result"))
+  wait(1ms)
+  expect tab.is_visible(css(".result")) and tab.is_visible("16 missed")
+}
+
+test "a result stays until it's closed, or a drill or a demonstration starts" {
+  set_time_limit(3m)
+  tab = open_page()
+  play_drill(tab, paradiddle_at_120, exactly(paradiddle_at_120)[..2])
+  shown = tab.texts(css(".stand"))
+  play(tab, "RL")
+  for way in [Interruption.clear, :keys, :metronome, :tempo, :bounce, :leaving] {
+    interrupt(tab, way)
+    expect tab.texts(css(".stand")) == shown and tab.count(css(".step .mark-good")) == 2
+  }
+
+  tab.click(each("Close", "Again", "Hear the Flam", "Drill left lead: Flam"))
+  expect not tab.is_visible(css(".result"))
 }

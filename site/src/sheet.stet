@@ -69,10 +69,14 @@ view Toolbar() {
   <button class="ghost small" disabled={@is_blank} on.click={copy_sticking()}>
     <Icon name={icons.clipboard_copy}/>"Copy"
   </button>
-  <button class="ghost small" disabled={@is_blank} on.click={
-    practice.stop()
-    player.clear()
-  }>
+  <button
+    class="ghost small"
+    disabled={@is_blank}
+    on.click={
+      practice.stop()
+      player.clear()
+    }
+  >
     <Icon name={icons.eraser}/>"Clear"
   </button>
 }

@@ -21,6 +21,14 @@ hgroup p, .counter { color: var(--muted-foreground); font-size: 0.85rem; line-he
 .mark-early, .mark-late { color: #ffd75e }
 .extra { color: #ff8585; font-size: 0.72rem; font-weight: 700 }
 
+.outcome { font: 600 1.1rem var(--font-heading) }
+.outcome.clean { color: #8fdc7e }
+.result { display: grid; gap: 8px; padding: 10px 0 4px; font-size: 0.85rem }
+.result ul, footer { display: flex; flex-wrap: wrap; gap: 2px 16px; margin: 0; padding: 0 }
+.result li { display: flex; align-items: center; gap: 4px; margin: 0 }
+.averages li { color: var(--hand); font-weight: 600 }
+footer { gap: 6px }
+
 @container (width < 1100px) {
   .line { grid-template-columns: repeat(2, minmax(0, 1fr)) }
 }

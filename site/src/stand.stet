@@ -5,19 +5,69 @@ import ./marks { Mark, Marked }
 import ./practice
 import ./stroke { Hand }
 
+// A hand whose average is nearer to the click than this many milliseconds is on it.
+const noticeable_lateness = 8
+
+// The sheet takes the stand's place when that goes, so its buttons are kept away from Clear.
 pub view Stand() {
-  marked = practice.marked_so_far else return
-  place = marked.drill.pace().step_reached(practice.elapsed)
+  if practice.running is none and practice.finished is none { return }
 
   <section id="stand" class="stand panel" aria-label="Drill">
-    <header>
-      // The sheet takes the stand's place when that goes, so Stop is kept away from Clear.
-      <button class="small" on.click={practice.stop()}><Icon name={icons.square}/>"Stop"</button>
-      <Title drill={marked.drill}/>
-      <Count click={place.floor_div(marked.drill.pace().steps_per_click)}/>
-    </header>
-    <Line marked={marked} place={place} first_open_step={practice.first_open_step}/>
+    if practice.marked_so_far is some(marked) { <Playing marked={marked}/> }
+    if practice.finished is some(marked) { <Result marked={marked}/> }
   </section>
+}
+
+view Playing(marked: Marked) {
+  pace = marked.drill.pace()
+  place = pace.step_reached(practice.elapsed)
+
+  <header>
+    <button class="small" on.click={practice.stop()}><Icon name={icons.square}/>"Stop"</button>
+    <Title drill={marked.drill}/>
+    <Count click={place.floor_div(pace.steps_per_click)}/>
+  </header>
+  <Line marked={marked} place={place} first_open_step={practice.first_open_step}/>
+}
+
+view Result(marked: Marked) {
+  Drill { rudiment, lead, .. } = marked.drill
+
+  <header>
+    <Title drill={marked.drill}/>
+    <p class="outcome" class.clean={marked.is_clean()}>
+      if marked.is_clean() { "Clean" } else { "Not clean yet" }
+    </p>
+  </header>
+  <Line marked={marked} place={none} first_open_step={marked.steps.size}/>
+  <div class="result">
+    <ul class="totals">
+      for mark in Mark.all {
+        <li><Sign mark={mark} aria-hidden="true"/>"{marked.count(mark)} {mark.title}"</li>
+      }
+      <li><Icon class="extra" name={icons.plus}/>"{marked.extras()} extra"</li>
+    </ul>
+    <ul class="averages">
+      for hand in Hand.all {
+        <li class="hand-{hand.name}">"{hand.title} hand: {describe(marked.lateness(hand))}"</li>
+      }
+    </ul>
+    <footer>
+      <button class="small" on.click={practice.start(rudiment, lead)}>"Again"</button>
+      if marked.faster_tempo() is some(faster) {
+        <button class="small primary" on.click={practice.start_faster(rudiment, lead, faster)}>
+          "Faster"
+        </button>
+      }
+      <button class="small ghost" on.click={practice.close()}>"Close"</button>
+    </footer>
+  </div>
+}
+
+fn describe(lateness: Int?) -> Text {
+  late_by = lateness else return "no average"
+  if late_by.abs() < noticeable_lateness { return "on the click" }
+  "{late_by.abs()} ms {if late_by < 0 { "early" } else { "late" }}"
 }
 
 view Title(drill: Drill) {
@@ -41,7 +91,7 @@ view Count(click: Int) {
   </p>
 }
 
-view Line(marked: Marked, place: Int, first_open_step: Int) {
+view Line(marked: Marked, place: Int?, first_open_step: Int) {
   per_click = marked.drill.pace().steps_per_click
   per_bar = clicks_in_bar * per_click
 
@@ -53,7 +103,7 @@ view Line(marked: Marked, place: Int, first_open_step: Int) {
           <li
             class="step"
             class.on-click={i % per_click == 0}
-            aria-current={if i == place { "step" } else { none }}
+            aria-current={if place == i { "step" } else { none }}
           >
             <Asked note={step.asked} lead={marked.drill.lead}/>
             if step.mark is some(mark) and (mark != :missed or i < first_open_step) {
@@ -88,8 +138,8 @@ table icon_for(mark: Mark) -> icons.Drawing {
   :wrong_stroke => icons.x
 }
 
-view Sign(mark: Mark) {
-  <span class="sign mark-{mark.name}" role="img" aria-label={mark.title}>
+view Sign(mark: Mark, ...span) {
+  <span class="sign mark-{mark.name}" role="img" aria-label={mark.title} ...>
     <Icon name={icon_for(mark)}/>
   </span>
 }

@@ -1,5 +1,7 @@
 import test_tabs { BrowserTab, css, wait }
-import ./helpers { Press, begin, open_page, paradiddle_at_120, perform }
+import ./helpers {
+  Press, begin, exactly, names, open_page, paradiddle_at_120, perform, play_drill, with_slips,
+}
 
 with test_tabs
 
@@ -42,4 +44,88 @@ test "in the buzz roll, a press isn't marked until it has become a buzz or been 
   expect signs(tab, 2) == ["good", ""]
   tab.key_up("f")
   expect signs(tab, 2) == ["good", "wrong stroke"]
+}
+
+fn totals(tab: BrowserTab) -> Text { tab.texts(css(".totals li")).join(", ") }
+
+fn averages(tab: BrowserTab) -> Text { tab.texts(css(".averages li")).join(", ") }
+
+fn heading(tab: BrowserTab) -> Text { tab.texts(css(".stand hgroup > *")).join(": ") }
+
+test "an exact drill is clean, a second after its last bar, and Faster adds 4 to its tempo" {
+  set_time_limit(3m)
+  tab = open_page()
+  perform(tab, exactly(paradiddle_at_120), -begin(tab, paradiddle_at_120), 8999)
+  expect not tab.is_visible(css(".result"))
+  wait(1ms)
+  expect totals(tab) == "32 good, 0 early, 0 late, 0 missed, 0 wrong hand, 0 wrong stroke, 0 extra"
+  expect averages(tab) == "Left hand: on the click, Right hand: on the click"
+  expect tab.texts(css(".outcome")) == ["Clean"] and names(tab) == List.filled(8, "Paradiddle")
+  tab.type("Tempo", "80")
+  tab.click("Faster")
+  expect heading(tab) == "Paradiddle: Right lead, 124 bpm" and tab.value("Tempo") == "124"
+  expect tab.count(css(".sign")) == 0
+}
+
+test "slips are counted and stay on their notes, and Again takes the slider's tempo" {
+  set_time_limit(3m)
+  tab = open_page()
+  play_drill(tab, paradiddle_at_120, with_slips())
+  expect totals(tab) == "28 good, 0 early, 1 late, 1 missed, 1 wrong hand, 1 wrong stroke, 1 extra"
+  expect averages(tab) == "Left hand: on the click, Right hand: on the click"
+  expect tab.texts(css(".outcome")) == ["Not clean yet"] and not tab.is_visible("Faster")
+  for (bar, step, sign) in [
+    (1, 3, "mark-wrong_hand"),
+    (1, 6, "mark-missed"),
+    (2, 1, "mark-late"),
+    (2, 5, "mark-wrong_stroke"),
+    (3, 1, "extra"),
+  ] {
+    expect tab.is_visible(css(".bar:nth-child({bar}) .step:nth-child({step}) .{sign}"))
+  }
+
+  tab.type("Tempo", "90")
+  tab.click("Again")
+  expect heading(tab) == "Paradiddle: Right lead, 90 bpm"
+}
+
+test "a drill in which nothing is played is all missed, and has no averages" {
+  tab = open_page()
+  play_drill(tab, paradiddle_at_120, [])
+  expect totals(tab) == "0 good, 0 early, 0 late, 32 missed, 0 wrong hand, 0 wrong stroke, 0 extra"
+  expect averages(tab) == "Left hand: no average, Right hand: no average"
+}
+
+test "hands that are both early are told so, though the coach finds them evenly spaced" {
+  set_time_limit(3m)
+  tab = open_page()
+  play_drill(tab, paradiddle_at_120, exactly(paradiddle_at_120).map(it => tap(it.hand, it.at - 30)))
+  expect averages(tab) == "Left hand: 30 ms early, Right hand: 30 ms early"
+  expect tab.is_visible("Clean") and tab.is_visible("Your hands are evenly spaced.")
+}
+
+test "each hand has its own average, which is on the click if it's under 8" {
+  tab = open_page()
+  play_drill(tab, paradiddle_at_120, [tap(:right, 7), tap(:left, 310)])
+  expect averages(tab) == "Left hand: 60 ms late, Right hand: on the click"
+  expect [-8, -7, 8].map(it => describe(it)) == ["8 ms early", "on the click", "8 ms late"]
+}
+
+test "notes that are just outside the four bars are written but not judged" {
+  set_time_limit(3m)
+  tab = open_page()
+  outside = [tap(:left, -125), tap(:right, 7876)]
+  play_drill(tab, paradiddle_at_120, exactly(paradiddle_at_120) + outside)
+  expect tab.is_visible("Clean") and tab.is_visible("34 notes")
+}
+
+test "Faster stops at 200, where a buzz roll's last press still has time to become a buzz" {
+  set_time_limit(3m)
+  tab = open_page()
+  roll = Drill { rudiment: :buzz_roll, lead: :left, tempo: 198 }
+  play_drill(tab, roll, exactly(roll))
+  tab.click("Faster")
+  expect heading(tab) == "Buzz roll: Left lead, 200 bpm" and tab.value("Tempo") == "200"
+  perform(tab, exactly(Drill { ..roll, tempo: 200 }), -1700, 5800)
+  expect tab.is_visible("Clean") and not tab.is_visible("Faster")
 }
