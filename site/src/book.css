@@ -21,8 +21,9 @@ button.icon { grid-row: span 2; align-self: start; border-radius: 50% }
 .spelling span, .tally.earned { color: var(--hand) }
 .grace { font-family: var(--font-heading); font-style: italic }
 .tallies, .drills { display: grid; grid-column: 1 / -1; grid-template-columns: 1fr 1fr; gap: 4px 10px }
-.tallies { color: var(--muted-foreground); font-size: 0.75rem }
-.drills button { color: var(--hand) }
+.tallies, .offer { color: var(--muted-foreground); font-size: 0.75rem }
+.offer { display: grid; gap: 2px; text-align: center }
+.offer button, .best { color: var(--hand) }
 
 @media (width >= 1000px) {
   .legend { margin-left: auto }

@@ -58,17 +58,24 @@ view Entry(rudiment: Rudiment) {
       }
     </p>
     <div class="drills">
-      for lead in [Hand.right, Hand.left] { <DrillButton rudiment={rudiment} lead={lead}/> }
+      for lead in [Hand.right, Hand.left] { <DrillOffer rudiment={rudiment} lead={lead}/> }
     </div>
   </li>
 }
 
-view DrillButton(rudiment: Rudiment, lead: Hand) {
-  <button
-    class="small hand-{lead.name}"
-    aria-label="Drill {lead.name} lead: {rudiment.title}"
-    on.click={practice.start(rudiment, lead)}
-  >
-    "Drill {lead.name}"
-  </button>
+view DrillOffer(rudiment: Rudiment, lead: Hand) {
+  <div class="offer hand-{lead.name}">
+    <button
+      class="small"
+      aria-label="Drill {lead.name} lead: {rudiment.title}"
+      on.click={practice.start(rudiment, lead)}
+    >
+      "Drill {lead.name}"
+    </button>
+    if practice.best_tempos.tempo_for(rudiment, lead) is some(best) {
+      <span class="best">"Best {best} bpm"</span>
+    } else {
+      <span>"No best yet"</span>
+    }
+  </div>
 }

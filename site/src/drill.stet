@@ -1,4 +1,5 @@
 // What a drill asks for, and when. Times are in milliseconds from the click after the count-in.
+import json { Json }
 import ./rudiments { Rudiment, read_steps }
 import ./stroke { Hand }
 import ./tempo { Tempo }
@@ -7,6 +8,7 @@ pub const clicks_in_bar = 4
 pub const bars = 4
 
 pub data Drill { rudiment: Rudiment, lead: Hand, tempo: Tempo }
+pub Drill is Json
 
 // No line asks for a grace note before a buzz, but a student can play one.
 pub type Sound = tap | flam | buzz | buzzed_flam

@@ -96,6 +96,16 @@ pub fn play_drill(tab: BrowserTab, drill: Drill, presses: [Press], keys: Str = "
   perform(tab, presses, -begin(tab, drill), 960_000.ceil_div(drill.tempo) + 1000, keys: keys)
 }
 
+// Every best tempo on the cards, as in "Flam, left: Best 80 bpm".
+pub fn best_tempos(tab: BrowserTab) -> List<Text> {
+  (titles, offers) = (tab.texts(css(".book h3")), tab.texts(css(".offer > span")))
+  all = List.filled_by(2 * titles.size, i => {
+    "{titles[i / 2]}, {if i % 2 == 0 { "right" } else { "left" }}: {offers[i]}"
+  })
+
+  all.filter(it => not it.ends_with("No best yet"))
+}
+
 pub fn cues_for(presses: [Press]) -> List<Cue> {
   downs = presses.map(it => Cue { at: it.at, hand: it.hand, is_press: true })
   ups = presses.map(it => Cue { at: it.at + it.held, hand: it.hand, is_press: false })

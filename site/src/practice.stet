@@ -1,5 +1,7 @@
 // The drill that's under way, and the clock that moves it. Times are in milliseconds.
 import browser
+import storage
+import ./bests { Bests }
 import ./drill { Drill, bars, clicks_in_bar }
 import ./marks { Marked }
 import ./metronome
@@ -26,6 +28,10 @@ pub var elapsed = 0
 
 // The result of the last drill. It's a copy, so nothing that happens to the sheet changes it.
 pub var finished: Marked? = none
+
+// These aren't saved with the settings, so that if either can't be read the other is kept.
+live saved = storage.slot("bests", Bests())
+pub live best_tempos = @saved.value
 
 // A buzz is written as a tap and then as a double while it grows. If the line asks for buzzes, the
 // marks wait at the earliest press that may still become one.
@@ -79,7 +85,9 @@ action conduct(drill: Drill) {
   }
 
   @running = none
-  @finished = Marked(drill, player.written, run.start)
+  marked = Marked(drill, player.written, run.start)
+  if marked.is_clean() { @saved.change(it => it.record(marked)) }
+  @finished = marked
 }
 
 // Ends the drill that's under way with no result. A finished drill's result stays.

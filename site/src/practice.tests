@@ -1,6 +1,6 @@
 import test_tabs { BrowserTab, css, wait }
 import ./helpers {
-  begin, exactly, letters, open_page, paradiddle_at_120, perform, play, play_drill,
+  begin, best_tempos, exactly, letters, open_page, paradiddle_at_120, perform, play, play_drill,
 }
 import ./speaker { Silent }
 
@@ -77,7 +77,7 @@ fn interrupt(tab: BrowserTab, way: Interruption) {
   }
 }
 
-test "a drill that's stopped falls silent and has no result, but leaves its notes on the sheet" {
+test "a drill that's stopped falls silent and has no result or best, but leaves its notes on the sheet" {
   set_time_limit(3m)
   way = each(Interruption.all)
   tab = open_page()
@@ -86,20 +86,21 @@ test "a drill that's stopped falls silent and has no result, but leaves its note
   interrupt(tab, way)
   expect not tab.is_visible(css(".stand")) and Speaker.stop_drill_clicks.calls.size == 1
   wait(10s)
-  expect not tab.is_visible(css(".stand"))
+  expect not tab.is_visible(css(".stand")) and best_tempos(tab).is_empty()
   expect tab.is_visible(if way == :clear { "0 notes" } else { "32 notes" })
 }
 
 test "a drill that's started during another takes its place, and only it has a result" {
   set_time_limit(3m)
   tab = open_page()
-  perform(tab, [], -begin(tab, paradiddle_at_120), 8500)
+  perform(tab, exactly(paradiddle_at_120), -begin(tab, paradiddle_at_120), 8500)
   tab.click("Drill left lead: Flam")
   expect Speaker.stop_drill_clicks.calls.size == 1
   wait(11_499ms)
   expect not tab.is_visible(css(".result"))
   wait(1ms)
   expect tab.is_visible(css(".result")) and tab.is_visible("16 missed")
+  expect best_tempos(tab).is_empty()
 }
 
 test "a result stays until it's closed, or a drill or a demonstration starts" {

@@ -1,7 +1,8 @@
 import random
 import test_tabs { BrowserTab, css }
-import ./helpers { open_page }
+import ./helpers { best_tempos, exactly, open_page, paradiddle_at_120, perform }
 import ./keys { Key }
+import ./drill { Drill }
 
 // These are the ranges that the page has ever offered, so they don't follow its constants.
 type OfferedBounce = Int where 100 <= it <= 260
@@ -93,4 +94,34 @@ test "in whatever order the settings are changed, each visit finds them all" wit
     tab.reload()
     expect settings(tab) == "{pads.join(", ")}, {bpm} bpm, {bounce} ms"
   }
+}
+
+test "settings from before there were drills open with no bests, and outlast a new one"
+    with test_tabs {
+  set_time_limit(3m)
+  tab = come_back_to(200, 40)
+  expect settings(tab) == "Z, M, 50 bpm, 200 ms" and best_tempos(tab).is_empty()
+  tab.click("Drill right lead: Paradiddle")
+  perform(tab, exactly(Drill { ..paradiddle_at_120, tempo: 50 }), -5300, 20_200, keys: "zm")
+  tab.reload()
+  expect best_tempos(tab) == ["Paradiddle, right: Best 50 bpm"]
+  expect settings(tab) == "Z, M, 50 bpm, 200 ms"
+}
+
+test "best tempos that can't be read cost no settings" with test_tabs {
+  tab = come_back_to(200, 90)
+  tab.store(
+    :local,
+    "bests",
+    each("nonsense", `{"fastest":[{"rudiment":"flam","lead":"left","tempo":0}]}`),
+  )
+  tab.reload()
+  expect settings(tab) == "Z, M, 90 bpm, 200 ms" and best_tempos(tab).is_empty()
+}
+
+test "settings that can't be read cost no best tempos" with test_tabs {
+  tab = come_back_to(200, 39)
+  tab.store(:local, "bests", `{"fastest":[{"rudiment":"flam","lead":"left","tempo":72}]}`)
+  tab.reload()
+  expect best_tempos(tab) == ["Flam, left: Best 72 bpm"]
 }

@@ -1,6 +1,7 @@
 import test_tabs { BrowserTab, css, wait }
 import ./helpers {
-  Press, begin, exactly, names, open_page, paradiddle_at_120, perform, play_drill, with_slips,
+  Press, begin, best_tempos, exactly, names, open_page, paradiddle_at_120, perform, play_drill,
+  with_slips,
 }
 
 with test_tabs
@@ -74,6 +75,7 @@ test "slips are counted and stay on their notes, and Again takes the slider's te
   expect totals(tab) == "28 good, 0 early, 1 late, 1 missed, 1 wrong hand, 1 wrong stroke, 1 extra"
   expect averages(tab) == "Left hand: on the click, Right hand: on the click"
   expect tab.texts(css(".outcome")) == ["Not clean yet"] and not tab.is_visible("Faster")
+  expect best_tempos(tab).is_empty()
   for (bar, step, sign) in [
     (1, 3, "mark-wrong_hand"),
     (1, 6, "mark-missed"),
