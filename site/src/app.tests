@@ -1,5 +1,6 @@
-import test_tabs { css, wait }
-import ./helpers { open_page, play }
+import test_tabs { BrowserTab, css, wait }
+import ./drill { Drill }
+import ./helpers { exactly, open_page, play, play_drill }
 
 with test_tabs
 
@@ -20,4 +21,52 @@ test "nothing that's done at random breaks the page" {
   tab = open_page()
   play(tab, "RLRR")
   tab.run_random_steps(40)
+}
+
+fn is_in_window(tab: BrowserTab, part: Str, height: Int) -> Bool {
+  tab.bounding_boxes(css(part)).all(box => box.y >= -1.0 and box.y + box.height <= F64(height + 1))
+}
+
+test "a drill's drum, pads, count and line are in sight together, and then so is its result" {
+  set_time_limit(3m)
+  (width, height) = each(
+    (320, 568),
+    (375, 553),
+    (390, 664),
+    (568, 320),
+    (932, 340),
+    (768, 600),
+    (1024, 500),
+    (1366, 650),
+  )
+  tab = open_page()
+  tab.resize(width, height)
+  tab.type("Tempo", "200")
+  for button in ["Drill left lead: Swiss army triplet", "Again"] {
+    tab.click(button)
+    wait(1s)
+    expect [".drum", ".pad", ".counter", ".step"].filter(it => not is_in_window(tab, it, height))
+      == []
+    expect not tab.overflows_horizontally(css("html, .stand, .stand header, .stand hgroup, .step"))
+    wait(7s)
+    expect is_in_window(tab, ".result", height)
+  }
+}
+
+// The sheet moves up when the stand goes, and Clear has no Undo.
+test "at any width, a second click on one of a drill's buttons can't land on Clear" {
+  set_time_limit(3m)
+  tab = open_page()
+  roll = Drill { rudiment: :buzz_roll, lead: :right, tempo: 120 }
+  play_drill(tab, roll, exactly(roll))
+  for buttons in [3, 1] {
+    for (width, height) in [(320, 568), (390, 664), (568, 320), (844, 340), (1366, 650)] {
+      tab.resize(width, height)
+      clear = tab.bounding_box("Clear")
+      boxes = tab.bounding_boxes(css(".stand button"))
+      expect boxes.size == buttons and boxes.all(box => box.x + box.width <= clear.x)
+    }
+
+    if buttons == 3 { tab.click("Again") }
+  }
 }

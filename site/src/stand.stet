@@ -10,9 +10,22 @@ const noticeable_lateness = 8
 
 // The sheet takes the stand's place when that goes, so its buttons are kept away from Clear.
 pub view Stand() {
+  // Coming from the top, the page scrolls no further than it has to, which keeps the drum in sight.
+  task stay_in_sight {
+    restart on practice.running
+
+    if practice.running is not none {
+      Window.focus("stand")
+      Window.scroll_to("top")
+      Window.scroll_into_view("stand")
+    } else if practice.finished is not none {
+      Window.scroll_into_view("result")
+    }
+  }
+
   if practice.running is none and practice.finished is none { return }
 
-  <section id="stand" class="stand panel" aria-label="Drill">
+  <section id="stand" class="stand panel" tabindex="-1" aria-label="Drill">
     if practice.marked_so_far is some(marked) { <Playing marked={marked}/> }
     if practice.finished is some(marked) { <Result marked={marked}/> }
   </section>
@@ -40,7 +53,7 @@ view Result(marked: Marked) {
     </p>
   </header>
   <Line marked={marked} place={none} first_open_step={marked.steps.size}/>
-  <div class="result">
+  <div id="result" class="result">
     <ul class="totals">
       for mark in Mark.all {
         <li><Sign mark={mark} aria-hidden="true"/>"{marked.count(mark)} {mark.title}"</li>
@@ -123,7 +136,7 @@ view Line(marked: Marked, place: Int?, first_open_step: Int) {
 
 view Asked(note: LineNote?, lead: Hand) {
   if note is some(asked) {
-    <span class="asked hand-{asked.hand_for(lead).name}">{asked.sticking(lead)}</span>
+    <span class="asked hand-{asked.hand_for(lead).name}" class.flam={asked.sound == :flam}>{asked.sticking(lead)}</span>
   } else {
     <span class="asked">"-"</span>
   }
