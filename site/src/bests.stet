@@ -7,6 +7,15 @@ import ./stroke { Hand }
 import ./tempo { Tempo }
 
 pub type Bests { fastest: List<Drill> }
+  // A best tempo never falls.
+  claim every method {
+    every rudiment: Rudiment {
+      every lead: Hand {
+        (@tempo_for(rudiment, lead) else 0) >= (old @tempo_for(rudiment, lead) else 0)
+      }
+    }
+  }
+
 pub Bests is Json
 
 pub fn Bests.new() -> Bests { Bests { fastest: [] } }
@@ -16,6 +25,20 @@ pub fn Bests.tempo_for(self, rudiment: Rudiment, lead: Hand) -> Tempo? {
 }
 
 pub fn Bests.record(edit self, finished: Marked) {
+  // Only a clean drill changes a best. It raises its own to its tempo, and leaves the others alone.
+  claim every rudiment: Rudiment {
+    every lead: Hand {
+      before = old @tempo_for(rudiment, lead)
+      if finished.is_clean()
+          and finished.drill.rudiment == rudiment
+          and finished.drill.lead == lead {
+        @tempo_for(rudiment, lead) == max(before else 0, finished.drill.tempo)
+      } else {
+        @tempo_for(rudiment, lead) == before
+      }
+    }
+  }
+
   if not finished.is_clean() { return }
   Drill { rudiment, lead, tempo } = finished.drill
   if @fastest.find_where(it => it.rudiment == rudiment and it.lead == lead) is some(i) {

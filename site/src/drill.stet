@@ -88,8 +88,20 @@ pub fn Pace.ticks_in_ms(self) -> Int { @tempo * @steps_per_click }
 // How many ticks a time is after a step, which is negative if it's early.
 pub fn Pace.offset(self, at: Int, step: Int) -> Int { at * @ticks_in_ms() - step * ticks_in_step }
 
+// The claims use these, which have README.md's numbers and share nothing with the code.
+pub spec fn Pace.distance(self, at: Int, step: Int) -> Int {
+  at * @tempo * @steps_per_click - 60_000 * step
+}
+
+pub spec fn Pace.belongs_to(self, at: Int, step: Int) -> Bool {
+  @distance(at, step).abs() < @distance(at, step - 1).abs()
+    and @distance(at, step).abs() <= @distance(at, step + 1).abs()
+}
+
 // The earlier step wins a tie. The answer may be outside the four bars.
 pub fn Pace.nearest_step(self, at: Int) -> Int {
+  claim every step: Int { (step == result) == @belongs_to(at, step) }
+
   (@offset(at, 0) - ticks_in_step / 2).ceil_div(ticks_in_step)
 }
 

@@ -136,7 +136,9 @@ view Line(marked: Marked, place: Int?, first_open_step: Int) {
 
 view Asked(note: LineNote?, lead: Hand) {
   if note is some(asked) {
-    <span class="asked hand-{asked.hand_for(lead).name}" class.flam={asked.sound == :flam}>{asked.sticking(lead)}</span>
+    <span class="asked hand-{asked.hand_for(lead).name}" class.flam={asked.sound == :flam}>
+      {asked.sticking(lead)}
+    </span>
   } else {
     <span class="asked">"-"</span>
   }
