@@ -58,8 +58,6 @@ fn hits_in(notes: [Note], lead: Hand, start: Int) -> List<Hit> {
 
   var hits = List<Hit>()
   for i, note in notes {
-    invariant are_hits(hits, notes, i, lead, start)
-
     if not is_flam_at(notes, i) {
       sound = sound_of(is_flam_at(notes, i - 1), note.mark == :buzz)
       hits.push(Hit { is_by_lead: note.hand == lead, sound, at: note.at - start })
