@@ -46,3 +46,14 @@ test "silent steps aren't notes" {
 
   expect line(rudiment).count(step => step is not none) == notes
 }
+
+test "at any pace, the clock wakes just when the place or the nearest step changes" (
+  pace: Pace,
+  at: i16,
+) {
+  next = pace.next_change(at)
+  [before, still, after] = [Int(at), next - 1, next].map(
+    it => (pace.step_reached(it), pace.nearest_step(it))
+  ) else panic("there are three")
+  expect next > at and still == before and after != before
+}

@@ -54,6 +54,7 @@ test "a drill ends a demonstration and the metronome, and has twenty clicks of i
   [asked] = Speaker.start_drill_clicks.calls.map(call => call.args) else panic("it starts once")
   expect (asked.bars, asked.beats_in_bar, asked.tempo, asked.delay) == (5, 4, 120, 500ms)
   expect Speaker.stop_drill_clicks.calls.is_empty()
+  expect tab.is_visible("32 missed") and tab.is_visible("0 extra")
 }
 
 type Interruption = stop | clear | keys | metronome | tempo | bounce | demonstration | leaving

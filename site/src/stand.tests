@@ -131,3 +131,14 @@ test "Faster stops at 200, where a buzz roll's last press still has time to beco
   perform(tab, exactly(Drill { ..roll, tempo: 200 }), -1700, 5800)
   expect tab.is_visible("Clean") and not tab.is_visible("Faster")
 }
+
+test "Faster still speeds up if the browser can't save anything" {
+  set_time_limit(3m)
+  tab = open_page()
+  roll = Drill { rudiment: :buzz_roll, lead: :right, tempo: 120 }
+  now = -begin(tab, roll)
+  tab.set_storage_full(true)
+  perform(tab, exactly(roll), now, 9000)
+  tab.click("Faster")
+  expect heading(tab) == "Buzz roll: Right lead, 124 bpm" and tab.value("Tempo") == "124"
+}
