@@ -43,6 +43,8 @@ Copy gives the sheet as text. Clear has no Undo, and a reload starts a blank she
 
 Each rudiment's card has a drill for each leading hand, at the slider's tempo. Starting one ends any demonstration and turns the metronome off. After half a second four clicks count you in, and then you play four bars of four clicks. All that you play, count-in included, goes on the sheet and to the coach as usual.
 
+The count and the line appear under the drum, with a box round your place, or beside the drum on a phone that's on its side. On a small screen the pads' gauges make way for them.
+
 **The line** repeats the rudiment, one note to a step, and each repeat is led by the hand that didn't play the note before. A flam is one note, with its main stroke's hand and time. A click has:
 
 - One step for the flam and the buzz roll.
@@ -66,12 +68,6 @@ Each mark has its own sign, which appears under its note as you play, and extras
 **Best tempos.** Each card shows your fastest clean tempo for each lead. These survive Clear and a reload. They're saved apart from the settings, so if either can't be read, the other is kept.
 
 **Stopping.** A drill ends with no result if you use Stop, Clear, Keys or Metronome, move Tempo or Bounce, start a demonstration or another drill, or leave the window.
-
-These always hold:
-
-- In a finished drill, each note of the line has exactly one mark, and each of your notes that belongs to a step is counted exactly once, as kept or as extra.
-- A best tempo never falls, and only rises by finishing a clean drill of that rudiment, with that lead, at that tempo.
-- Swapping your hands and the lead gives the same marks.
 
 ## Which gaps are judged
 
@@ -154,6 +150,22 @@ The proofs run from a press and its time to the figures, heights and verdicts th
 - Proved: any settings that the page can save are read back from their text unchanged (preferences.stet).
 - Only tested: that the controls save them, that the browser gives them back, and that settings from an earlier version of the page still open. `stet check` also refuses a change to their types that would make those unreadable.
 
+**In a finished drill, each note of the line has exactly one mark, and each of your notes that belongs to a step is counted exactly once,** as kept or as extra.
+
+- Proved: the notes that are judged are the sheet's, with each flam as one. Each belongs to just one step, which is the nearest. A step's kept note and its extras are just the notes that belong to it, and ties go as described above (drill.stet, marks.stet).
+- Proved: each note of the line has the first mark that fits, and a silent step has none. The counts of the marks add up to the line's notes. A drill is clean just if they're all good and nothing is extra, and only then has a faster tempo, as described above. Each hand's average is right to the nearest millisecond (marks.stet).
+- Only tested: the sixteen lines and their steps to a click, which way a half is rounded, the words "on the click", and which marks are shown before the result. So is what the speaker is asked to click. That those clicks are heard on the page's clock has no test, and was checked by hand in Chromium.
+
+**A best tempo never falls, and only rises by finishing a clean drill of that rudiment, with that lead, at that tempo.**
+
+- Proved: nothing that changes the best tempos lowers one. Recording a clean drill raises its own best to its tempo, if that's faster, and changes no other. Recording any other drill changes none (bests.stet).
+- Only tested: that just a finished drill is recorded, and that the best tempos are saved and come back. If what's saved can't be read, the page starts again with none.
+
+**Swapping your hands and the lead gives the same marks.**
+
+- Proved: a sheet with its hands swapped gets the same marks and extras from the other lead, step for step (marks.stet).
+- Only tested: that swapping the keys gives such a sheet.
+
 Everything else is only tested: the pointer, the copied text, the book's counts, the demonstrations and what the settings do. Tests check the synthesized samples and what the page asks the speaker to play, but none listens to the browser's output.
 
 ## The code
@@ -162,8 +174,8 @@ It's all in site/src. The longer proofs are in site/src/proofs, and `stet prove`
 
 | | |
 |-|-|
-| Rules, with no vars or views | bounce, stick, stroke, session, notes, rudiments, naming, score, turns, balance, aim, keys, tempo, lesson, timbre |
-| State and the browser | player, keyboard, preferences, metronome, speaker |
-| Views | app, controls, stage, drum, snare, sheet, staff, coach, book |
+| Rules, with no vars or views | bounce, stick, stroke, session, notes, rudiments, naming, score, turns, balance, aim, keys, tempo, lesson, timbre, drill, marks, bests |
+| State and the browser | player, keyboard, preferences, metronome, speaker, practice |
+| Views | app, controls, stage, drum, snare, sheet, staff, coach, book, stand |
 
-It uses Stet's look, icons, dialog and toasts. It leaves out widgets/shortcuts, which runs a command when a key goes down, because a stick also needs to know when its key comes up. It leaves out extra/data_table, since the rudiments are a fixed set of cards and not a table.
+It uses Stet's look, icons, dialog and toasts. It leaves out widgets/shortcuts, which runs a command when a key goes down, because a stick also needs to know when its key comes up. It leaves out extra/data_table, since the rudiments are a fixed set of cards and a drill's result is one list of counts, with nothing to sort or filter. That result isn't a dialog, since the drum and the Tempo slider have to work while it's shown. Its counts name the marks' signs, so those need no tooltips.
