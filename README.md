@@ -9,14 +9,6 @@ It's written in Stet, whose pages are experimental. It has only been tried in Ch
     stet test           # runs the tests, which need Chromium
     stet release        # writes the site to site/dist
 
-## Open questions
-
-The rules for drills didn't settle these, so the page does as follows until its owner says otherwise.
-
-- **Is a grace note into a buzz a flam or a buzz?** It's one note, and the wrong stroke for either.
-- **What's a grace note that leads into another,** as the first does in l r L? It's a tap of its own, since the sheet leaves it out of the flam.
-- **Is an average of 7.5 ms on the click?** No. It's rounded first, with a half going away from the click, and so it's 8.
-
 ## Playing
 
 - **F** is the left hand and **J** is the right, until you choose others with Keys. Those two go by their places on a QWERTY keyboard, and are labeled F and J on any layout. You can also click or touch the pads, or either half of the drum.
@@ -53,17 +45,17 @@ The count and the line appear under the drum, with a box round your place, or be
 
 A single stroke four takes two clicks, and a five or seven stroke roll takes four, ending in silent steps.
 
-**Marks.** Your notes are judged as the sheet writes them, so a bounced double is two taps. Each belongs to the nearest step, and isn't judged if that would be outside the four bars. A step keeps its nearest note, and the earlier wins either kind of tie. Its other notes, and any on a silent step, are extra. Each note of the line gets the first mark that fits:
+**Marks.** Your notes are judged as the sheet writes them, so a bounced double is two taps. A grace note that leads into another, as the first does in l r L, is a tap of its own, since the sheet leaves it out of the flam. Each note belongs to the nearest step, and isn't judged if that would be outside the four bars. A step keeps its nearest note, and the earlier wins either kind of tie. Its other notes, and any on a silent step, are extra. Each note of the line gets the first mark that fits:
 
 1. Missed.
 2. Wrong hand.
-3. Wrong stroke: a tap, a flam and a buzz all differ.
+3. Wrong stroke: a tap, a flam and a buzz all differ. A grace note into a buzz is one note, and the wrong stroke for both a flam and a buzz.
 4. Early or late, by more than a tenth of a beat.
 5. Good.
 
 Each mark has its own sign, which appears under its note as you play, and extras are counted above their step. In the buzz roll, a press isn't marked until it has become a buzz or been let go.
 
-**The result** comes a second after the last bar, and stays until you close it or start a drill or a demonstration. It counts the marks and the extras, and says how early or late each hand was, averaged over its good, early and late notes. Under 8 ms is "on the click". A drill is **clean** if every note is good and nothing is extra. Again repeats the drill at the slider's tempo. After a clean drill below 200 bpm, Faster repeats it 4 above that drill's tempo, or at 200 if that's less, and moves the slider there.
+**The result** comes a second after the last bar, and stays until you close it or start a drill or a demonstration. It counts the marks and the extras, and says how early or late each hand was, averaged over its good, early and late notes. Under 8 ms is "on the click". An average is rounded first, with a half going away from the click, so 7.5 ms is 8 and isn't on it. A drill is **clean** if every note is good and nothing is extra. Again repeats the drill at the slider's tempo. After a clean drill below 200 bpm, Faster repeats it 4 above that drill's tempo, or at 200 if that's less, and moves the slider there.
 
 **Best tempos.** Each card shows your fastest clean tempo for each lead. These survive Clear and a reload. They're saved apart from the settings, so if either can't be read, the other is kept.
 
