@@ -20,7 +20,17 @@ It's written in Stet, whose pages are experimental. It has only been tried in Ch
 
 The keys, the bounce and the metronome's tempo are remembered. A remembered tempo from 40 to 49 opens as 50, and saved settings that make no sense are ignored.
 
-Copy gives the sheet as text. Clear has no Undo, and a reload starts a blank sheet.
+Copy gives the sheet as text, and Clear empties it. A reload starts a blank sheet.
+
+## Undoing a Clear
+
+After Clear, the sheet offers **Undo**. It silently puts back the sticking that Clear took, as it was written, and the coach, Copy and the cards' counts see it again.
+
+- It's offered until you use it or reload, but is out of sight during a demonstration. Only the latest Clear can be undone, and only once.
+- Whatever you've played since Clear stays, after what comes back. The two make one sheet, so a rest between them is a barline, and without one a rudiment can reach across.
+- A press that Clear cut short comes back as it stood then. A key that's down when you use Undo goes on with its stroke.
+- It doesn't bring back a drill that Clear stopped, or stop one that you've started since. It never changes a setting, a best tempo or a finished drill's result.
+- Undo has a place of its own, and Copy and Clear don't move when it comes or goes. So a double click on Clear doesn't undo it, and one on Undo doesn't clear again.
 
 ## Reading the page
 
