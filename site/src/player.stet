@@ -63,7 +63,7 @@ pub fn growing_since(hand: Hand) -> Int? {
 
 pub fn clear() {
   let_go()
-  @played = Session()
+  @played.clear()
 }
 
 pub fn aim_at(place: Aim) { @target = place }

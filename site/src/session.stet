@@ -9,7 +9,13 @@ const widest_flam = 45
 // While a hand's key is down, `held` is the position of its stroke in the list.
 data Grip { stick: Stick = :ready, held: Size? = none }
 
-pub type Session { pub readonly strokes: List<Stroke>, left: Grip, right: Grip }
+// `cleared` has the strokes that the latest Clear took, until that's undone.
+pub type Session {
+  pub readonly strokes: List<Stroke>,
+  cleared: List<Stroke>,
+  left: Grip,
+  right: Grip,
+}
   claim @left.goes_with(@strokes, :left) and @right.goes_with(@strokes, :right)
 
 // A key can only lengthen the newest stroke of its own hand. Its stick is thrown just while it's
@@ -29,7 +35,7 @@ spec fn is_last_by(hand: Hand, strokes: [Stroke], i: Int) -> Bool {
 pub fn Session.new() -> Session {
   claim result.strokes.is_empty()
 
-  Session { strokes: [], left: Grip {}, right: Grip {} }
+  Session { strokes: [], cleared: [], left: Grip {}, right: Grip {} }
 }
 
 // Whether `after` begins with the strokes of `before`, each with the same hand and time.
@@ -131,4 +137,21 @@ pub fn Session.release(edit self, hand: Hand, now: Int) {
   edit grip = @grip(hand)
   grip.stick.lift(now)
   grip.held = none
+}
+
+pub fn Session.clear(edit self) {
+  // Clearing a blank sheet takes nothing, so the Clear before it can still be undone.
+  if not @strokes.is_empty() { @cleared = replace(edit @strokes, []) }
+  @left = Grip {}
+  @right = Grip {}
+}
+
+pub fn Session.can_undo(self) -> Bool { not @cleared.is_empty() }
+
+// What's been played since Clear stays, after the strokes that come back.
+pub fn Session.undo_clear(edit self) {
+  restored = @cleared.size
+  @strokes = replace(edit @cleared, []) + @strokes
+  if @left.held is some(i) { @left.held = restored + i }
+  if @right.held is some(i) { @right.held = restored + i }
 }

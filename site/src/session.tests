@@ -58,3 +58,43 @@ test "of two presses that are reported out of order, it's the earlier that opens
   session.press(:right, 100 - gap)
   expect session.strokes.map(stroke => stroke.opens_flam) == [false, gap <= 45]
 }
+
+fn tap(edit session: Session, hand: Hand, at: Int) {
+  session.press(hand, at)
+  session.release(hand, at + 70)
+}
+
+test "only the latest Clear that took something is undone, and only once" {
+  var session = Session()
+  tap(edit session, :right, 0)
+  expect not session.can_undo()
+  session.clear()
+  tap(edit session, :left, 1000)
+  session.clear()
+  session.clear()
+  expect session.strokes.is_empty() and session.can_undo()
+  for _ in 0..2 {
+    session.undo_clear()
+    expect session.strokes == [Stroke { hand: :left, at: 1000 }] and not session.can_undo()
+  }
+}
+
+test "a key that's down during Undo goes on with its own stroke" {
+  hand = each(Hand.all)
+  var session = Session()
+  tap(edit session, hand, 0)
+  session.clear()
+  session.press(hand, 1000)
+  session.undo_clear()
+  session.release(hand, 1500)
+  expect session.strokes == [Stroke { hand, at: 0 }, Stroke { hand, at: 1000, kind: :buzz(495) }]
+}
+
+test "a stroke just after Clear doesn't make a grace note of one that comes back" {
+  var session = Session()
+  session.press(:left, 0)
+  session.clear()
+  tap(edit session, :right, 30)
+  session.undo_clear()
+  expect session.strokes == [Stroke { hand: :left, at: 0 }, Stroke { hand: :right, at: 30 }]
+}
