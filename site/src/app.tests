@@ -53,7 +53,7 @@ test "a drill's drum, pads, count and line are in sight together, and then so is
   }
 }
 
-// The sheet moves up when the stand goes, and Clear has no Undo.
+// The sheet moves up when the stand goes.
 test "at any width, a second click on one of a drill's buttons can't land on Clear" {
   set_time_limit(3m)
   tab = open_page()

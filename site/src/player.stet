@@ -66,6 +66,8 @@ pub fn clear() {
   @played.clear()
 }
 
+pub fn undo_clear() { @played.undo_clear() }
+
 pub fn aim_at(place: Aim) { @target = place }
 
 pub fn press(hand: Hand, holder: Holder, time_stamp: F64) {

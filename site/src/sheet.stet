@@ -66,6 +66,13 @@ pub view Sheet() {
 view Toolbar() {
   <h2>"Your sticking"</h2>
   <span class="count">{player.written.size.with_noun("note", "notes")}</span>
+
+  // The buttons line up from the right, so the others stay where they are when this comes or goes.
+  if player.played.can_undo() {
+    <button class="ghost small" on.click={player.undo_clear()}>
+      <Icon name={icons.undo_2}/>"Undo"
+    </button>
+  }
   <button class="ghost small" disabled={@is_blank} on.click={copy_sticking()}>
     <Icon name={icons.clipboard_copy}/>"Copy"
   </button>
