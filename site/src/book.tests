@@ -74,6 +74,9 @@ test "at any width, no button takes the place of a demonstration's" {
   set_time_limit(3m)
   tab = open_page()
   play(tab, "R")
+  tab.click("Clear")
+  play(tab, "R")
+  expect tab.is_visible("Undo")
   widths = [320, 360, 390, 480, 768, 1000, 1366, 1920]
   own = widths.map(width => buttons_on_paper(tab, width))
   tab.click("Hear the {each("Flam", "Single stroke four", "Swiss army triplet")}")

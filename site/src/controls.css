@@ -5,3 +5,8 @@
 .beats { display: flex; gap: 3px }
 .beats span { width: 7px; height: 7px; border-radius: 50%; background: #5c5147 }
 .beats .lit { background: var(--brass); box-shadow: 0 0 6px var(--brass) }
+
+/* A touch screen's buttons are larger, which leaves the narrowest phone less room for Tempo. */
+@media (width < 340px) {
+  .setting button + input { width: 85px }
+}

@@ -64,8 +64,10 @@ pub view Sheet() {
 }
 
 view Toolbar() {
-  <h2>"Your sticking"</h2>
-  <span class="count">{player.written.size.with_noun("note", "notes")}</span>
+  <hgroup>
+    <h2>"Your sticking"</h2>
+    <p class="count">{player.written.size.with_noun("note", "notes")}</p>
+  </hgroup>
 
   // The buttons line up from the right, so the others stay where they are when this comes or goes.
   if player.played.can_undo() {

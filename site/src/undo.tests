@@ -1,4 +1,4 @@
-import test_tabs { BrowserTab, css, wait }
+import test_tabs { BrowserTab, css, open_blank_tab, wait }
 import ./helpers {
   Press, barred_letters, begin, best_tempos, exactly, hold, letters, names, open_page,
   paradiddle_at_120, perform, play_drill, tap_rhythm,
@@ -170,4 +170,71 @@ test "a drill that was started after Clear goes on through Undo, and doesn't jud
   tab.click("Undo")
   perform(tab, presses[8..], 1900, 9000)
   expect tab.is_visible("Clean") and tab.is_visible("35 notes")
+}
+
+fn open_device(width: Int, height: Int, has_touch: Bool) -> BrowserTab {
+  tab = open_blank_tab()
+  if has_touch { tab.add_touch_screen() }
+  tab.resize(width, height)
+  tab.visit("/")
+  tab.set_frame_rate(2)
+  tab
+}
+
+// The pointer stays where it is, so the second click lands on whatever has come to be there.
+fn click_twice(tab: BrowserTab, button: Str) {
+  tab.hover(button)
+  for _ in 0..2 {
+    tab.pointer_down()
+    tab.pointer_up()
+    wait(120ms)
+  }
+}
+
+test "a double click on Clear doesn't undo it, and one on Undo doesn't clear again" {
+  set_time_limit(3m)
+  (width, height, has_touch) = each((1366, 650, false), (320, 568, false), (320, 568, true))
+  tab = open_device(width, height, has_touch)
+  tap_out(tab, "RLRR")
+  click_twice(tab, "Clear")
+  expect letters(tab) == ""
+  for box in ["Copy", "Clear", "Undo"].map(it => tab.bounding_box(it)) {
+    expect 0.0 <= box.x and box.x + box.width <= F64(width)
+    expect 0.0 <= box.y and box.y + box.height <= F64(height)
+  }
+
+  click_twice(tab, "Undo")
+  expect letters(tab) == "R L R R" and not tab.is_visible("Undo") and tab.copied() is none
+  tap_out(tab, "L")
+  expect letters(tab) == "R L R R L"
+}
+
+test "at any width, Undo fits beside Copy and Clear, and doesn't move them" {
+  set_time_limit(3m)
+  tab = open_device(320, 900, each(false, true))
+  tap_out(tab, "R")
+  for width in [320, 360, 390, 419, 420, 519, 520, 768, 1366] {
+    tab.resize(width, 900)
+    places = tab.bounding_boxes(css(".paper button"))
+    tab.click("Clear")
+    expect ["Copy", "Clear"].map(it => tab.bounding_box(it)) == places
+    (title, undo) = (tab.bounding_box(css(".paper hgroup")), tab.bounding_box("Undo"))
+    expect title.x + title.width <= undo.x and undo.x + undo.width <= places[0].x
+    expect not tab.overflows_horizontally(css("html, .paper header, .paper hgroup"))
+    tab.click("Undo")
+    expect tab.bounding_boxes(css(".paper button")) == places
+  }
+}
+
+test "a long sheet comes back with its newest line in sight" {
+  set_time_limit(3m)
+  tab = open_device(320, 800, false)
+  tap_out(tab, "RLRRLRLL".repeat(4) + "RRRLLL")
+  tab.click("Clear")
+  wait(1s)
+  tab.click("Undo")
+  wait(1s)
+  (paper, lines) = (tab.bounding_box(css(".lines")), tab.bounding_boxes(css(".staff")))
+  newest = lines.last() else panic("nothing was written")
+  expect lines[0].y < paper.y and newest.y + newest.height <= paper.y + paper.height + 1.0
 }
