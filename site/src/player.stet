@@ -66,7 +66,12 @@ pub fn clear() {
   @played.clear()
 }
 
-pub fn undo_clear() { @played.undo_clear() }
+pub fn undo_clear() {
+  claim never uses Speaker
+  claim never uses Storage
+
+  @played.undo_clear()
+}
 
 pub fn aim_at(place: Aim) { @target = place }
 

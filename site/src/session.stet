@@ -33,7 +33,7 @@ spec fn is_last_by(hand: Hand, strokes: [Stroke], i: Int) -> Bool {
 }
 
 pub fn Session.new() -> Session {
-  claim result.strokes.is_empty()
+  claim result.strokes.is_empty() and not result.can_undo()
 
   Session { strokes: [], cleared: [], left: Grip {}, right: Grip {} }
 }
@@ -68,6 +68,7 @@ pub fn Session.press(
     and newest.drop == max(old @stick(hand).height_at(now), weakest_drop)
     and @stick(hand) == :thrown(now, bounces(newest.drop, rebound))
   claim @is_held(hand) and @grip(hand.other()) == old @grip(hand.other())
+  claim @cleared == old @cleared
 
   // If the other hand's last stroke is within 45 ms, the earlier of the two opens a flam. No other
   // stroke changes at all.
@@ -116,6 +117,7 @@ pub fn Session.hold(edit self, hand: Hand, now: Int) {
   claim every i, stroke in old @strokes { stroke.hand == hand or @strokes[i] == stroke }
   claim @has_grown(old self, hand, now)
   claim @left == old @left and @right == old @right
+  claim @cleared == old @cleared
 
   i = @grip(hand).held else return
   :thrown(at, path) = @stick(hand) else return
@@ -129,6 +131,7 @@ pub fn Session.release(edit self, hand: Hand, now: Int) {
   claim every i, stroke in old @strokes { stroke.hand == hand or @strokes[i] == stroke }
   claim @has_grown(old self, hand, now)
   claim not @is_held(hand) and @grip(hand.other()) == old @grip(hand.other())
+  claim @cleared == old @cleared
   claim if old @is_held(hand) {
     @stick(hand).height_at(now) == old @stick(hand).height_at(now)
   }
@@ -140,6 +143,9 @@ pub fn Session.release(edit self, hand: Hand, now: Int) {
 }
 
 pub fn Session.clear(edit self) {
+  claim @strokes.is_empty() and every hand: Hand { @stick(hand) is :ready and not @is_held(hand) }
+  claim @cleared == if old @strokes.is_empty() { old @cleared } else { old @strokes }
+
   // Clearing a blank sheet takes nothing, so the Clear before it can still be undone.
   if not @strokes.is_empty() { @cleared = replace(edit @strokes, []) }
   @left = Grip {}
@@ -150,8 +156,34 @@ pub fn Session.can_undo(self) -> Bool { not @cleared.is_empty() }
 
 // What's been played since Clear stays, after the strokes that come back.
 pub fn Session.undo_clear(edit self) {
+  claim @strokes == old @cleared + old @strokes and not @can_undo()
+  claim every hand: Hand {
+    @stick(hand) == old @stick(hand) and @is_held(hand) == old @is_held(hand)
+  }
+
   restored = @cleared.size
   @strokes = replace(edit @cleared, []) + @strokes
   if @left.held is some(i) { @left.held = restored + i }
   if @right.held is some(i) { @right.held = restored + i }
+}
+
+spec fn after_clear(before: Session) -> Session {
+  var session = before
+  session.clear()
+  session
+}
+
+spec fn after_undo(before: Session) -> Session {
+  var session = before
+  session.undo_clear()
+  session
+}
+
+// A slip onto Clear loses nothing, even if it's a double click and so is the one on Undo.
+pub proof fn undo_takes_back_clear(session: Session) {
+  require not session.strokes.is_empty()
+
+  claim after_clear(session).can_undo()
+  claim after_undo(after_clear(session)).strokes == session.strokes
+  claim after_undo(after_undo(after_clear(after_clear(session)))).strokes == session.strokes
 }
