@@ -168,6 +168,16 @@ The proofs run from a press and its time to the figures, heights and verdicts th
 - Proved: a sheet with its hands swapped gets the same marks and extras from the other lead, step for step (marks.stet).
 - Only tested: that swapping the keys gives such a sheet.
 
+**Clear followed at once by Undo leaves the sheet, the coach and the cards' counts as they were.**
+
+- Proved: Clear and then Undo gives exactly the strokes that there were, even if each is used twice in a row. Undo puts what the latest Clear took ahead of any strokes played since, changes none of either, and then has nothing more to put back. Playing doesn't change what it will put back (session.stet).
+- Only tested: that the sheet, the coach, Copy and the cards follow those strokes, and that Clear lets go of a held key first. So are when the button shows, that it outlasts a demonstration, and where it's drawn.
+
+**Undo never changes a setting, a best tempo or a finished drill's result.**
+
+- Proved: undoing saves nothing, and asks nothing of the speaker (player.stet).
+- Only tested: that the settings, the best tempos and the result that are shown stay the same, and that a drill that's under way goes on.
+
 Everything else is only tested: the pointer, the copied text, the book's counts, the demonstrations and what the settings do. Tests check the synthesized samples and what the page asks the speaker to play, but none listens to the browser's output.
 
 ## The code
@@ -180,4 +190,4 @@ It's all in site/src. The longer proofs are in site/src/proofs, and `stet prove`
 | State and the browser | player, keyboard, preferences, metronome, speaker, practice |
 | Views | app, controls, stage, drum, snare, sheet, staff, coach, book, stand |
 
-It uses Stet's look, icons, dialog and toasts. It leaves out widgets/shortcuts, which runs a command when a key goes down, because a stick also needs to know when its key comes up. It leaves out extra/data_table, since the rudiments are a fixed set of cards and a drill's result is one list of counts, with nothing to sort or filter. That result isn't a dialog, since the drum and the Tempo slider have to work while it's shown. Its counts name the marks' signs, so those need no tooltips.
+It uses Stet's look, icons, dialog and toasts. It leaves out widgets/shortcuts, which runs a command when a key goes down, because a stick also needs to know when its key comes up. It leaves out extra/data_table, since the rudiments are a fixed set of cards and a drill's result is one list of counts, with nothing to sort or filter. Undo isn't in a toast, since it stays beside Copy and Clear until it's used, and a toast would cover the page all that time. A drill's result isn't a dialog, since the drum and the Tempo slider have to work while it's shown. Its counts name the marks' signs, so those need no tooltips.
