@@ -91,7 +91,9 @@ A verdict takes four judged turns for Timing, and four strokes from each hand fo
 
 ## The rules that it keeps
 
-The proofs run from a press and its time to the figures, heights and verdicts that the views are given. Turning keys and touches into presses, passing each result to the next step, and all of the drawing are only tested. A proof says nothing about a call that panics, as one would if a time overflowed. Indexes and sums that aren't proved safe are checked at run time.
+The proofs start from a press and its time, and end at the notes, names, heights and verdicts that are to be drawn. For every rule below, three jobs are only tested: turning keys, clicks and touches into presses, passing each result to the next step, and drawing. A proof says nothing about a call that panics, as one would if a time overflowed. Indexes and sums that aren't proved safe are checked at run time.
+
+A *phrase* is the notes between two rests. A *figure* is one named rudiment, or one note that's in none.
 
 **Every stroke appears once in the written sticking, with the correct hand.**
 
@@ -101,14 +103,14 @@ The proofs run from a press and its time to the figures, heights and verdicts th
 
 **A quick press is a single, a longer one a double, and a hold a buzz.**
 
-- Proved: a press is a double from the Bounce setting on, and a buzz from 1.9 times that, however strong it is (stroke.stet, session.stet). If the other hand's last stroke is within 45 ms, the earlier of the two opens a flam, and nothing else does (session.stet). Each gets its own mark (notes.stet).
+- Proved: a press is a double from the Bounce setting on, and a buzz from 1.9 times that, however strong it is (stroke.stet, session.stet). If the other hand's last stroke is within 45 ms, the earlier of the two opens a flam, and nothing else does (session.stet). That stroke is written as a grace note only if it stays a single. Doubles and buzzes get their own marks (notes.stet).
 - Only tested: spelling and drawing those marks, and that a slur joins the two notes of its own double.
 
 **A pattern is recognized from either leading hand, and the longest complete match wins.**
 
-- Proved: a note satisfies a step just if it has that step's hand and mark, with a bounce counting as a tap (rudiments.stet). Every complete match in a phrase is found, and no note gets two names. A match only loses to an overlapping one that's at least as long, and ties go as described above (naming.stet).
+- Proved: a note fits its place in a rudiment just if it has the right hand and kind of stroke, with a bounce counting as a tap (rudiments.stet). Every complete match in a phrase is found, and no note gets two names. A match only loses to an overlapping one that's at least as long, and ties go as described above (naming.stet).
 - Proved: swapping the hands in a phrase gives the same names over the same notes, with the other lead. No two rudiments have the same sticking, from either hand (naming.stet).
-- Proved: each name stands over just the notes that spell it, and every match that won is written. Reusing the figures from before the last pause gives the same sheet as naming it all afresh. The coach's pattern is the last one named, with the length of its run (score.stet).
+- Proved: each name stands over just the notes that spell it, and every match that won is written. To save time the page reuses earlier names, and that gives the same sheet as naming it all afresh. The coach's pattern is the last one named, with the length of its run (score.stet).
 - Only tested: that the sixteen stickings are the standard ones, and are read correctly from their table.
 
 **Phrases end just at the rests, and at any width the sheet has one barline for each,** with none before the first note.
@@ -118,7 +120,8 @@ The proofs run from a press and its time to the figures, heights and verdicts th
 
 **One tap to each click never gets a barline,** at any tempo that the metronome offers, if each tap is within a tenth of a beat of its click.
 
-- Proved: however many such single strokes there are, from either hand, they're written as one phrase (tempo.stet).
+- Proved: on a sheet with nothing else, any number of such taps, from either hand, are written as one phrase (tempo.stet).
+- Not covered: taps that come straight after quicker playing. The first slow gap can then count as a rest, and get a barline.
 - Only tested: that the slider offers just those tempos, and that the clicks keep to the one that's shown.
 
 **An undriven stick's bounces always get lower.**
@@ -126,23 +129,26 @@ The proofs run from a press and its time to the figures, heights and verdicts th
 - Proved: each bounce peaks below the height that it fell from, and below every earlier bounce (bounce.stet). The height that a held stick is drawn at follows those bounces, is never again as high as it fell from, and ends on the head. Once you let go, the hand lifts it from where it was (stick.stet, session.stet).
 - Only tested: turning that height into an angle, wherever the stick is moved, and that rounding to whole milliseconds never makes two of the tiniest hops equally high.
 
-**The hand that's named for rushing is the early one.**
+**The hand that's named for rushing is the early one.** Early means compared with the other hand, so a hand that's exactly on the click can be named if the other is late.
 
-- Proved: the turns that are measured are just those of the last 32 strokes, without grace notes, whose two gaps follow like strokes and have no rest or excused last note in or between them. Each gap goes to the hand that ends it. Only a triple stroke roll or a Swiss army triplet gets that excuse (turns.stet, balance.stet).
-- Proved: a hand is named just if at least four turns are judged, and it averages at least 8 ms early over them. So a hand that was never that early is never named. With fewer turns, Timing asks for more strokes or says that it can't compare, as described above (balance.stet).
-- Only tested: which last notes are long enough to excuse, and which turns are taken for hesitations, stumbles or changes of speed. Timing looks for rests in the last 64 strokes, and that it finds the same ones as the whole sheet is only tested too.
+Timing first *measures* turns. It then sets aside those that look like a hesitation, a lone slip or a change of speed, and *judges* the others.
+
+- Proved: it measures the turns in the last 32 strokes, leaving out grace notes. It skips a turn just if its two gaps follow different kinds of stroke, or if there's a rest or an excused long last note in or between them. Only a triple stroke roll or a Swiss army triplet gets that excuse. Each gap goes to the hand that ends it (turns.stet, balance.stet).
+- Proved: a hand is named just if at least four turns are judged, and it averages at least 8 ms early over them. With fewer turns, Timing asks for more strokes or says that it can't compare, as described above (balance.stet).
+- Only tested: which last notes are long enough to excuse, and that hesitations and changes of speed are set aside. So is that the last 64 strokes, where Timing looks for rests, show the same ones as the whole sheet.
+- Not proved, and not always true today: that a lone early or late stroke blames neither hand. REVIEWS.md has examples.
 
 **A hand that's named for rushing in a steady roll stays named as it gets earlier,** until its strokes become flams or rests. A steady roll is one that would be even but for that hand.
 
-- Proved: every measured turn of an exactly repeating limp is judged. Bringing a hand earlier doesn't change which of the measured turns are judged, and leans each one further its way (turns.stet). Given four judged turns, a hand that's equally early at every turn, by 8 ms or more, is named with just that amount (balance.stet).
+- Proved: every measured turn of an exactly repeating limp is judged. Bringing a hand earlier doesn't change which of the measured turns are judged, and makes it that much earlier in each (turns.stet). Given four judged turns, a hand that's equally early at every turn, by 8 ms or more, is named with just that amount (balance.stet).
 - Only tested: that such a roll never gets the excuse of a long last note.
 
 **Swapping the hands only swaps which is named.**
 
-- Proved: of the measured turns the same ones are judged, and each leans the other way (turns.stet). The rules above for measuring and naming are the same for both hands.
+- Proved: of the measured turns the same ones are judged, and in each the other hand is early by the same amount (turns.stet). The rules above for measuring and naming are the same for both hands.
 - Only tested: that the same last notes are excused, and so the rule as a whole.
 
-**The hand that's named for landing weakly is the weak one.**
+**The hand that's named for landing weakly is the weak one.** Weak means that its stick fell from lower down, which the sticking alone can cause, as in a Swiss army triplet.
 
 - Proved: a hand's strength is the average height that its strokes fell from, among the last 32 and without grace notes. It's named just if each hand has four of those, and it's at least 8 points below the other. So a hand that never landed softer than the other is never named. With fewer strokes, Strength asks for more or says that it can't compare, as described above (balance.stet). A stroke falls from the height of its stick, or from a fifth of full height if that's more (session.stet).
 - Only tested: how fast a stick rises between being caught and reaching the top.
@@ -161,7 +167,7 @@ The proofs run from a press and its time to the figures, heights and verdicts th
 **A best tempo never falls, and only rises by finishing a clean drill of that rudiment, with that lead, at that tempo.**
 
 - Proved: nothing that changes the best tempos lowers one. Recording a clean drill raises its own best to its tempo, if that's faster, and changes no other. Recording any other drill changes none (bests.stet).
-- Only tested: that just a finished drill is recorded, and that the best tempos are saved and come back. If what's saved can't be read, the page starts again with none.
+- Only tested: that just a finished drill is recorded, and that the best tempos are saved and come back. If what's saved can't be read, the page starts again with none. If the browser can't save, a new best lasts only until a reload.
 
 **Swapping your hands and the lead gives the same marks.**
 
