@@ -7,12 +7,13 @@ It's written in Stet, whose pages are experimental. It has only been tried in Ch
     stet run --watch    # serves the page
     stet prove          # proves the claims
     stet test           # runs the tests, which need Chromium
+    stet test --scripts # also plays the built page in real time, which needs Python
     stet release        # writes the site to site/dist
 
 ## Playing
 
 - **F** is the left hand and **J** is the right, until you choose others with Keys. Those two go by their places on a QWERTY keyboard, and are labeled F and J on any layout. You can also click or touch the pads, or either half of the drum.
-- **Tap** for a single stroke, **press** for 160 ms for a double, and **hold** past about 300 ms for a buzz. The Bounce slider changes those times.
+- **Tap** for a single stroke, **press** for 160 ms for a double, and **hold** past about 300 ms for a buzz. The Bounce slider changes those times. A stroke goes by when its key really went down and came up, whatever has the focus and however busy the machine is.
 - Both keys within 45 ms make a **flam**, even if the first is already up, and the earlier is the grace note. If that stick is held until it bounces, the sheet writes what was heard, such as L R L, and names no flam.
 - **Point** at the drum to move the sticks from the center to the rim. They go back to the center when the mouse leaves. The slider under the drum moves them too.
 - The **metronome** runs from 50 to 200 bpm in steps of 2, and starts at 80.
@@ -106,6 +107,10 @@ A *phrase* is the notes between two rests. A *figure* is one named rudiment, or 
 - Proved: a press is a double from the Bounce setting on, and a buzz from 1.9 times that, however strong it is (stroke.stet, session.stet). If the other hand's last stroke is within 45 ms, the earlier of the two opens a flam, and nothing else does (session.stet). That stroke is written as a grace note only if it stays a single. Doubles and buzzes get their own marks (notes.stet).
 - Only tested: spelling and drawing those marks, and that a slur joins the two notes of its own double.
 
+**The same presses at the same times give the same sheet,** whichever control has the focus, or none. The keys don't play while you're choosing them.
+
+- Only tested: on the built page in real time, with the processor slowed or the page kept busy (test/real_keys.py).
+
 **A pattern is recognized from either leading hand, and the longest complete match wins.**
 
 - Proved: a note fits its place in a rudiment just if it has the right hand and kind of stroke, with a bounce counting as a tap (rudiments.stet). Every complete match in a phrase is found, and no note gets two names. A match only loses to an overlapping one that's at least as long, and ties go as described above (naming.stet).
@@ -188,12 +193,12 @@ Everything else is only tested: the pointer, the copied text, the book's counts,
 
 ## The code
 
-It's all in site/src. The longer proofs are in site/src/proofs, and `stet prove` keeps its slowest searches in proofs/found.
+It's all in site/src, but for the real-time scripts in test. The longer proofs are in site/src/proofs, and `stet prove` keeps its slowest searches in proofs/found.
 
 | | |
 |-|-|
 | Rules, with no vars or views | bounce, stick, stroke, session, notes, rudiments, naming, score, turns, balance, aim, keys, tempo, lesson, timbre, drill, marks, bests |
-| State and the browser | player, keyboard, preferences, metronome, speaker, practice |
+| State and the browser | player, keyboard, event_time, preferences, metronome, speaker, practice |
 | Views | app, controls, stage, drum, snare, sheet, staff, coach, book, stand |
 
 It uses Stet's look, icons, dialog and toasts. It leaves out widgets/shortcuts, which runs a command when a key goes down, because a stick also needs to know when its key comes up. It leaves out extra/data_table, since the rudiments are a fixed set of cards and a drill's result is one list of counts, with nothing to sort or filter. Undo isn't in a toast, since it stays beside Copy and Clear until it's used, and a toast would cover the page all that time. A drill's result isn't a dialog, since the drum and the Tempo slider have to work while it's shown. Its counts name the marks' signs, so those need no tooltips.

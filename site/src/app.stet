@@ -3,7 +3,6 @@ import widgets/toasts
 import ./book { Book }
 import ./coach { Coach }
 import ./controls { Controls }
-import ./keyboard
 import ./sheet { Sheet }
 import ./speaker { Speaker, WebAudio }
 import ./stage { Stage }
@@ -12,7 +11,7 @@ import ./stand { Stand }
 with Speaker = WebAudio {}
 
 view Page() {
-  <main id="top" on.keydown={keyboard.key_down(event)} on.keyup={keyboard.key_up(event)}>
+  <main id="top">
     <header>
       <h1>"Two Sticks " <em>"and a"</em> " Snare"</h1>
       <Controls/>
