@@ -37,6 +37,39 @@ test "everyday exercises are read as a drummer would read them" {
   expect names("l R R r L L") == ["flam_tap R 0", "flam_tap L 3"]
 }
 
+// The names over a sticking whose hands are swapped if the left leads, with a "-" for each note
+// that's left over.
+fn reading(sticking: Str, lead: Hand) -> Text {
+  notes = read_steps(sticking).map(step => Note { hand: step.hand_for(lead), mark: step.mark })
+  var words = List<Text>(), next = 0
+  for found in recognize(notes, patterns) {
+    words.append(List.filled(found.start - next, "-"))
+    words.push("{found.rudiment.name} {if found.lead == lead { "R" } else { "L" }}")
+    next = found.end
+  }
+
+  (words + List.filled(notes.size - next, "-")).join(", ")
+}
+
+test "the paradiddle ladder is named rung by rung" {
+  lead = each(Hand.all)
+  (singles, doubles) = ("R L R R L R L L", "R L R L R R L R L R L L")
+  triples = "R L R L R L R R L R L R L R L L"
+  expect reading("{singles} {doubles} {triples}", lead)
+    == "paradiddle R, paradiddle L, double_paradiddle R, double_paradiddle L, "
+      + "triple_paradiddle R, triple_paradiddle L"
+  expect reading("{singles} {triples}", lead)
+    == "paradiddle R, paradiddle L, triple_paradiddle R, triple_paradiddle L"
+  expect reading("L {triples} {triples}", lead)
+    == "single_roll L, -, triple_paradiddle L, triple_paradiddle R, triple_paradiddle L"
+}
+
+test "a single stroke roll keeps its other ties" {
+  lead = each(Hand.all)
+  expect reading("R L R L R L R L R R L L R R L L", lead) == "single_roll R, double_roll R"
+  expect reading("R L R L R L R L L R L R L R L R", lead) == "single_roll R, single_roll L"
+}
+
 test "a bounce can stand for a tap, but a buzz can't" {
   var notes = played("R L R R")
   notes[3].mark = :bounce
