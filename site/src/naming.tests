@@ -70,6 +70,47 @@ test "a single stroke roll keeps its other ties" {
   expect reading("R L R L R L R L L R L R L R L R", lead) == "single_roll R, single_roll L"
 }
 
+test "any run of single, double and triple paradiddles is named just as it was played" {
+  first_lead = each(Hand.all)
+  rungs = [Rudiment.paradiddle, :double_paradiddle, :triple_paradiddle]
+  for choices in 0..3.pow(6) {
+    var notes = List<Note>(), meant = List<Match>(), lead = first_lead
+    for place in 0..6 {
+      (rudiment, start) = (rungs[choices / 3.pow(place) % 3], notes.size)
+      for step in read_steps(rudiment.sticking) { notes.push(Note { hand: step.hand_for(lead) }) }
+      meant.push(Match { rudiment, lead, start, end: notes.size })
+      lead = lead.other()
+      expect recognize(notes, patterns) == meant
+    }
+  }
+}
+
+// README.md's rules for two matches that overlap, taken one pair at a time.
+fn beats(one: Match, other: Match, notes: [Note]) -> Bool {
+  if one.size() != other.size() { return one.size() > other.size() }
+  if one.rudiment != other.rudiment and other.rudiment == :single_four { return true }
+  if one.rudiment != other.rudiment and one.rudiment == :single_four { return false }
+  (earlier, later) = if one.start < other.start { (one, other) } else { (other, one) }
+  later_wins = earlier.rudiment == :single_roll
+    and later.rudiment == :triple_paradiddle
+    and later.start == earlier.start + 1
+    and earlier.start > 0
+    and notes[earlier.start].hand == notes[earlier.start - 1].hand
+  (one.start < other.start) != later_wins
+}
+
+test "in every sticking of up to 13 taps, a match is named just if no named one beats it" {
+  size = each(0..=13)
+  for hands in 0..1 << size {
+    notes = List.filled_by(size, i => Note { hand: Hand.all[(hands >> i) & 1] })
+    named = recognize(notes, patterns)
+    for found in all_matches(notes, patterns) {
+      rivals = named.filter(it => it != found and it.overlaps(found))
+      expect named.has(found) == not rivals.any(it => beats(it, found, notes))
+    }
+  }
+}
+
 test "a bounce can stand for a tap, but a buzz can't" {
   var notes = played("R L R R")
   notes[3].mark = :bounce
