@@ -38,7 +38,7 @@ After Clear, the sheet offers **Undo**. It silently puts back the sticking that 
 - A double is two notes joined by a slur, which passes under any that the other hand plays between them. A buzz is one note with a z, and a flam opens with a small note. A cross is on the rim, and a fainter note was weaker. The sheet shows the order of the notes, but not their rhythm.
 - A barline is a rest, and no rudiment reaches across one. That's a gap of over 1.5 seconds, or one of at least 0.4 seconds that's 2.5 times as long as each of the three before it. Either way, any buzz has to have been over for 0.4 seconds. If a line breaks at a rest, the barline opens the new line.
 - A rudiment that's tapped with gaps of over 1.5 seconds is too slow to be named.
-- Rudiments are known by their sticking alone, and a double may be bounced or tapped twice. Of two overlapping matches that are equally long, the earlier wins, except that a single stroke four gives way. Five stroke rolls need a rest between them, since otherwise they spell a longer paradiddle-diddle.
+- Rudiments are known by their sticking alone, and a double may be bounced or tapped twice. Of two overlapping matches that are equally long, the earlier wins, except that a single stroke four gives way. And a single stroke roll gives way to a triple paradiddle that starts on its second note, if the roll's first note has the same hand as the note before it in that phrase. Five stroke rolls need a rest between them, since otherwise they spell a longer paradiddle-diddle.
 - A hand **rushes** if the gaps before its turns are shorter than the gaps after them. It's compared with the other hand, and not with the metronome. Timing averages over your last 32 strokes, and calls anything under 8 ms even.
 - A key can't tell how hard it's hit, so **strength** is the height that the stick fell from. A hand that's hurried, or lets go late, hasn't raised its stick as far.
 
@@ -113,10 +113,10 @@ A *phrase* is the notes between two rests. A *figure* is one named rudiment, or 
 
 **A pattern is recognized from either leading hand, and the longest complete match wins.**
 
-- Proved: a note fits its place in a rudiment just if it has the right hand and kind of stroke, with a bounce counting as a tap (rudiments.stet). Every complete match in a phrase is found, and no note gets two names. A match only loses to an overlapping one that's at least as long, and ties go as described above (naming.stet).
+- Proved: a note fits its place in a rudiment just if it has the right hand and kind of stroke, with a bounce counting as a tap (rudiments.stet). Every complete match in a phrase is found, and no note gets two names. A match only loses to an overlapping one that's at least as long, and ties go as described above, given which rolls give way (naming.stet).
 - Proved: swapping the hands in a phrase gives the same names over the same notes, with the other lead. No two rudiments have the same sticking, from either hand (naming.stet).
 - Proved: each name stands over just the notes that spell it, and every match that won is written. To save time the page reuses earlier names, and that gives the same sheet as naming it all afresh. The coach's pattern is the last one named, with the length of its run (score.stet).
-- Only tested: that the sixteen stickings are the standard ones, and are read correctly from their table.
+- Only tested: that the sixteen stickings are the standard ones, and are read correctly from their table. So are which rolls give way and to what, in every sticking of up to 13 taps, and that any run of single, double and triple paradiddles from hand to hand is named as it was played.
 
 **Phrases end just at the rests, and at any width the sheet has one barline for each,** with none before the first note.
 

@@ -1,14 +1,32 @@
 // Finds the rudiments in a phrase, and decides between those that overlap.
 import ./notes { Note }
-import ./rudiments { Pattern, Rudiment }
+import ./rudiments { Pattern, Rudiment, read_steps }
 import ./stroke { Hand }
 
 part proofs/naming
 
 // The notes from `start` up to `end` spell this rudiment.
-pub data Match { rudiment: Rudiment, lead: Hand, start: Size, end: Size } where start < end
+pub data Match {
+  rudiment: Rudiment,
+  lead: Hand,
+  start: Size,
+  end: Size,
+  // It's a single stroke roll that gives way to the triple paradiddle on its second note.
+  yields: Bool = false,
+} where start < end
+
+const triple_paradiddle = Pattern {
+  rudiment: :triple_paradiddle,
+  steps: read_steps(Rudiment.triple_paradiddle.sticking),
+}
 
 fn Match.size(self) -> Int { @end - @start }
+
+// How late it counts as starting, in halves of a note. A roll that yields comes between the matches
+// on its second note and those on its third.
+fn Match.place(self) -> Int {
+  2 * @start + (if @yields { 3 } else { 0 })
+}
 
 fn Match.overlaps(self, other: Match) -> Bool { @start < other.end and other.start < @end }
 
@@ -22,7 +40,7 @@ spec fn Match.outranks(self, other: Match) -> Bool {
     return other.rudiment == :single_four
   }
 
-  @start < other.start
+  @place() < other.place()
 }
 
 // Whether the whole pattern is played from `start`.
@@ -52,14 +70,19 @@ pub proof fn either_hand_leads(
   claim fits(swapped, start, pattern, lead.other()) == fits(notes, start, pattern, lead)
 }
 
-fn match_at(start: Size, pattern: Pattern, lead: Hand) -> Match {
-  Match { rudiment: pattern.rudiment, lead, start, end: start + pattern.steps.size }
+// The second note of a double and the first seven of a triple paradiddle spell a roll, by accident.
+fn match_at(notes: [Note], start: Size, pattern: Pattern, lead: Hand) -> Match {
+  yields = pattern.rudiment == :single_roll
+    and fits(notes, start + 1, triple_paradiddle, lead.other())
+    and start > 0
+    and notes[start].hand == notes[start - 1].hand
+  Match { rudiment: pattern.rudiment, lead, start, end: start + pattern.steps.size, yields }
 }
 
 // Whether the match's notes are the whole of one of the patterns.
 pub spec fn Match.is_in(self, notes: [Note], patterns: [Pattern]) -> Bool {
   any pattern in patterns {
-    fits(notes, @start, pattern, @lead) and self == match_at(@start, pattern, @lead)
+    fits(notes, @start, pattern, @lead) and self == match_at(notes, @start, pattern, @lead)
   }
 }
 
@@ -68,7 +91,7 @@ fn all_matches(notes: [Note], patterns: [Pattern]) -> List<Match> {
   claim every start in 0..notes.size {
     every pattern in patterns {
       every lead: Hand {
-        if fits(notes, start, pattern, lead) { result.has(match_at(start, pattern, lead)) }
+        if fits(notes, start, pattern, lead) { result.has(match_at(notes, start, pattern, lead)) }
       }
     }
   }
@@ -78,23 +101,26 @@ fn all_matches(notes: [Note], patterns: [Pattern]) -> List<Match> {
   var matches = List<Match>()
   for start in 0..notes.size {
     for pattern in patterns {
-      if fits(notes, start, pattern, :right) { matches.push(match_at(start, pattern, :right)) }
-      if fits(notes, start, pattern, :left) { matches.push(match_at(start, pattern, :left)) }
+      if fits(notes, start, pattern, :right) {
+        matches.push(match_at(notes, start, pattern, :right))
+      }
+
+      if fits(notes, start, pattern, :left) { matches.push(match_at(notes, start, pattern, :left)) }
     }
   }
 
   matches
 }
 
-// Of two that are equally long the earlier wins, except that a single stroke four gives way. A run
-// of paradiddles has one across each join, so a stray note at the start would hide them all.
+// Of two that are equally long the earlier wins, unless it yields or is a single stroke four. A run
+// of paradiddles has a four across each join, so a stray note at the start would hide them all.
 fn longest_first(matches: [Match]) -> List<Match> {
   claim is_permutation(result, matches)
   claim every later in 0..result.size {
     every earlier in 0..later { not result[later].outranks(result[earlier]) }
   }
 
-  matches.sorted_by(it => (-it.size(), it.rudiment == :single_four, it.start))
+  matches.sorted_by(it => (-it.size(), it.rudiment == :single_four, it.place()))
 }
 
 // The matches that get written down, in the order they were played.

@@ -43,7 +43,7 @@ proof fn winner_is_mirrored(
   decreases (
     notes.size - winner.size(),
     if winner.rudiment == :single_four { 1 } else { 0 },
-    winner.start,
+    winner.place(),
   )
 
   claim others.has(winner.mirrored())
