@@ -135,6 +135,24 @@ test "wherever a hesitation, a stumble or a change of speed falls, it's nobody's
   }
 }
 
+fn with_slip(strokes: [Stroke], i: Size, late: Int) -> List<Stroke> {
+  var slipped: List<Stroke> = strokes
+  slipped[i].at += late
+  slipped
+}
+
+test "one slip in eight singles gets neither hand named" {
+  (hand, i, late) = (each(Hand.all), each(1..=6), each(-80, 80))
+  verdict: Verdict = if i is 1 | 6 { :even } else { :unknown }
+  expect Balance(with_slip(tapped("RL".repeat(4), [250], hand), i, late)).rushing() == verdict
+}
+
+test "one slip in 32 singles leaves the hands even, and adds nothing to a limp" {
+  (hand, sticking) = (each(Hand.all), "RL".repeat(16))
+  expect Balance(with_slip(tapped(sticking, [750], hand), 16, each(-250, 250))).rushing() == :even
+  expect rush_of(hand, with_slip(tapped(sticking, [220, 280], hand), 16, 100)) == 30
+}
+
 test "no rudiment's long last note is blamed on a hand, after any stroke" {
   steps = read_steps(each(Rudiment.all).sticking)
   next_lead = each(Hand.all)

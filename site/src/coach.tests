@@ -41,6 +41,14 @@ test "a gallop is named, and the needle stays in sight at that end of its scale"
   expect scale.x < needle.x < scale.x + scale.width
 }
 
+test "after one slip in eight singles, Timing asks for more strokes, and then finds them even" {
+  tab = open_page()
+  tap_rhythm(tab, "RL".repeat(4), [250, 250, 250, 330, 170, 250, 250, 250], held: 70ms)
+  expect tab.texts(css(".timing .finding")) == ["Play a few strokes with each hand."]
+  tap_rhythm(tab, "R", [250], held: 70ms)
+  expect tab.texts(css(".timing .finding")) == ["Your hands are evenly spaced."]
+}
+
 test "four singles are too few to judge" {
   tab = open_page()
   tap_rhythm(tab, each("RLRL", "LRLR"), [200])
