@@ -1,5 +1,6 @@
 import ./notes
 import ./rudiments { Rudiment, read_steps }
+import ./session { Session }
 
 table Roll   | sticking: Str {
   singles    | "RL"
@@ -151,6 +152,71 @@ test "one slip in 32 singles leaves the hands even, and adds nothing to a limp" 
   (hand, sticking) = (each(Hand.all), "RL".repeat(16))
   expect Balance(with_slip(tapped(sticking, [750], hand), 16, each(-250, 250))).rushing() == :even
   expect rush_of(hand, with_slip(tapped(sticking, [220, 280], hand), 16, 100)) == 30
+}
+
+// The least slip that makes one of a stroke's gaps 1.7 times the other.
+fn least_slip(gap: Int) -> Int { (7 * gap).ceil_div(27) }
+
+// A slip may be so large that it makes a flam.
+fn as_heard(strokes: [Stroke]) -> List<Stroke> {
+  var session = Session()
+  for stroke in strokes {
+    session.press(stroke.hand, stroke.at)
+    session.release(stroke.hand, stroke.at)
+  }
+
+  session.strokes
+}
+
+test "in even singles, no slip between two strokes gets a hand named, then or later" {
+  set_time_limit(3m)
+  (gap, hand) = (each(60, 100, 125, 140, 250, 750, 1000, 1200, 1500), each(Hand.all))
+  (even, least) = (tapped("RL".repeat(20), [gap], hand), least_slip(gap))
+  for size in [least, max(least, gap - 45), (least + gap) / 2, gap - 1] {
+    for late in [-size, size] {
+      for i in 1..=6 {
+        strokes = as_heard(with_slip(even, i, late))
+        for end in i + 2..=strokes.size {
+          balance = Balance(strokes[..end])
+          expect balance.rushing() is not :blames(_)
+          expect end < 10 or (balance.rushing() == :even and balance.leads.all(it => it == 0))
+        }
+      }
+    }
+  }
+}
+
+test "in any steady roll, a slip leaves the hands just as they were judged without it" (
+  roll: Roll,
+  gap: Gap,
+  hand: Hand,
+  choices: [u8; 3],
+) {
+  steady = tapped(roll.sticking.repeat(16).first_bytes(32), [gap], hand)
+  early = gap * choices[0] / 512
+  size = least_slip(gap) + gap * choices[1] / 1024
+  for i in 1..31 {
+    late = if choices[2] % 2 == 0 { size } else { -size }
+    strokes = with_slip(hurried(steady, hand, early), i, late)
+    if has_flam_or_rest(strokes) { continue }
+    leads = Balance(strokes).leads
+    expect leads.size >= 4 and leads.all(it => it == if hand == :left { early } else { -early })
+  }
+}
+
+test "a slip counts for nothing in a short phrase, or just after playing at another speed" {
+  (hand, late) = (each(Hand.all), each(-80, 80))
+  fours = tapped("RL".repeat(12), [250, 250, 250, 2000], hand)
+  expect Balance(with_slip(fours, each(9, 10), late)).leads == List.filled(10, 0)
+  quicker = tapped("RL".repeat(8), List.filled(7, 500) + [2000] + List.filled(8, 250), hand)
+  expect Balance(with_slip(quicker, 9, late)).leads == List.filled(10, 0)
+}
+
+test "a milder slip goes into the average, and so does one that's made in every four strokes" {
+  even = tapped("RL".repeat(16), [270], :left)
+  expect Balance(with_slip(even, 16, 69)).leads.filter(it => it != 0) == [34, 69, 34]
+  expect Balance(with_slip(even, 16, 70)).leads == List.filled(27, 0)
+  expect rush_of(:left, tapped("RL".repeat(16), [250, 330, 170, 250], :left)) == 41
 }
 
 test "no rudiment's long last note is blamed on a hand, after any stroke" {
