@@ -83,7 +83,7 @@ These aren't judged, and so blame neither hand:
 - A rest, which is any gap with a barline in it. Nor is a turn with a rest inside it, since a gap before a rest is never compared with one after it.
 - A flam's grace note. The gaps run to and from the main note. Strength leaves it out too, and both do even if it's held until it's written as a double or a buzz.
 - A hesitation, the long last note of a rudiment or a sudden change of speed, if it makes a gap at least 1.7 times its neighbor, after allowing for any limp in the turns around it. A milder one goes into the average, like any other wobble. So does a last note that's only a little long, even after a seven stroke roll, since the page can't tell it from a late stroke.
-- A lone stroke that's so early or late that its gaps are as unequal as that.
+- A *slip*, which is a lone stroke that's so early or late that one of its gaps is at least 1.7 times the other, again after allowing for any limp. Neither gap counts, so Timing may ask for more strokes. A stroke is lone if the three turns on each side, not counting hesitations, keep a pace that's nearer to the average of its two gaps than to either. A milder slip goes into the average, and so does one that comes back every few strokes.
 - Two gaps that follow different kinds of stroke, such as a tap and a bounced double.
 
 A triple stroke roll or a Swiss army triplet gives each hand just one turn, so repeating one with a long last note also goes short and long. That blames neither hand if the rudiment's own gaps are even to within a fifth, and its last note is at least 1.7 times as long. Otherwise it's a limp.
@@ -136,22 +136,26 @@ A *phrase* is the notes between two rests. A *figure* is one named rudiment, or 
 
 **The hand that's named for rushing is the early one.** Early means compared with the other hand, so a hand that's exactly on the click can be named if the other is late.
 
-Timing first *measures* turns. It then sets aside those that look like a hesitation, a lone slip or a change of speed, and *judges* the others.
+Timing first finds the slips, and *measures* the turns that they leave alone. It then sets aside those that look like a hesitation or a change of speed, and *judges* the others.
 
-- Proved: it measures the turns in the last 32 strokes, leaving out grace notes. It skips a turn just if its two gaps follow different kinds of stroke, or if there's a rest or an excused long last note in or between them. Only a triple stroke roll or a Swiss army triplet gets that excuse. Each gap goes to the hand that ends it (turns.stet, balance.stet).
+- Proved: it measures the turns in the last 32 strokes, leaving out grace notes. It skips a turn just if its two gaps follow different kinds of stroke, or if there's a rest, an excused long last note or a gap that was put down to a slip in or between them. Only a triple stroke roll or a Swiss army triplet gets that excuse. Each gap goes to the hand that ends it (turns.stet, balance.stet).
 - Proved: a hand is named just if at least four turns are judged, and it averages at least 8 ms early over them. With fewer turns, Timing asks for more strokes or says that it can't compare, as described above (balance.stet).
-- Only tested: which last notes are long enough to excuse, and that hesitations and changes of speed are set aside. So is that the last 64 strokes, where Timing looks for rests, show the same ones as the whole sheet.
-- Not proved, and not always true today: that a lone early or late stroke blames neither hand. REVIEWS.md has examples.
+- Only tested: which last notes are long enough to excuse, and that hesitations and changes of speed are set aside. So is that the last 64 strokes, where Timing looks for rests and slips, show the same ones as the whole sheet.
+
+**In otherwise even singles, one slip between two strokes never gets a hand named for rushing.**
+
+- Proved: compared with the turns of a steady roll, with any limp or none, a stroke is a slip just if it's far enough out of place to make one of its gaps 1.7 times the other. So a stroke that's in its place never is (slips.stet).
+- Only tested: choosing the turns to compare it with, excusing just its two gaps, and so the rule as a whole. The tests include slips that make a flam or a rest.
 
 **A hand that's named for rushing in a steady roll stays named as it gets earlier,** until its strokes become flams or rests. A steady roll is one that would be even but for that hand.
 
-- Proved: every measured turn of an exactly repeating limp is judged. Bringing a hand earlier doesn't change which of the measured turns are judged, and makes it that much earlier in each (turns.stet). Given four judged turns, a hand that's equally early at every turn, by 8 ms or more, is named with just that amount (balance.stet).
-- Only tested: that such a roll never gets the excuse of a long last note.
+- Proved: every measured turn of an exactly repeating limp is judged. Bringing a hand earlier doesn't change which of the measured turns are judged, and makes it that much earlier in each (turns.stet). Nor does it change whether a stroke is a slip, compared with the same turns (slips.stet). Given four judged turns, a hand that's equally early at every turn, by 8 ms or more, is named with just that amount (balance.stet).
+- Only tested: that such a roll never gets the excuse of a long last note or a slip.
 
 **Swapping the hands only swaps which is named.**
 
 - Proved: of the measured turns the same ones are judged, and in each the other hand is early by the same amount (turns.stet). The rules above for measuring and naming are the same for both hands.
-- Only tested: that the same last notes are excused, and so the rule as a whole.
+- Only tested: that the same last notes and slips are excused, and so the rule as a whole.
 
 **The hand that's named for landing weakly is the weak one.** Weak means that its stick fell from lower down, which the sticking alone can cause, as in a Swiss army triplet.
 
@@ -197,7 +201,7 @@ It's all in site/src, but for the real-time scripts in test. The longer proofs a
 
 | | |
 |-|-|
-| Rules, with no vars or views | bounce, stick, stroke, session, notes, rudiments, naming, score, turns, balance, aim, keys, tempo, lesson, timbre, drill, marks, bests |
+| Rules, with no vars or views | bounce, stick, stroke, session, notes, rudiments, naming, score, turns, slips, balance, aim, keys, tempo, lesson, timbre, drill, marks, bests |
 | State and the browser | player, keyboard, event_time, preferences, metronome, speaker, practice |
 | Views | app, controls, stage, drum, snare, sheet, staff, coach, book, stand |
 

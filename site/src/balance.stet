@@ -1,6 +1,7 @@
 // Compares the two hands over the latest strokes. Times are in milliseconds.
 import ./bounce { full_height }
 import ./notes
+import ./slips
 import ./stroke { Hand, Stroke }
 import ./turns { earliness, ends_turn }
 
@@ -38,16 +39,25 @@ pub fn Balance.new(all: [Stroke]) -> Balance {
   claim result.strokes == last_32.filter(stroke => not stroke.opens_flam)
   claim result.has_plenty
     == (last_32.count(it => it.hand == :left) >= 8 and last_32.count(it => it.hand == :right) >= 8)
-  spec heard = notes.write(all[max(0, all.size - 64)..])
-  claim result.leads == turns.leads(turns.measure(result.strokes, turns.breaths(heard)))
+  spec last_64 = all[max(0, all.size - 64)..]
+  claim result.leads == turns.leads(turns.measure(result.strokes, excused_gaps(last_64)))
 
   counted = latest(all, strokes_judged)
   has_plenty = Hand.all.all(hand => counted.count(it => it.hand == hand) >= plenty_of_strokes)
   strokes = counted.filter(stroke => not stroke.opens_flam)
 
-  // Whether a gap is a breath depends on the notes before it, so this looks further back.
-  breaths = turns.breaths(notes.write(latest(all, 2 * strokes_judged)))
-  Balance { leads: turns.leads(turns.measure(strokes, breaths)), strokes, has_plenty }
+  // Whether a gap is excused depends on the notes before it, so this looks further back.
+  excused = excused_gaps(latest(all, 2 * strokes_judged))
+  Balance { leads: turns.leads(turns.measure(strokes, excused)), strokes, has_plenty }
+}
+
+// When each gap ends that's a breath, or that a slip has upset.
+fn excused_gaps(strokes: [Stroke]) -> List<Int> {
+  spec taken = turns.breaths(notes.write(strokes))
+  claim result == taken + slips.upset_gaps(strokes, taken)
+
+  breaths = turns.breaths(notes.write(strokes))
+  breaths + slips.upset_gaps(strokes, breaths)
 }
 
 fn latest(all: [Stroke], count: Size) -> [Stroke] { all[max(0, all.size - count)..] }

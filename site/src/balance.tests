@@ -353,12 +353,13 @@ test "a hand is weak from eight points below the other" {
   expect Balance(strokes).weakness() == verdict
 }
 
-test "on a long sheet, looking back 64 strokes finds the same rests as the sheet shows" (
+test "on a long sheet, looking back 64 strokes finds the same rests and slips as on all of it" (
   rhythm: [(Hand, u8); 7],
 ) {
   sticking = rhythm.map(((hand, _)) => hand.letter).join("").repeat(12)
   gaps = rhythm.map(((_, gap)) => [150, 150, 160, 170, 180, 450][gap % 6])
   strokes = tapped(sticking, gaps, :left)
   breaths = turns.breaths(notes.write(strokes))
-  expect Balance(strokes).leads == turns.leads(turns.measure(strokes[strokes.size - 32..], breaths))
+  excused = breaths + slips.upset_gaps(strokes, breaths)
+  expect Balance(strokes).leads == turns.leads(turns.measure(strokes[strokes.size - 32..], excused))
 }

@@ -22,16 +22,18 @@ pub data Turn { before_left: Int, before_right: Int }
 
 // A hand that rushes leaves a short gap before its turn, and a long one after. That needs no
 // metronome. This is positive if the left hand is early.
-fn Turn.lean(self) -> Int { @before_right - @before_left }
+pub fn Turn.lean(self) -> Int { @before_right - @before_left }
 
-fn Turn.span(self) -> Int { @before_right + @before_left }
+pub fn Turn.span(self) -> Int { @before_right + @before_left }
 
 // Whether neither gap would be 1.7 times the other, once the other turn's lean was taken out. At
 // that ratio, their difference is 7/27 of their sum.
-fn Turn.leans_like(self, other: Turn) -> Bool { 27 * (@lean() - other.lean()).abs() < 7 * @span() }
+pub fn Turn.leans_like(self, other: Turn) -> Bool {
+  27 * (@lean() - other.lean()).abs() < 7 * @span()
+}
 
 // A hesitation, a long last note or a change of speed makes a turn lean by drawing it out.
-fn is_drawn_out(turns: [Turn], i: Size) -> Bool {
+pub fn is_drawn_out(turns: [Turn], i: Size) -> Bool {
   any j in max(0, i - pace_reach)..min(turns.size, i + pace_reach + 1) {
     turns[j].span() < turns[i].span() and not turns[i].leans_like(turns[j])
   }
@@ -149,7 +151,8 @@ spec fn measured_gaps(strokes: [Stroke], breaths: [Int], up_to: Int) -> [(Int, I
     .map(end => (gap_before(:left, strokes, end), gap_before(:right, strokes, end)))
 }
 
-// Every turn whose two gaps follow like strokes, and have no breath in or between them.
+// Every turn whose two gaps follow like strokes, and have no breath in or between them. A gap that
+// a slip has upset is passed as a breath too.
 pub fn measure(strokes: [Stroke], breaths: [Int]) -> List<Turn> {
   claim result.map(turn => (turn.before_left, turn.before_right))
     == measured_gaps(strokes, breaths, strokes.size)
