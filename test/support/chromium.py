@@ -119,9 +119,9 @@ class Page:
         return " ".join(self.texts(".staff .letter")), self.texts(".staff .name")
 
     def middle_of(self, label):
-        """Brings the button or link with this label into sight, and says where it is."""
+        """Brings the button, link or pad with this label into sight, and says where it is."""
         return self.evaluate(f"""{{
-          const found = [...document.querySelectorAll('button, a')]
+          const found = [...document.querySelectorAll('button, a, .cap')]
             .find(it => (it.ariaLabel ?? it.textContent) == {json.dumps(label)})
           found.scrollIntoView({{ block: 'nearest' }})
           const box = found.getBoundingClientRect();
@@ -154,6 +154,12 @@ def click(point, at=0, count=1):
     mouse = {"x": point[0], "y": point[1], "button": "left", "clickCount": count}
     return [(at, "Input.dispatchMouseEvent", {"type": "mousePressed", **mouse}),
             (at + 70, "Input.dispatchMouseEvent", {"type": "mouseReleased", **mouse})]
+
+
+def tap(point, at=0):
+    finger = {"x": point[0], "y": point[1]}
+    return [(at, "Input.dispatchTouchEvent", {"type": "touchStart", "touchPoints": [finger]}),
+            (at + 70, "Input.dispatchTouchEvent", {"type": "touchEnd", "touchPoints": []})]
 
 
 def run(*tests):

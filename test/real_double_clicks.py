@@ -1,0 +1,57 @@
+#!/usr/bin/env -S python3 -B
+"""The second half of a double click does nothing. Each test yields what it found."""
+from support.chromium import click, run, tap
+
+
+def double_click(page, label):
+    point = page.middle_of(label)
+    page.perform(click(point) + click(point, at=150, count=2))
+
+
+def double_tap(page, point):
+    page.perform(tap(point) + tap(point, at=150))
+
+
+def shown(page):
+    return page.texts(".paper h2, .paper .count, .stand h2")
+
+
+def play_buttons(browser):
+    with browser.open_page() as page:
+        titles = page.texts(".book h3")
+    yield "how many", len(titles), 16
+    for title in titles:
+        with browser.open_page() as page:
+            page.click("rudiments")
+            double_click(page, f"Hear the {title}")
+            yield title, shown(page), [f"Hear it: {title}"]
+            if shown(page) == [f"Hear it: {title}"]:
+                page.click("Stop")
+                yield f"after the {title}", shown(page), ["Your sticking", "0 notes"]
+
+
+def drill_button(browser):
+    for slowed in [1, 4]:
+        with browser.open_page(slowed=slowed) as page:
+            page.click("rudiments")
+            double_click(page, "Drill right lead: Double paradiddle")
+            yield f"slowed {slowed} times", shown(page), ["Double paradiddle", "Your sticking", "0 notes"]
+
+
+def stop_and_close_on_a_phone(browser):
+    for button, slowed in [("Stop", 1), ("Stop", 4), ("Close", 1)]:
+        with browser.open_page(568, 320, slowed=slowed, has_touch=True) as page:
+            page.perform(tap(page.middle_of("Drill right lead: Paradiddle")))
+            page.wait_for(f"document.querySelector('.stand')?.textContent.includes('{button}')")
+            page.settle()
+            double_tap(page, page.middle_of(button))
+            yield f"{button}, slowed {slowed} times", shown(page), ["Your sticking", "0 notes"]
+
+
+def quick_taps_on_a_pad(browser):
+    with browser.open_page(568, 320, has_touch=True) as page:
+        double_tap(page, page.middle_of("FLeft"))
+        yield "the left", page.sheet(), ("L L", [])
+
+
+run(play_buttons, drill_button, stop_and_close_on_a_phone, quick_taps_on_a_pad)
