@@ -157,8 +157,9 @@ def click(point, at=0, count=1):
 
 
 def tap(point, at=0):
-    finger = {"x": point[0], "y": point[1]}
+    finger, rolled = {"x": point[0], "y": point[1]}, {"x": point[0] + 2, "y": point[1]}
     return [(at, "Input.dispatchTouchEvent", {"type": "touchStart", "touchPoints": [finger]}),
+            (at + 35, "Input.dispatchTouchEvent", {"type": "touchMove", "touchPoints": [rolled]}),
             (at + 70, "Input.dispatchTouchEvent", {"type": "touchEnd", "touchPoints": []})]
 
 
