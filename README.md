@@ -18,6 +18,7 @@ It's written in Stet, whose pages are experimental. It has only been tried in Ch
 - **Point** at the drum to move the sticks from the center to the rim. They go back to the center when the mouse leaves. The slider under the drum moves them too.
 - The **metronome** runs from 50 to 200 bpm in steps of 2, and starts at 80.
 - Each rudiment's button demonstrates it from both hands. Your own sheet comes back afterward, or as soon as you play.
+- A click or a tap is the second half of a **double click** if it begins within half a second and 32 pixels of a click on a button or a link, with no press elsewhere in between. If that button has moved the page, gone away or been covered, the second half does nothing, whatever has come under it. Keys always play, and so does any other tap on the drum or a pad.
 
 The keys, the bounce and the metronome's tempo are remembered. A remembered tempo from 40 to 49 opens as 50, and saved settings that make no sense are ignored.
 
@@ -111,6 +112,10 @@ A *phrase* is the notes between two rests. A *figure* is one named rudiment, or 
 
 - Only tested: on the built page in real time, with the processor slowed or the page kept busy (test/real_keys.py).
 
+**Using a button never writes a stroke on your sheet,** even with a double click.
+
+- Only tested: with a mouse and a finger, on each kind of button that moves the page or goes away, and with each control under the second click (second_click.tests, and the scripts in test).
+
 **A pattern is recognized from either leading hand, and the longest complete match wins.**
 
 - Proved: a note fits its place in a rudiment just if it has the right hand and kind of stroke, with a bounce counting as a tap (rudiments.stet). Every complete match in a phrase is found, and no note gets two names. A match only loses to an overlapping one that's at least as long, and ties go as described above, given which rolls give way (naming.stet).
@@ -202,7 +207,7 @@ It's all in site/src, but for the real-time scripts in test. The longer proofs a
 | | |
 |-|-|
 | Rules, with no vars or views | bounce, stick, stroke, session, notes, rudiments, naming, score, turns, slips, balance, aim, keys, tempo, lesson, timbre, drill, marks, bests |
-| State and the browser | player, keyboard, event_time, preferences, metronome, speaker, practice |
+| State and the browser | player, keyboard, second_click, event_time, preferences, metronome, speaker, practice |
 | Views | app, controls, stage, drum, snare, sheet, staff, coach, book, stand |
 
 It uses Stet's look, icons, dialog and toasts. It leaves out widgets/shortcuts, which runs a command when a key goes down, because a stick also needs to know when its key comes up. It leaves out extra/data_table, since the rudiments are a fixed set of cards and a drill's result is one list of counts, with nothing to sort or filter. Undo isn't in a toast, since it stays beside Copy and Clear until it's used, and a toast would cover the page all that time. A drill's result isn't a dialog, since the drum and the Tempo slider have to work while it's shown. Its counts name the marks' signs, so those need no tooltips.

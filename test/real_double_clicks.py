@@ -31,21 +31,36 @@ def play_buttons(browser):
 
 
 def drill_button(browser):
-    for slowed in [1, 4]:
-        with browser.open_page(slowed=slowed) as page:
+    for is_busy in [False, True]:
+        with browser.open_page() as page:
             page.click("rudiments")
+            if is_busy:
+                page.keep_busy()
             double_click(page, "Drill right lead: Double paradiddle")
-            yield f"slowed {slowed} times", shown(page), ["Double paradiddle", "Your sticking", "0 notes"]
+            yield f"busy: {is_busy}", shown(page), ["Double paradiddle", "Your sticking", "0 notes"]
 
 
 def stop_and_close_on_a_phone(browser):
-    for button, slowed in [("Stop", 1), ("Stop", 4), ("Close", 1)]:
-        with browser.open_page(568, 320, slowed=slowed, has_touch=True) as page:
+    for button, is_busy in [("Stop", False), ("Stop", True), ("Close", False)]:
+        with browser.open_page(568, 320, has_touch=True) as page:
             page.perform(tap(page.middle_of("Drill right lead: Paradiddle")))
             page.wait_for(f"document.querySelector('.stand')?.textContent.includes('{button}')")
             page.settle()
+            if is_busy:
+                page.keep_busy()
             double_tap(page, page.middle_of(button))
-            yield f"{button}, slowed {slowed} times", shown(page), ["Your sticking", "0 notes"]
+            yield f"{button}, busy: {is_busy}", shown(page), ["Your sticking", "0 notes"]
+
+
+def key_chooser(browser):
+    with browser.open_page() as page:
+        drum = [page.middle_of("FLeft")[0] + 60, 200]
+        double_click(page, "Keys")
+        yield "opening it", len(page.texts("dialog")), 1
+        page.perform(click(drum) + click(drum, at=150, count=2))
+        yield "its backdrop", (page.texts("dialog"), page.sheet()), ([], ("", []))
+        page.perform(click(drum, at=600))
+        yield "the drum behind that", page.sheet(), ("L", [])
 
 
 def quick_taps_on_a_pad(browser):
@@ -54,4 +69,4 @@ def quick_taps_on_a_pad(browser):
         yield "the left", page.sheet(), ("L L", [])
 
 
-run(play_buttons, drill_button, stop_and_close_on_a_phone, quick_taps_on_a_pad)
+run(play_buttons, drill_button, stop_and_close_on_a_phone, key_chooser, quick_taps_on_a_pad)

@@ -15,11 +15,6 @@ FIGURES = [
     ([("j", 0, 70), ("f", 50, 70)], "R L"),
 ]
 
-# The page only gets round to its events a few times a second.
-KEEP_BUSY = """setInterval(() => {
-  for (const until = performance.now() + 180; performance.now() < until;);
-}, 200)"""
-
 
 def first_strokes(browser):
     for slowed in [1, 4]:
@@ -56,7 +51,7 @@ def any_focus_on_a_busy_page(browser):
                 page.click("Drill right lead: Flam")
             page.evaluate(f"document.querySelector('{focus}').focus()")
             assert page.evaluate(f"document.activeElement.matches('{focus}')")
-            page.evaluate(KEEP_BUSY)
+            page.keep_busy()
             page.perform([event for i, (presses, _) in enumerate(figures) for letter, at, held in presses
                           for event in key(letter, 450 * i + at, held)])
             yield f"with the focus on {focus}", page.sheet()[0], " ".join(text for _, text in figures)

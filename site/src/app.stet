@@ -3,6 +3,7 @@ import widgets/toasts
 import ./book { Book }
 import ./coach { Coach }
 import ./controls { Controls }
+import ./second_click
 import ./sheet { Sheet }
 import ./speaker { Speaker, WebAudio }
 import ./stage { Stage }

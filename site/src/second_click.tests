@@ -92,7 +92,6 @@ test "a double click on any button that moves the page or goes away does what on
     ["Drill left lead: Flam", "Stop"],
     ["Drill left lead: Flam", "Clear"],
     ["Clear", "Undo"],
-    ["Keys"],
     ["Keys", "Cancel"],
     ["Copy", "Dismiss"],
   )
@@ -101,14 +100,17 @@ test "a double click on any button that moves the page or goes away does what on
     play(tab, "R")
     for step in steps[..steps.size - 1] { tab.click(step) }
     wait(1s)
-    button = middle_of(tab, steps[steps.size - 1])
-    for i in 0..2 {
-      if i < presses { press_at(tab, button, has_touch) } else { wait(70ms) }
-      wait(80ms)
+    button = steps[steps.size - 1]
+    place = middle_of(tab, button)
+    if has_touch { tab.tap(button) } else { tab.click(button) }
+    wait(80ms)
+    if presses == 2 { press_at(tab, place, has_touch) } else { wait(70ms) }
+
+    // The sticks follow a mouse that's over the drum, so this takes it away.
+    if not has_touch {
+      tab.point_at(css("html"), 1.0, 1.0 - tab.bounding_box(css("html")).y)
     }
 
-    // The mouse moves the sticks wherever it points.
-    if not has_touch { tab.type("From center to rim", "0") }
     screen = tab.screen()
     tab.close()
     screen

@@ -110,6 +110,12 @@ class Page:
     def settle(self):
         self.evaluate("new Promise(done => requestAnimationFrame(() => requestAnimationFrame(done)))")
 
+    def keep_busy(self):
+        """From now on, the page only gets round to its events a few times a second."""
+        self.evaluate("""setInterval(() => {
+          for (const until = performance.now() + 180; performance.now() < until;);
+        }, 200)""")
+
     def texts(self, selector):
         return self.evaluate(
             f"[...document.querySelectorAll({json.dumps(selector)})].map(it => it.textContent)")
