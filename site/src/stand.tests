@@ -106,6 +106,17 @@ test "hands that are both early are told so, though the coach finds them evenly 
   expect tab.is_visible("Clean") and tab.is_visible("Your hands are evenly spaced.")
 }
 
+test "a hand that's on the click may rush, and Timing then says what it's compared with" {
+  set_time_limit(3m)
+  tab = open_page()
+  presses = exactly(paradiddle_at_120)
+  late_left = presses.map(it => tap(it.hand, it.at + if it.hand == :left { 60 } else { 0 }))
+  play_drill(tab, paradiddle_at_120, late_left)
+  expect averages(tab) == "Left hand: 60 ms late, Right hand: on the click"
+  expect tab.texts(css(".timing p"))
+    == ["Your right hand rushes by 60 ms.", "Compares hands with each other, not with the click."]
+}
+
 test "each hand has its own average, which is on the click if it's under 8" {
   tab = open_page()
   play_drill(tab, paradiddle_at_120, [tap(:right, 7), tap(:left, 310)])
