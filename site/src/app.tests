@@ -1,6 +1,6 @@
 import test_tabs { BrowserTab, css, wait }
 import ./drill { Drill }
-import ./helpers { exactly, open_page, play, play_drill }
+import ./helpers { exactly, open_page, play, play_drill, tap_rhythm }
 
 with test_tabs
 
@@ -25,6 +25,26 @@ test "nothing that's done at random breaks the page" {
 
 fn is_in_window(tab: BrowserTab, part: Str, height: Int) -> Bool {
   tab.bounding_boxes(css(part)).all(box => box.y >= -1.0 and box.y + box.height <= F64(height + 1))
+}
+
+test "whatever Timing finds, it says what it compares, and the coach still fits the first screen" {
+  set_time_limit(3m)
+  (pairs, gaps, finding) = each(
+    (1, [200, 200], "Play a few strokes with each hand."),
+    (3, [200, 200], "Your hands are evenly spaced."),
+    (3, [170, 230], "Your left hand rushes by 30 ms."),
+    (
+      8,
+      [1600, 1600],
+      "The page can't compare your hands in this rhythm. Try steady single strokes.",
+    ),
+  )
+  tab = open_page()
+  tab.resize(1366, 768)
+  tap_rhythm(tab, "RL".repeat(pairs), gaps)
+  expect tab.texts(css(".timing p"))
+    == [finding, "Compares hands with each other, not with the click."]
+  expect [".drum", ".coach", ".staff"].filter(it => not is_in_window(tab, it, 768)) == []
 }
 
 test "a drill's drum, pads, count and line are in sight together, and then so is its result" {
