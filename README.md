@@ -40,7 +40,7 @@ After Clear, the sheet offers **Undo**. It silently puts back the sticking that 
 - A barline is a rest, and no rudiment reaches across one. That's a gap of over 1.5 seconds, or one of at least 0.4 seconds that's 2.5 times as long as each of the three before it. Either way, any buzz has to have been over for 0.4 seconds. If a line breaks at a rest, the barline opens the new line.
 - A rudiment that's tapped with gaps of over 1.5 seconds is too slow to be named.
 - Rudiments are known by their sticking alone, and a double may be bounced or tapped twice. Of two overlapping matches that are equally long, the earlier wins, except that a single stroke four gives way. And a single stroke roll gives way to a triple paradiddle that starts on its second note, if the roll's first note has the same hand as the note before it in that phrase. Five stroke rolls need a rest between them, since otherwise they spell a longer paradiddle-diddle.
-- A hand **rushes** if the gaps before its turns are shorter than the gaps after them. It's compared with the other hand, and not with the metronome. Timing averages over your last 32 strokes, and calls anything under 8 ms even.
+- A hand **rushes** if the gaps before its turns are shorter than the gaps after them. It's compared with the other hand, and not with the click, as Timing says beside its verdict. So a hand that a drill finds on the click can rush, if the other is late. Timing averages over your last 32 strokes, and calls anything under 8 ms even.
 - A key can't tell how hard it's hit, so **strength** is the height that the stick fell from. A hand that's hurried, or lets go late, hasn't raised its stick as far.
 
 ## Drills

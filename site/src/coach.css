@@ -1,5 +1,5 @@
 .coach { display: grid; grid-template-rows: 1fr auto auto; padding: 2px 20px }
-section { display: grid; align-content: start; gap: 4px; padding: 12px 0 }
+section { display: grid; align-content: start; gap: 4px; padding: 9px 0 }
 section + section { border-top: 1px solid var(--panel-edge) }
 h2, p { margin: 0 }
 
@@ -32,5 +32,5 @@ circle { fill: var(--hand, var(--foreground)); opacity: 0.55 }
 .track div { height: 10px; background: var(--hand); transition: width 150ms }
 
 @media (height < 720px) {
-  section { gap: 2px; padding: 6px 0 }
+  section { gap: 2px; padding: 4px 0 }
 }

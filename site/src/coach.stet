@@ -60,6 +60,7 @@ view Timing() {
       fault="rushes by {(@hands.left_lead() else 0).abs()} ms"
       praise="Your hands are evenly spaced."
     />
+    <p class="advice">"Compares hands with each other, not with the click."</p>
     <svg viewBox="-156 0 312 46" aria-hidden="true">
       <rect
         class="even"
