@@ -91,6 +91,14 @@ A triple stroke roll or a Swiss army triplet gives each hand just one turn, so r
 
 A verdict takes four judged turns for Timing, and four strokes from each hand for Strength. Until then the page asks for a few more strokes. But once the last 32 include eight from each hand, counting grace notes, it says that it can't compare the hands in this rhythm, and suggests single strokes.
 
+## Limits
+
+- An exact Swiss army triplet can have a weak hand, since one hand plays twice running and its stick has less time to rise.
+- Above 150 bpm, a drill of single stroke fours is written as rolls, since its silent steps are too short to be a rest.
+- Slowing down suddenly to one tap a click can get a barline.
+- Best tempos that can't be read start again, with no message.
+- A small screen may need scrolling to show a demonstration's notes or a drill's drum.
+
 ## The rules that it keeps
 
 The proofs start from a press and its time, and end at the notes, names, heights and verdicts that are to be drawn. For every rule below, three jobs are only tested: turning keys, clicks and touches into presses, passing each result to the next step, and drawing. A proof says nothing about a call that panics, as one would if a time overflowed. Indexes and sums that aren't proved safe are checked at run time.
