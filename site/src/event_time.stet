@@ -2,7 +2,7 @@
 import browser
 
 // A page test in Chromium scripts the page's clock, but leaves the browser's events on the real
-// one. That clock stands still while an event is handled.
+// one. A scripted clock stands still while an event is handled, so it gives that event's time.
 var is_scripted = not stamps_follow_clock()
 
 // A browser may round each of these times to a millisecond.

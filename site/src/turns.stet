@@ -28,9 +28,7 @@ pub fn Turn.span(self) -> Int { @before_right + @before_left }
 
 // Whether neither gap would be 1.7 times the other, once the other turn's lean was taken out. At
 // that ratio, their difference is 7/27 of their sum.
-pub fn Turn.leans_like(self, other: Turn) -> Bool {
-  27 * (@lean() - other.lean()).abs() < 7 * @span()
-}
+fn Turn.leans_like(self, other: Turn) -> Bool { 27 * (@lean() - other.lean()).abs() < 7 * @span() }
 
 // A hesitation, a long last note or a change of speed makes a turn lean by drawing it out.
 pub fn is_drawn_out(turns: [Turn], i: Size) -> Bool {
