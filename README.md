@@ -96,6 +96,7 @@ A verdict takes four judged turns for Timing, and four strokes from each hand fo
 - An exact Swiss army triplet can have a weak hand, since one hand plays twice running and its stick has less time to rise.
 - Above 150 bpm, a drill of single stroke fours is written as rolls, since its silent steps are too short to be a rest.
 - Slowing down suddenly to one tap a click can get a barline.
+- In an irregular rhythm with rests, a stroke can be taken for a slip, which costs Timing a turn or two.
 - Best tempos that can't be read start again, with no message.
 - A small screen may need scrolling to show a demonstration's notes or a drill's drum.
 
