@@ -1,5 +1,5 @@
 import test_tabs { BoundingBox, BrowserTab, becomes_true, css, in_row, wait }
-import ./helpers { letters, names, open_page, play }
+import ./helpers { letters, names, open_page, play, tap_rhythm }
 
 with test_tabs
 
@@ -46,6 +46,19 @@ test "Stop gives the student's sheet back, with the stroke that they were holdin
   tab.key_up("f")
   wait(10s)
   expect letters(tab) == "L"
+}
+
+test "leaving the tab ends a demonstration, and the coach goes on suggesting its rudiment" {
+  tab = open_page()
+  expect tab.texts(css(".suggestion")) == ["Try the Paradiddle: J F J J"]
+  tap_rhythm(tab, "L", [250], held: 70ms)
+  tab.click("Hear the Buzz roll")
+  wait(1s)
+  expect tab.is_visible("Hear it: Buzz roll")
+  tab.hide()
+  tab.show()
+  expect tab.is_visible("Your sticking") and letters(tab) == "L"
+  expect tab.texts(css(".suggestion")) == ["Try the Buzz roll: hold J hold F hold J hold F"]
 }
 
 test "changing the bounce ends a demonstration that was timed for the old one" {

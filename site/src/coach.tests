@@ -49,6 +49,17 @@ test "after one slip in eight singles, Timing asks for more strokes, and then fi
   expect tab.texts(css(".timing .finding")) == ["Your hands are evenly spaced."]
 }
 
+test "a late stroke goes into the average if it's no slip, once any limp is allowed for" {
+  set_time_limit(3m)
+  (pairs, usual, late, rush) = each((16, [220, 280], 16, 32), (4, [250, 250], 4, 13))
+  var gaps = List.filled_by(2 * pairs, i => usual[i % 2])
+  gaps[late - 1] += 40
+  gaps[late] -= 40
+  tab = open_page()
+  tap_rhythm(tab, "RL".repeat(pairs), gaps, held: 70ms)
+  expect tab.texts(css(".timing .finding")) == ["Your left hand rushes by {rush} ms."]
+}
+
 test "four singles are too few to judge" {
   tab = open_page()
   tap_rhythm(tab, each("RLRL", "LRLR"), [200])

@@ -43,6 +43,18 @@ test "with a slower bounce, a double takes a longer press" {
   expect letters(tab) == "R L L"
 }
 
+test "a press keeps the bounce that it began with" {
+  tab = open_page()
+  tab.key_down("j")
+  wait(50ms)
+  tab.type("Bounce", "260")
+  wait(150ms)
+  tab.key_up("j")
+  wait(100ms)
+  hold(tab, "f", 200ms)
+  expect letters(tab) == "R R L"
+}
+
 test "saved settings that make no sense are ignored" {
   tab = open_page()
   same = `{"code":"KeyA","label":"A"}`

@@ -1,4 +1,4 @@
-import test_tabs { BrowserTab, css, open_tab, wait }
+import test_tabs { BrowserTab, css, in_row, open_tab, wait }
 import ./drill { Drill, line, steps_per_click }
 import ./lesson { Cue }
 import ./stroke { Hand }
@@ -41,6 +41,11 @@ pub fn barred_letters(tab: BrowserTab) -> Text {
 }
 
 pub fn names(tab: BrowserTab) -> List<Text> { tab.texts(css(".staff .name")) }
+
+// What a rudiment's card counts for each lead, as in "Right lead × 2".
+pub fn card_counts(tab: BrowserTab, title: Str) -> List<Text> {
+  tab.texts(in_row(title, css(".tally")))
+}
 
 // One press of a key, timed in milliseconds from the click after a drill's count-in.
 pub data Press { hand: Hand, at: Int, held: Int = 70 }

@@ -1,6 +1,8 @@
 import random
 import test_tabs { BoundingBox, BrowserTab, css, open_tab, wait }
-import ./helpers { barred_letters, hold, letters, names, open_page, play, tap_rhythm }
+import ./helpers {
+  Press, barred_letters, card_counts, hold, letters, names, open_page, perform, play, tap_rhythm,
+}
 
 with test_tabs
 
@@ -219,4 +221,20 @@ test "however the keys overlap and the lines break, each slur runs back to its d
       }
     }
   }
+}
+
+test "a grace note that's held until it bounces is written as it was heard, and names no flam" {
+  tab = open_page()
+  perform(tab, [Press { hand: :left, at: 0, held: 220 }, Press { hand: :right, at: 25 }], 0, 300)
+  tab.click("Copy")
+  expect tab.copied() == "L R L" and card_counts(tab, "Flam") == ["Right lead × 0", "Left lead × 0"]
+}
+
+test "slowing down suddenly gets a barline, which Copy gives as a new line" {
+  set_time_limit(3m)
+  tab = open_page()
+  tap_rhythm(tab, "RL".repeat(4), [200], held: 70ms)
+  tap_rhythm(tab, "RLRRLRLL", [750], held: 70ms)
+  tab.click("Copy")
+  expect tab.copied() == "[Single stroke roll: R L R L R L R L] R\nL R R [Paradiddle: L R L L]"
 }

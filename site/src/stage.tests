@@ -99,6 +99,16 @@ test "a click plays the hand on that side of the drum, and may end anywhere" {
   expect letters(tab) == "L L"
 }
 
+// test/real_mouse_buttons.py tries the middle button too, which a page test can't press.
+test "the mouse's right button plays nothing, on the drum or on a pad" {
+  target = css(each(".drum", ".pad.hand-left", ".pad.hand-right"))
+  tab = open_page()
+  tab.right_click(target)
+  expect letters(tab) == ""
+  tab.click(target)
+  expect tab.is_visible("1 note")
+}
+
 test "the drum's two halves meet in the middle" {
   tab = open_page()
   for x in [395.0, 405.0] {

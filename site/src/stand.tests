@@ -1,7 +1,7 @@
 import test_tabs { BrowserTab, css, wait }
 import ./helpers {
-  Press, begin, best_tempos, exactly, names, open_page, paradiddle_at_120, perform, play_drill,
-  with_slips,
+  Press, begin, best_tempos, card_counts, exactly, names, open_page, paradiddle_at_120, perform,
+  play_drill, with_slips,
 }
 
 with test_tabs
@@ -152,4 +152,24 @@ test "Faster still speeds up if the browser can't save anything" {
   perform(tab, exactly(roll), now, 9000)
   tab.click("Faster")
   expect heading(tab) == "Buzz roll: Right lead, 124 bpm" and tab.value("Tempo") == "124"
+}
+
+test "an exact Swiss army triplet is clean, and yet its leading hand lands weakly" {
+  set_time_limit(3m)
+  tab = open_page()
+  triplets = Drill { rudiment: :swiss_triplet, lead: :right, tempo: 80 }
+  play_drill(tab, triplets, exactly(triplets))
+  expect tab.is_visible("Clean") and tab.is_visible("Your right hand lands weakly.")
+  expect tab.texts(css(".percent")) == ["100%", "91%"]
+}
+
+test "above 150 bpm, a clean drill of single stroke fours is written as rolls" {
+  set_time_limit(3m)
+  (tempo, fours, rolls) = each((150, 8, 0), (152, 0, 4))
+  tab = open_page()
+  drill = Drill { rudiment: :single_four, lead: :right, tempo }
+  play_drill(tab, drill, exactly(drill))
+  expect tab.is_visible("Clean")
+  expect card_counts(tab, "Single stroke four") == ["Right lead × {fours}", "Left lead × 0"]
+  expect card_counts(tab, "Single stroke roll") == ["Right lead × {rolls}", "Left lead × 0"]
 }

@@ -156,8 +156,8 @@ def key(letter, at=0, held=70):
             (at + held, "Input.dispatchKeyEvent", {"type": "keyUp", **named})]
 
 
-def click(point, at=0, count=1):
-    mouse = {"x": point[0], "y": point[1], "button": "left", "clickCount": count}
+def click(point, at=0, count=1, button="left"):
+    mouse = {"x": point[0], "y": point[1], "button": button, "clickCount": count}
     return [(at, "Input.dispatchMouseEvent", {"type": "mousePressed", **mouse}),
             (at + 70, "Input.dispatchMouseEvent", {"type": "mouseReleased", **mouse})]
 
