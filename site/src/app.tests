@@ -1,6 +1,6 @@
 import test_tabs { BrowserTab, css, wait }
 import ./drill { Drill }
-import ./helpers { exactly, open_page, play, play_drill, tap_rhythm }
+import ./helpers { exactly, open_page, play, play_drill }
 
 with test_tabs
 
@@ -41,7 +41,7 @@ test "whatever Timing finds, it says what it compares, and the coach still fits 
   )
   tab = open_page()
   tab.resize(1366, 768)
-  tap_rhythm(tab, "RL".repeat(pairs), gaps)
+  play(tab, "RL".repeat(pairs), gaps: gaps)
   expect tab.texts(css(".timing p"))
     == [finding, "Compares hands with each other, not with the click."]
   expect [".drum", ".coach", ".staff"].filter(it => not is_in_window(tab, it, 768)) == []

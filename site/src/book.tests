@@ -1,5 +1,5 @@
 import test_tabs { BoundingBox, BrowserTab, becomes_true, css, in_row, wait }
-import ./helpers { letters, names, open_page, play, tap_rhythm }
+import ./helpers { letters, names, open_page, play }
 
 with test_tabs
 
@@ -51,7 +51,7 @@ test "Stop gives the student's sheet back, with the stroke that they were holdin
 test "leaving the tab ends a demonstration, and the coach goes on suggesting its rudiment" {
   tab = open_page()
   expect tab.texts(css(".suggestion")) == ["Try the Paradiddle: J F J J"]
-  tap_rhythm(tab, "L", [250], held: 70ms)
+  play(tab, "L")
   tab.click("Hear the Buzz roll")
   wait(1s)
   expect tab.is_visible("Hear it: Buzz roll")

@@ -1,5 +1,5 @@
 import test_tabs { css, wait }
-import ./helpers { hold, open_page, play, tap_rhythm }
+import ./helpers { hold, open_page, play }
 
 with test_tabs
 
@@ -34,7 +34,7 @@ test "a gallop is named, and the needle stays in sight at that end of its scale"
   set_time_limit(3m)
   (sticking, name, x) = each(("RL", "left", -150), ("LR", "right", 150))
   tab = open_page()
-  tap_rhythm(tab, sticking.repeat(16), [100, 300])
+  play(tab, sticking.repeat(16), gaps: [100, 300])
   expect tab.texts(css(".timing .finding")) == ["Your {name} hand rushes by 100 ms."]
   expect tab.attribute(css(".needle"), "d") == "M {x} 0 v 30"
   (needle, scale) = (tab.bounding_box(css(".needle")), tab.bounding_box(css(".timing svg")))
@@ -43,9 +43,9 @@ test "a gallop is named, and the needle stays in sight at that end of its scale"
 
 test "after one slip in eight singles, Timing asks for more strokes, and then finds them even" {
   tab = open_page()
-  tap_rhythm(tab, "RL".repeat(4), [250, 250, 250, 330, 170, 250, 250, 250], held: 70ms)
+  play(tab, "RL".repeat(4), gaps: [250, 250, 250, 330, 170, 250, 250, 250])
   expect tab.texts(css(".timing .finding")) == ["Play a few strokes with each hand."]
-  tap_rhythm(tab, "R", [250], held: 70ms)
+  play(tab, "R")
   expect tab.texts(css(".timing .finding")) == ["Your hands are evenly spaced."]
 }
 
@@ -56,13 +56,13 @@ test "a late stroke goes into the average if it's no slip, once any limp is allo
   gaps[late - 1] += 40
   gaps[late] -= 40
   tab = open_page()
-  tap_rhythm(tab, "RL".repeat(pairs), gaps, held: 70ms)
+  play(tab, "RL".repeat(pairs), gaps: gaps)
   expect tab.texts(css(".timing .finding")) == ["Your left hand rushes by {rush} ms."]
 }
 
 test "four singles are too few to judge" {
   tab = open_page()
-  tap_rhythm(tab, each("RLRL", "LRLR"), [200])
+  play(tab, each("RLRL", "LRLR"), gaps: [200])
   expect tab.texts(css(".timing .finding")) == ["Play a few strokes with each hand."]
 }
 
@@ -71,7 +71,7 @@ test "Timing says when it can't compare the hands, and suggests a rhythm that it
   (tapping, bouncing) = each(("R", "f"), ("L", "j"))
   tab = open_page()
   for _ in 0..12 {
-    tap_rhythm(tab, tapping, [160])
+    play(tab, tapping, gaps: [160])
     hold(tab, bouncing, 220ms)
     wait(100ms)
   }

@@ -1,5 +1,5 @@
 import test_tabs { css, wait }
-import ./helpers { hold, letters, open_page }
+import ./helpers { Press, hold, letters, open_page }
 
 with test_tabs
 

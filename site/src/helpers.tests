@@ -1,11 +1,17 @@
-import test_tabs { BrowserTab, css, in_row, open_tab, wait }
+import test_tabs { BrowserTab, css, in_row, open_blank_tab, wait }
 import ./drill { Drill, line, steps_per_click }
 import ./lesson { Cue }
 import ./stroke { Hand }
 
+// A tap's key is down for this many milliseconds.
+const tap_time = 70
+
 // Strokes are timed by their events, so a test that doesn't watch the sticks needs few frames.
-pub fn open_page() -> BrowserTab {
-  tab = open_tab("/")
+pub fn open_page(size: (Int, Int)? = none, has_touch: Bool = false) -> BrowserTab {
+  tab = open_blank_tab()
+  if has_touch { tab.add_touch_screen() }
+  if size is some((width, height)) { tab.resize(width, height) }
+  tab.visit("/")
   tab.set_frame_rate(2)
   tab
 }
@@ -16,19 +22,12 @@ pub fn hold(tab: BrowserTab, key: Str, time: Duration) {
   tab.key_up(key)
 }
 
-// Taps the keys for a sticking such as "RLRR", at a stroke every 250 ms.
-pub fn play(tab: BrowserTab, sticking: Str) {
-  for letter in sticking.chars {
-    hold(tab, if letter == 'L' { "f" } else { "j" }, 80ms)
-    wait(170ms)
-  }
-}
-
-// The gaps run from one press to the next, and are used in turn.
-pub fn tap_rhythm(tab: BrowserTab, sticking: Str, gaps: [Int], held: Duration = 50ms) {
+// Taps the keys for a sticking such as "RLRR". The gaps are in milliseconds from one press to the
+// next, and are used in turn.
+pub fn play(tab: BrowserTab, sticking: Str, gaps: [Int] = [250]) {
   for i, letter in sticking.bytes {
-    hold(tab, if letter == 'L' { "f" } else { "j" }, held)
-    wait(Duration.from_ms(gaps[i % gaps.size]) - held)
+    hold(tab, if letter == 'L' { "f" } else { "j" }, Duration.from_ms(tap_time))
+    wait(Duration.from_ms(gaps[i % gaps.size] - tap_time))
   }
 }
 
@@ -48,7 +47,7 @@ pub fn card_counts(tab: BrowserTab, title: Str) -> List<Text> {
 }
 
 // One press of a key, timed in milliseconds from the click after a drill's count-in.
-pub data Press { hand: Hand, at: Int, held: Int = 70 }
+pub data Press { hand: Hand, at: Int, held: Int = tap_time }
 
 pub const paradiddle_at_120 = Drill { rudiment: :paradiddle, lead: :right, tempo: 120 }
 
@@ -60,7 +59,7 @@ pub fn exactly(drill: Drill) -> List<Press> {
     note = step else continue
     (hand, at) = (note.hand_for(drill.lead), (60_000 * i + steps_a_minute / 2) / steps_a_minute)
     if note.sound == :flam { presses.push(Press { hand: hand.other(), at: at - 25 }) }
-    presses.push(Press { hand, at, held: if note.sound == :buzz { 340 } else { 70 } })
+    presses.push(Press { hand, at, held: if note.sound == :buzz { 340 } else { tap_time } })
   }
 
   presses

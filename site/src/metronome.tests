@@ -1,5 +1,5 @@
 import test_tabs { BrowserTab, css }
-import ./helpers { barred_letters, names, open_page, tap_rhythm }
+import ./helpers { barred_letters, names, open_page, play }
 
 with test_tabs
 
@@ -19,7 +19,7 @@ test "the tempo starts at 80, and runs from 50 to 200 in steps of 2" {
 test "paradiddles that are tapped to the slowest click are named, with no barline" {
   tab = open_page()
   gap = slide_to(tab, "min")
-  tap_rhythm(tab, "RLRRLRLL", [gap + 10, gap - 10], held: 70ms)
+  play(tab, "RLRRLRLL", gaps: [gap + 10, gap - 10])
   expect barred_letters(tab) == "RLRRLRLL"
   expect names(tab) == ["Paradiddle", "Paradiddle"]
 }
@@ -28,7 +28,7 @@ test "paradiddles are named at either end of the range, though each tap is a ten
   (end, early, late) = each(("min", 960, 1440), ("max", 240, 360))
   tab = open_page()
   expect 2 * slide_to(tab, end) == early + late
-  tap_rhythm(tab, "RLRRLRLL", [late, early], held: 70ms)
+  play(tab, "RLRRLRLL", gaps: [late, early])
   expect barred_letters(tab) == "RLRRLRLL"
   for lead in ["right", "left"] {
     expect tab.texts(css(".hand-{lead} > .name")) == ["Paradiddle"]
@@ -41,7 +41,7 @@ test "a hand that rushes is named at the slowest tempo" {
   set_time_limit(3m)
   tab = open_page()
   gap = slide_to(tab, "min")
-  tap_rhythm(tab, "RL".repeat(8), [gap - 20, gap + 20], held: 70ms)
+  play(tab, "RL".repeat(8), gaps: [gap - 20, gap + 20])
   expect barred_letters(tab) == "RL".repeat(8)
   expect names(tab) == ["Single stroke roll", "Single stroke roll"]
   expect tab.texts(css(".timing .finding")) == ["Your left hand rushes by 20 ms."]
@@ -52,7 +52,7 @@ test "one silent click at a slow tempo gets its barline" {
   (bpm, gap) = each(("50", 1200), ("60", 1000))
   tab = open_page()
   tab.type("Tempo", bpm)
-  tap_rhythm(tab, "RRLLRLLRRL", [gap, gap, gap, gap, 2 * gap], held: 70ms)
+  play(tab, "RRLLRLLRRL", gaps: [gap, gap, gap, gap, 2 * gap])
   expect barred_letters(tab) == "RRLLR|LLRRL"
   expect names(tab) == ["Five stroke roll", "Five stroke roll"]
 }

@@ -1,18 +1,11 @@
-import test_tabs { BrowserTab, css, open_blank_tab, wait }
-import ./helpers { letters, play }
+import test_tabs { BrowserTab, css, wait }
+import ./helpers { letters, open_page, play }
 
 with test_tabs
 
-data Point { x: F64, y: F64 }
+const phone_on_its_side = (568, 320)
 
-fn open_phone(has_touch: Bool) -> BrowserTab {
-  tab = open_blank_tab()
-  if has_touch { tab.add_touch_screen() }
-  tab.resize(568, 320)
-  tab.visit("/")
-  tab.set_frame_rate(2)
-  tab
-}
+data Point { x: F64, y: F64 }
 
 // Presses whatever is at a point in the window, with a finger or the mouse.
 fn press_at(tab: BrowserTab, point: Point, has_touch: Bool) {
@@ -49,7 +42,7 @@ test "a press is the second half of a double for half a second, and within 32 pi
   set_time_limit(3m)
   has_touch = each(false, true)
   (delay, distance, written) = each((500ms, 31.0, ""), (501ms, 0.0, "L"), (80ms, 34.0, "L"))
-  tab = open_phone(has_touch)
+  tab = open_page(size: phone_on_its_side, has_touch: has_touch)
   stop = stop_a_drill(tab, has_touch)
   wait(delay)
   press_at(tab, Point { ..stop, x: stop.x + distance }, has_touch)
@@ -59,7 +52,7 @@ test "a press is the second half of a double for half a second, and within 32 pi
 test "a key plays in the middle of a double click, and a press elsewhere ends one" {
   set_time_limit(3m)
   has_touch = each(false, true)
-  tab = open_phone(has_touch)
+  tab = open_page(size: phone_on_its_side, has_touch: has_touch)
   stop = stop_a_drill(tab, has_touch)
   tab.press("j")
   wait(80ms)
@@ -72,7 +65,7 @@ test "a key plays in the middle of a double click, and a press elsewhere ends on
 
 test "a button that stays where it is takes both clicks" {
   has_touch = each(false, true)
-  tab = open_phone(has_touch)
+  tab = open_page(size: phone_on_its_side, has_touch: has_touch)
   button = middle_of(tab, "Metronome")
   for is_on in ["true", "false"] {
     press_at(tab, button, has_touch)
@@ -96,7 +89,7 @@ test "a double click on any button that moves the page or goes away does what on
     ["Copy", "Dismiss"],
   )
   screens = [1, 2].map(presses => {
-    tab = open_phone(has_touch)
+    tab = open_page(size: phone_on_its_side, has_touch: has_touch)
     play(tab, "R")
     for step in steps[..steps.size - 1] { tab.click(step) }
     wait(1s)

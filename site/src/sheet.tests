@@ -1,7 +1,7 @@
 import random
 import test_tabs { BoundingBox, BrowserTab, css, open_tab, wait }
 import ./helpers {
-  Press, barred_letters, card_counts, hold, letters, names, open_page, perform, play, tap_rhythm,
+  Press, barred_letters, card_counts, hold, letters, names, open_page, perform, play,
 }
 
 with test_tabs
@@ -112,7 +112,7 @@ test "the letters run left to right under their notes, and a box covers just its
 
 test "a gap is a rest once it's over 1.5 seconds" {
   tab = open_page()
-  tap_rhythm(tab, "RLR", [1500, 1501], held: 70ms)
+  play(tab, "RLR", gaps: [1500, 1501])
   expect barred_letters(tab) == "RL|R"
 }
 
@@ -120,9 +120,9 @@ test "a rest has its barline, even where the line breaks" {
   set_time_limit(3m)
   tab = open_page()
   tab.resize(each(1366, 390), 800)
-  tap_rhythm(tab, "RLRRLRLL".repeat(4), [200])
+  play(tab, "RLRRLRLL".repeat(4), gaps: [200])
   wait(2s)
-  tap_rhythm(tab, "RRRLLL", [200])
+  play(tab, "RRRLLL", gaps: [200])
   expect barred_letters(tab) == "RLRRLRLL".repeat(4) + "|RRRLLL"
 }
 
@@ -168,7 +168,7 @@ test "a double has a slur, a buzz has a z, and a grace note has a flag" {
 
 test "a buzz roll is named when it comes straight after quicker strokes" {
   tab = open_page()
-  tap_rhythm(tab, "RRLLRRLL", [160])
+  play(tab, "RRLLRRLL", gaps: [160])
   for key in ["j", "f", "j", "f"] { hold(tab, key, 450ms) }
   expect barred_letters(tab) == "RRLLRRLLRzLzRzLz"
   expect names(tab) == ["Double stroke roll", "Buzz roll"]
@@ -233,8 +233,8 @@ test "a grace note that's held until it bounces is written as it was heard, and 
 test "slowing down suddenly gets a barline, which Copy gives as a new line" {
   set_time_limit(3m)
   tab = open_page()
-  tap_rhythm(tab, "RL".repeat(4), [200], held: 70ms)
-  tap_rhythm(tab, "RLRRLRLL", [750], held: 70ms)
+  play(tab, "RL".repeat(4), gaps: [200])
+  play(tab, "RLRRLRLL", gaps: [750])
   tab.click("Copy")
   expect tab.copied() == "[Single stroke roll: R L R L R L R L] R\nL R R [Paradiddle: L R L L]"
 }

@@ -1,19 +1,17 @@
-import test_tabs { BrowserTab, css, open_blank_tab, wait }
+import test_tabs { BrowserTab, css, wait }
 import ./helpers {
   Press, barred_letters, begin, best_tempos, exactly, hold, letters, names, open_page,
-  paradiddle_at_120, perform, play_drill, tap_rhythm,
+  paradiddle_at_120, perform, play, play_drill,
 }
 import ./speaker { Silent, Speaker }
 
 with test_tabs, Speaker = Silent {}
 
-fn tap_out(tab: BrowserTab, sticking: Str) { tap_rhythm(tab, sticking, [250], held: 70ms) }
-
 test "Undo silently brings back all that was written, however long after Clear" {
   set_time_limit(3m)
   tab = open_page()
   expect not tab.is_visible("Undo")
-  tap_out(tab, "RLRR")
+  play(tab, "RLRR")
   flam = [Press { hand: :left, at: 2975 }, Press { hand: :right, at: 3000 }]
   perform(tab, flam + [Press { hand: :left, at: 5000, held: 220 }], 1000, 7000)
   tab.type("From center to rim", "100")
@@ -38,7 +36,7 @@ test "Undo silently brings back all that was written, however long after Clear" 
 test "the coach sees the sticking again" {
   set_time_limit(3m)
   tab = open_page()
-  tap_rhythm(tab, "RL".repeat(8), [230, 270], held: 70ms)
+  play(tab, "RL".repeat(8), gaps: [230, 270])
   for _ in 0..2 {
     expect tab.texts(css(".latest :is(.title, .advice)"))
       == ["Single stroke roll", "Right hand leading, 2 in a row"]
@@ -55,11 +53,11 @@ test "what's played after Clear follows what comes back, whether Undo is used be
   set_time_limit(3m)
   undoes_first = each(true, false)
   tab = open_page()
-  tap_out(tab, "RLRR")
+  play(tab, "RLRR")
   tab.click("Clear")
   if undoes_first { tab.click("Undo") }
   wait(3s)
-  tap_out(tab, "LRLL")
+  play(tab, "LRLL")
   if not undoes_first { tab.click("Undo") }
   expect barred_letters(tab) == "RLRR|LRLL" and names(tab) == ["Paradiddle", "Paradiddle"]
   expect tab.texts(css(".earned")) == ["Right lead × 1", "Left lead × 1"]
@@ -67,9 +65,9 @@ test "what's played after Clear follows what comes back, whether Undo is used be
 
 test "with no rest at the Clear, a rudiment reaches across it" {
   tab = open_page()
-  tap_out(tab, "RL")
+  play(tab, "RL")
   tab.click("Clear")
-  tap_out(tab, "RR")
+  play(tab, "RR")
   tab.click("Undo")
   expect barred_letters(tab) == "RLRR" and names(tab) == ["Paradiddle"]
 }
@@ -79,7 +77,7 @@ test "only the latest Clear can be undone, once, and not after a reload" {
   (reloads, left) = each((false, "L R L L"), (true, ""))
   tab = open_page()
   for sticking in ["RLRR", "LRLL"] {
-    tap_out(tab, sticking)
+    play(tab, sticking)
     tab.click("Clear")
   }
 
@@ -89,7 +87,7 @@ test "only the latest Clear can be undone, once, and not after a reload" {
 
 test "Undo is out of sight during a demonstration, and is back afterward" {
   tab = open_page()
-  tap_out(tab, "RLRR")
+  play(tab, "RLRR")
   tab.click("Clear")
   tab.click("Hear the Flam")
   wait(1s)
@@ -118,7 +116,7 @@ test "a press that Clear cut short comes back as it stood, even if its key is st
 
 test "a key that was pressed after Clear goes on with its stroke through Undo" {
   tab = open_page()
-  tap_out(tab, "RL")
+  play(tab, "RL")
   tab.click("Clear")
   tab.key_down("j")
   wait(70ms)
@@ -163,22 +161,13 @@ test "a result and its best stay through Clear and Undo, and so do settings chan
 test "a drill that was started after Clear goes on through Undo, and doesn't judge what comes back" {
   set_time_limit(3m)
   tab = open_page()
-  tap_out(tab, "LLL")
+  play(tab, "LLL")
   tab.click("Clear")
   presses = exactly(paradiddle_at_120)
   perform(tab, presses[..8], -begin(tab, paradiddle_at_120), 1900)
   tab.click("Undo")
   perform(tab, presses[8..], 1900, 9000)
   expect tab.is_visible("Clean") and tab.is_visible("35 notes")
-}
-
-fn open_device(width: Int, height: Int, has_touch: Bool) -> BrowserTab {
-  tab = open_blank_tab()
-  if has_touch { tab.add_touch_screen() }
-  tab.resize(width, height)
-  tab.visit("/")
-  tab.set_frame_rate(2)
-  tab
 }
 
 // The pointer stays where it is, so the second click lands on whatever has come to be there.
@@ -194,8 +183,8 @@ fn click_twice(tab: BrowserTab, button: Str) {
 test "a double click on Clear doesn't undo it, and one on Undo doesn't clear again" {
   set_time_limit(3m)
   (width, height, has_touch) = each((1366, 650, false), (320, 568, false), (320, 568, true))
-  tab = open_device(width, height, has_touch)
-  tap_out(tab, "RLRR")
+  tab = open_page(size: (width, height), has_touch: has_touch)
+  play(tab, "RLRR")
   click_twice(tab, "Clear")
   expect letters(tab) == ""
   for box in ["Copy", "Clear", "Undo"].map(it => tab.bounding_box(it)) {
@@ -205,14 +194,14 @@ test "a double click on Clear doesn't undo it, and one on Undo doesn't clear aga
 
   click_twice(tab, "Undo")
   expect letters(tab) == "R L R R" and not tab.is_visible("Undo") and tab.copied() is none
-  tap_out(tab, "L")
+  play(tab, "L")
   expect letters(tab) == "R L R R L"
 }
 
 test "at any width, Undo fits beside Copy and Clear, and doesn't move them" {
   set_time_limit(3m)
-  tab = open_device(320, 900, each(false, true))
-  tap_out(tab, "R")
+  tab = open_page(size: (320, 900), has_touch: each(false, true))
+  play(tab, "R")
   for width in [320, 360, 390, 419, 420, 519, 520, 768, 1366] {
     tab.resize(width, 900)
     places = tab.bounding_boxes(css(".paper button"))
@@ -228,8 +217,8 @@ test "at any width, Undo fits beside Copy and Clear, and doesn't move them" {
 
 test "a long sheet comes back with its newest line in sight" {
   set_time_limit(3m)
-  tab = open_device(320, 800, false)
-  tap_out(tab, "RLRRLRLL".repeat(4) + "RRRLLL")
+  tab = open_page(size: (320, 800))
+  play(tab, "RLRRLRLL".repeat(4) + "RRRLLL")
   tab.click("Clear")
   wait(1s)
   tab.click("Undo")
