@@ -13,14 +13,6 @@ table Roll   | sticking: Str {
 // From just over a flam, up to the longest that needn't be a rest.
 type Gap = Int where 46 <= it <= 1500
 
-// A stroke every 200 ms, except that one hand's are early.
-fn played(sticking: Str, hasty: Hand = :left, early: Int = 0) -> List<Stroke> {
-  List.filled_by(sticking.size, i => {
-    hand: Hand = if sticking[i] == 'L' { :left } else { :right }
-    Stroke { hand, at: 200 * i - (if hand == hasty { early } else { 0 }) }
-  })
-}
-
 // The gaps are used in turn. `second` plays each L, so :right swaps the hands.
 fn tapped(sticking: Str, gaps: [Int], second: Hand) -> List<Stroke> {
   var strokes = List<Stroke>(), at = 0
@@ -50,9 +42,10 @@ fn has_flam_or_rest(strokes: [Stroke]) -> Bool {
 test "the hand that's early is found, and by how much, in any even sticking" {
   sticking = each("RLRLRLRL", "RRLLRRLLRRLL", "RLRRLRLLRLRR", "RLLRLLRLLR")
   hasty = each(Hand.all)
-  balance = Balance(played(sticking, hasty, 20))
+  even = tapped(sticking, [200], :left)
+  balance = Balance(hurried(even, hasty, 20))
   expect balance.rushing() == :blames(hasty) and balance.left_lead()?.abs() == 20
-  expect Balance(played(sticking, hasty, 7)).rushing() == :even
+  expect Balance(hurried(even, hasty, 7)).rushing() == :even
 }
 
 test "a limp that repeats is named, however lopsided it is" {
@@ -286,7 +279,8 @@ test "a hand that ends one phrase and opens a slower one isn't blamed" {
 }
 
 test "speeding up, resting and a flam are nobody's fault" {
-  var quickening = played("RLRLRLRL"), resting = played("RLRLRLRL"), flammed = played("RLRLRLRL")
+  even = tapped("RLRLRLRL", [200], :left)
+  var quickening = even, resting = even, flammed = even
   for i in 0..8 { quickening[i].at -= 10 * i * i }
   for i in 4..8 { resting[i].at += 200 }
   flammed.insert(4, Stroke { hand: :left, at: 770, opens_flam: true })
@@ -294,14 +288,14 @@ test "speeding up, resting and a flam are nobody's fault" {
 }
 
 test "the extra time that a double takes isn't counted as rushing" {
-  var strokes = played("RLRLRLRL")
+  var strokes = tapped("RLRLRLRL", [200], :left)
   strokes[3].kind = :double(760, 5500)
   for i in 4..8 { strokes[i].at += 100 }
   expect Balance(strokes).leads == [0, 0, 0, 0]
 }
 
 test "there's no verdict on too few strokes, or on one hand" {
-  balance = Balance(played(each("", "RLRLR", "RRRRRRRRRR")))
+  balance = Balance(tapped(each("", "RLRLR", "RRRRRRRRRR"), [200], :left))
   expect balance.rushing() == :unknown and balance.weakness() == :unknown
 }
 
@@ -334,7 +328,7 @@ test "more strokes are asked for just until there's a verdict, or each hand has 
 }
 
 test "the weaker hand is found, and forgiven once it has played well for a while" {
-  var strokes = played("RL".repeat(20))
+  var strokes = tapped("RL".repeat(20), [200], :left)
   for i in [1, 3, 5, 7] { strokes[i].drop = 6000 }
   early = Balance(strokes[..8])
   expect early.weakness() == :blames(:left)
@@ -345,7 +339,7 @@ test "the weaker hand is found, and forgiven once it has played well for a while
 test "a hand is weak from eight points below the other" {
   hand = each(Hand.all)
   (drop, verdict) = each((9300, Verdict.even), (9200, Verdict.blames(hand)))
-  var strokes = played("RLRLRLRL")
+  var strokes = tapped("RLRLRLRL", [200], :left)
   for edit stroke in strokes {
     if stroke.hand == hand { stroke.drop = drop }
   }

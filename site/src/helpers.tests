@@ -1,6 +1,10 @@
 import test_tabs { BrowserTab, css, in_row, open_blank_tab, wait }
+import ./bounce { Rebound }
 import ./drill { Drill, line, steps_per_click }
 import ./lesson { Cue }
+import ./notes { Note }
+import ./rudiments { read_steps }
+import ./session { Session }
 import ./stroke { Hand }
 
 // A tap's key is down for this many milliseconds.
@@ -49,6 +53,10 @@ pub fn card_counts(tab: BrowserTab, title: Str) -> List<Text> {
 // One press of a key, timed in milliseconds from the click after a drill's count-in.
 pub data Press { hand: Hand, at: Int, held: Int = tap_time }
 
+pub fn left(at: Int) -> Press { Press { hand: :left, at } }
+
+pub fn right(at: Int) -> Press { Press { hand: :right, at } }
+
 pub const paradiddle_at_120 = Drill { rudiment: :paradiddle, lead: :right, tempo: 120 }
 
 // The presses that play a drill's line, each on the millisecond that's nearest to its step.
@@ -72,7 +80,7 @@ pub fn with_slips() -> List<Press> {
   presses[8].at += 51
   presses[9].at -= 50
   _ = presses.remove(5)
-  presses + [Press { hand: :right, at: 2975 }, Press { hand: :left, at: 4100 }]
+  presses + [right(2975), left(4100)]
 }
 
 // Starts a drill from its card, and returns how long it is until the click after the count-in.
@@ -114,4 +122,28 @@ pub fn cues_for(presses: [Press]) -> List<Cue> {
   downs = presses.map(it => Cue { at: it.at, hand: it.hand, is_press: true })
   ups = presses.map(it => Cue { at: it.at + it.held, hand: it.hand, is_press: false })
   (ups + downs).sorted_by(cue => cue.at)
+}
+
+// What a session writes when it's given these cues, with no page.
+pub fn notes_from(cues: [Cue], rebound: Rebound) -> List<Note> {
+  var session = Session()
+  for cue in cues {
+    if cue.is_press {
+      session.press(cue.hand, cue.at, rebound: rebound)
+    } else {
+      session.release(cue.hand, cue.at)
+    }
+  }
+
+  notes.write(session.strokes)
+}
+
+// The notes of a sticking such as "l R Lz", 200 ms apart. Its hands are swapped if the left leads.
+pub fn spell(sticking: Str, lead: Hand = :right, from: Int = 0) -> List<Note> {
+  steps = read_steps(sticking)
+  List.filled_by(steps.size, i => Note {
+    hand: steps[i].hand_for(lead),
+    mark: steps[i].mark,
+    at: from + 200 * i,
+  })
 }

@@ -1,22 +1,14 @@
 import random
 import ./bounce { Rebound }
-import ./helpers { Press, cues_for, exactly, paradiddle_at_120, with_slips }
+import ./helpers {
+  Press, cues_for, exactly, left, notes_from, paradiddle_at_120, right, with_slips,
+}
 import ./rudiments { Rudiment }
-import ./session { Session }
 
 const start = 10_000
 
 fn sheet_of(presses: [Press], rebound: Rebound = 160) -> List<Note> {
-  var session = Session()
-  for cue in cues_for(presses) {
-    if cue.is_press {
-      session.press(cue.hand, start + cue.at, rebound: rebound)
-    } else {
-      session.release(cue.hand, start + cue.at)
-    }
-  }
-
-  notes.write(session.strokes)
+  notes_from(cues_for(presses.map(it => Press { ..it, at: start + it.at })), rebound)
 }
 
 fn played(presses: [Press], drill: Drill = paradiddle_at_120, rebound: Rebound = 160) -> Marked {
@@ -32,10 +24,6 @@ fn tally(marked: Marked) -> Text {
 fn averages(marked: Marked) -> (Int?, Int?) { (marked.lateness(:left), marked.lateness(:right)) }
 
 fn at_120(rudiment: Rudiment) -> Drill { Drill { ..paradiddle_at_120, rudiment } }
-
-fn left(at: Int) -> Press { Press { hand: :left, at } }
-
-fn right(at: Int) -> Press { Press { hand: :right, at } }
 
 fn swapped(presses: [Press]) -> List<Press> {
   presses.map(it => Press { ..it, hand: it.hand.other() })

@@ -1,18 +1,14 @@
-import ./rudiments { patterns, read_steps }
-
-fn played(sticking: Str) -> List<Note> {
-  read_steps(sticking).map(step => Note { hand: step.hand, mark: step.mark })
-}
+import ./helpers { spell }
+import ./rudiments { patterns }
 
 fn names(sticking: Str) -> List<Text> {
-  recognize(played(sticking), patterns).map(it => "{it.rudiment.name} {it.lead.letter} {it.start}")
+  recognize(spell(sticking), patterns).map(it => "{it.rudiment.name} {it.lead.letter} {it.start}")
 }
 
 test "every rudiment is recognized from either hand, and only when it's complete" {
   rudiment = each(Rudiment.all)
   lead = each(Hand.all)
-  notes = played(rudiment.sticking)
-    .map(note => if lead == :right { note } else { Note { ..note, hand: note.hand.other() } })
+  notes = spell(rudiment.sticking, lead: lead)
   expect recognize(notes, patterns) == [Match { rudiment, lead, start: 0, end: notes.size }]
   expect recognize(notes[..notes.size - 1], patterns).all(it => it.rudiment != rudiment)
 }
@@ -40,7 +36,7 @@ test "everyday exercises are read as a drummer would read them" {
 // The names over a sticking whose hands are swapped if the left leads, with a "-" for each note
 // that's left over.
 fn reading(sticking: Str, lead: Hand) -> Text {
-  notes = read_steps(sticking).map(step => Note { hand: step.hand_for(lead), mark: step.mark })
+  notes = spell(sticking, lead: lead)
   var words = List<Text>(), next = 0
   for found in recognize(notes, patterns) {
     words.append(List.filled(found.start - next, "-"))
@@ -77,7 +73,7 @@ test "any run of single, double and triple paradiddles is named just as it was p
     var notes = List<Note>(), meant = List<Match>(), lead = first_lead
     for place in 0..6 {
       (rudiment, start) = (rungs[choices / 3.pow(place) % 3], notes.size)
-      for step in read_steps(rudiment.sticking) { notes.push(Note { hand: step.hand_for(lead) }) }
+      notes.append(spell(rudiment.sticking, lead: lead))
       meant.push(Match { rudiment, lead, start, end: notes.size })
       lead = lead.other()
       expect recognize(notes, patterns) == meant
@@ -112,7 +108,7 @@ test "in every sticking of up to 13 taps, a match is named just if no named one 
 }
 
 test "a bounce can stand for a tap, but a buzz can't" {
-  var notes = played("R L R R")
+  var notes = spell("R L R R")
   notes[3].mark = :bounce
   expect recognize(notes, patterns).map(it => it.rudiment) == [Rudiment.paradiddle]
   expect names("R L R Rz") == [] and names("") == []
@@ -138,7 +134,7 @@ test "each of the sixteen has its standard sticking" {
     ("l R R L", "Swiss army triplet"),
     ("l R L R R", "Flam paradiddle"),
   )
-  notes = played(sticking)
+  notes = spell(sticking)
   expect notes.map(note => note.sticking()).join(" ") == sticking
   expect recognize(notes, patterns).map(it => "{it.rudiment.title} {it.lead.letter} {it.size()}")
     == ["{title} R {notes.size}"]

@@ -1,38 +1,29 @@
+import ./helpers { spell }
 import ./notes { last_pause }
-import ./rudiments { read_steps }
-
-fn played(sticking: Str, from: Int = 0) -> List<Note> {
-  steps = read_steps(sticking)
-  List.filled_by(steps.size, i => Note {
-    hand: steps[i].hand,
-    mark: steps[i].mark,
-    at: from + 200 * i,
-  })
-}
 
 fn swapped(notes: [Note]) -> List<Note> {
   notes.map(note => Note { ..note, hand: note.hand.other() })
 }
 
 test "a rudiment's notes are grouped, and the others stand alone" {
-  found = figures(played("L L L R L L Rz"))
+  found = figures(spell("L L L R L L Rz"))
   expect found.map(figure => figure.notes.size) == [1, 1, 4, 1]
   expect found.filter_map(figure => figure.name) == [Name { rudiment: :paradiddle, lead: :left }]
 }
 
 test "no rudiment reaches across a rest" {
-  found = figures(played("R L") + played("R R", from: 5000))
+  found = figures(spell("R L") + spell("R R", from: 5000))
   expect found.map(figure => figure.opens_phrase) == [true, false, true, false]
 }
 
 test "five stroke rolls are told apart by the rest between them" {
-  found = figures(played("R R L L R") + played("L L R R L", from: 1600))
+  found = figures(spell("R R L L R") + spell("L L R R L", from: 1600))
   expect found.map(figure => figure.name?.rudiment) == [some(Rudiment.five_stroke_roll); 2]
 }
 
 test "a line takes as many whole figures as fit" {
   // A paradiddle is 148 wide, and the first has a barline too.
-  found = figures(played("R L R R L R L L R L R R"))
+  found = figures(spell("R L R R L R L L R L R R"))
   expect lines(found, 320).map(line => line.size) == [2, 1]
   expect lines(found, 319).map(line => line.size) == [1, 2]
   expect lines(found, 10).map(line => line.size) == [1, 1, 1]
@@ -55,13 +46,13 @@ test "the notes on each side of the last pause can be named separately" (
 }
 
 test "settled figures that are stale, or that no pause follows, are worked out again" {
-  all = played("R L R R") + played("L R L L", from: 5000)
-  settled = Settled(played(each("", "R L", "R L R R", "R L R L")))
+  all = spell("R L R R") + spell("L R L L", from: 5000)
+  settled = Settled(spell(each("", "R L", "R L R R", "R L R L")))
   expect as_text(settled.figures_for(all)) == "[Paradiddle: R L R R]\n[Paradiddle: L R L L]"
 }
 
 test "the copied text has every note, named or not, and a line for each phrase" {
-  all = played("L L L R L L Rz") + played("L", from: 5000) + played("r L", from: 9000)
+  all = spell("L L L R L L Rz") + spell("L", from: 5000) + spell("r L", from: 9000)
   expect as_text(figures(all)) == "L L [Paradiddle: L R L L] Rz\nL\n[Flam: r L]"
 }
 

@@ -1,7 +1,7 @@
 import random
 import test_tabs { BoundingBox, BrowserTab, css, open_tab, wait }
 import ./helpers {
-  Press, barred_letters, card_counts, hold, letters, names, open_page, perform, play,
+  Press, barred_letters, card_counts, hold, letters, names, open_page, perform, play, right,
 }
 
 with test_tabs
@@ -74,25 +74,30 @@ test "clearing in the middle of a stroke leaves nothing of it behind" {
   expect letters(tab) == "L"
 }
 
-test "however the two keys overlap, each press is written once" {
-  set_time_limit(3m)
-  var rng = random.new(each(0..4))
-  tab = open_page()
-  var down = Set<Text>(), pressed = List<Text>()
-  for _ in 0..40 {
-    is_left = rng.chance(0.5)
-    key = if is_left { "f" } else { "j" }
+// Puts a key down or up at random, so many times, and returns the letter of each press. The waits
+// between are in milliseconds.
+fn overlap_keys(tab: BrowserTab, seed: Int, times: Int, shortest: Int, longest: Int) -> List<Text> {
+  var rng = random.new(seed), down = Set<Text>(), pressed = List<Text>()
+  for _ in 0..times {
+    (key, letter) = if rng.chance(0.5) { ("f", "L") } else { ("j", "R") }
     if down.swap_remove(key) {
       tab.key_up(key)
     } else {
       down.add(key)
       tab.key_down(key)
-      pressed.push(if is_left { "L" } else { "R" })
+      pressed.push(letter)
     }
 
-    wait(Duration.from_ms(rng.below(250)))
+    wait(Duration.from_ms(shortest + rng.below(longest + 1 - shortest)))
   }
 
+  pressed
+}
+
+test "however the two keys overlap, each press is written once" {
+  set_time_limit(3m)
+  tab = open_page()
+  pressed = overlap_keys(tab, seed: each(0..4), times: 40, shortest: 0, longest: 249)
   shown = tab.texts(css(".note:not(.bounce) .letter"))
   expect shown.map(text => text.first_bytes(1).upper_ascii()) == pressed
 }
@@ -189,20 +194,8 @@ fn middle(box: BoundingBox) -> F64 { box.x + box.width / 2.0 }
 
 test "however the keys overlap and the lines break, each slur runs back to its double's first note" {
   set_time_limit(3m)
-  var rng = random.new(each(0..3)), down = Set<Text>()
   tab = open_page()
-  for _ in 0..30 {
-    key = if rng.chance(0.5) { "f" } else { "j" }
-    if down.swap_remove(key) {
-      tab.key_up(key)
-    } else {
-      down.add(key)
-      tab.key_down(key)
-    }
-
-    wait(Duration.from_ms(20 + rng.below(160)))
-  }
-
+  _ = overlap_keys(tab, seed: each(0..3), times: 30, shortest: 20, longest: 179)
   wait(2s)
   hands = tab.texts(css(".staff .letter")).map(text => text.first_bytes(1).upper_ascii())
   for width in 440..1000 by 70 {
@@ -225,7 +218,7 @@ test "however the keys overlap and the lines break, each slur runs back to its d
 
 test "a grace note that's held until it bounces is written as it was heard, and names no flam" {
   tab = open_page()
-  perform(tab, [Press { hand: :left, at: 0, held: 220 }, Press { hand: :right, at: 25 }], 0, 300)
+  perform(tab, [Press { hand: :left, at: 0, held: 220 }, right(25)], 0, 300)
   tab.click("Copy")
   expect tab.copied() == "L R L" and card_counts(tab, "Flam") == ["Right lead × 0", "Left lead × 0"]
 }

@@ -1,7 +1,7 @@
 import test_tabs { BrowserTab, css, wait }
 import ./helpers {
-  Press, begin, best_tempos, card_counts, exactly, names, open_page, paradiddle_at_120, perform,
-  play_drill, with_slips,
+  Press, begin, best_tempos, card_counts, exactly, left, names, open_page, paradiddle_at_120,
+  perform, play_drill, right, with_slips,
 }
 
 with test_tabs
@@ -15,15 +15,13 @@ fn signs(tab: BrowserTab, steps: Int) -> List<Text> {
   })
 }
 
-fn tap(hand: Hand, at: Int) -> Press { Press { hand, at } }
-
 test "marks and extras appear as the line is played, each with a sign of its own" {
   set_time_limit(3m)
   tab = open_page()
   now = -begin(tab, paradiddle_at_120)
-  perform(tab, [tap(:left, -500), tap(:right, 0), tap(:left, 199)], now, 300)
+  perform(tab, [left(-500), right(0), left(199)], now, 300)
   expect signs(tab, 3) == ["good", "early", ""]
-  later = [tap(:left, 500), tap(:right, 801), tap(:right, 975), tap(:left, 1000), tap(:left, 1100)]
+  later = [left(500), right(801), right(975), left(1000), left(1100)]
   perform(tab, later, 300, 1375)
   expect signs(tab, 6) == ["good", "early", "wrong hand", "late", "wrong stroke, 1 extra", ""]
   wait(1ms)
@@ -101,7 +99,8 @@ test "a drill in which nothing is played is all missed, and has no averages" {
 test "hands that are both early are told so, though the coach finds them evenly spaced" {
   set_time_limit(3m)
   tab = open_page()
-  play_drill(tab, paradiddle_at_120, exactly(paradiddle_at_120).map(it => tap(it.hand, it.at - 30)))
+  play_drill(tab, paradiddle_at_120, exactly(paradiddle_at_120)
+    .map(it => Press { ..it, at: it.at - 30 }))
   expect averages(tab) == "Left hand: 30 ms early, Right hand: 30 ms early"
   expect tab.is_visible("Clean") and tab.is_visible("Your hands are evenly spaced.")
 }
@@ -110,7 +109,7 @@ test "a hand that's on the click may rush, and Timing then says what it's compar
   set_time_limit(3m)
   tab = open_page()
   presses = exactly(paradiddle_at_120)
-  late_left = presses.map(it => tap(it.hand, it.at + if it.hand == :left { 60 } else { 0 }))
+  late_left = presses.map(it => if it.hand == :left { left(it.at + 60) } else { it })
   play_drill(tab, paradiddle_at_120, late_left)
   expect averages(tab) == "Left hand: 60 ms late, Right hand: on the click"
   expect tab.texts(css(".timing p"))
@@ -119,7 +118,7 @@ test "a hand that's on the click may rush, and Timing then says what it's compar
 
 test "each hand has its own average, which is on the click if it's under 8" {
   tab = open_page()
-  play_drill(tab, paradiddle_at_120, [tap(:right, 7), tap(:left, 310)])
+  play_drill(tab, paradiddle_at_120, [right(7), left(310)])
   expect averages(tab) == "Left hand: 60 ms late, Right hand: on the click"
   expect [-8, -7, 8].map(it => describe(it)) == ["8 ms early", "on the click", "8 ms late"]
 }
@@ -127,7 +126,7 @@ test "each hand has its own average, which is on the click if it's under 8" {
 test "notes that are just outside the four bars are written but not judged" {
   set_time_limit(3m)
   tab = open_page()
-  outside = [tap(:left, -125), tap(:right, 7876)]
+  outside = [left(-125), right(7876)]
   play_drill(tab, paradiddle_at_120, exactly(paradiddle_at_120) + outside)
   expect tab.is_visible("Clean") and tab.is_visible("34 notes")
 }

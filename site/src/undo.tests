@@ -1,7 +1,7 @@
 import test_tabs { BrowserTab, css, wait }
 import ./helpers {
-  Press, barred_letters, begin, best_tempos, exactly, hold, letters, names, open_page,
-  paradiddle_at_120, perform, play, play_drill,
+  Press, barred_letters, begin, best_tempos, exactly, hold, left, letters, names, open_page,
+  paradiddle_at_120, perform, play, play_drill, right,
 }
 import ./speaker { Silent, Speaker }
 
@@ -12,8 +12,7 @@ test "Undo silently brings back all that was written, however long after Clear" 
   tab = open_page()
   expect not tab.is_visible("Undo")
   play(tab, "RLRR")
-  flam = [Press { hand: :left, at: 2975 }, Press { hand: :right, at: 3000 }]
-  perform(tab, flam + [Press { hand: :left, at: 5000, held: 220 }], 1000, 7000)
+  perform(tab, [left(2975), right(3000), Press { hand: :left, at: 5000, held: 220 }], 1000, 7000)
   tab.type("From center to rim", "100")
   hold(tab, "j", 340ms)
   expect not tab.is_visible("Undo")
@@ -74,7 +73,7 @@ test "with no rest at the Clear, a rudiment reaches across it" {
 
 test "only the latest Clear can be undone, once, and not after a reload" {
   set_time_limit(3m)
-  (reloads, left) = each((false, "L R L L"), (true, ""))
+  (reloads, written) = each((false, "L R L L"), (true, ""))
   tab = open_page()
   for sticking in ["RLRR", "LRLL"] {
     play(tab, sticking)
@@ -82,7 +81,7 @@ test "only the latest Clear can be undone, once, and not after a reload" {
   }
 
   if reloads { tab.reload() } else { tab.click("Undo") }
-  expect letters(tab) == left and not tab.is_visible("Undo")
+  expect letters(tab) == written and not tab.is_visible("Undo")
 }
 
 test "Undo is out of sight during a demonstration, and is back afterward" {

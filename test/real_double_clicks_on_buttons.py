@@ -1,5 +1,5 @@
 #!/usr/bin/env -S python3 -B
-"""The second half of a double click does nothing. Each test yields what it found."""
+"""A double click on a button that moves the page or goes away plays no stroke. Each test yields what it found."""
 from support.chromium import click, run, tap
 
 

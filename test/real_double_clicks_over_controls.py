@@ -1,5 +1,5 @@
 #!/usr/bin/env -S python3 -B
-"""A double click does what one click does, whatever comes under it. The test yields what it found."""
+"""Whichever control comes under the second half of a double click, it ignores that. The test yields what it found."""
 from support.chromium import click, key, run, tap
 
 CONTROLS = "'.controls :is(button, input), .drum, .pad, .placement input, .stand :is(button, h2), .paper button'"
