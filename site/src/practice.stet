@@ -92,6 +92,9 @@ action conduct(drill: Drill) {
 
 // Ends the drill that's under way with no result. A finished drill's result stays.
 pub fn stop() {
+  // However clean it was so far, it sets no best.
+  claim never uses Storage
+
   conduct.stop()
   if @running.take() is not none { Speaker.stop_drill_clicks() }
 }

@@ -78,17 +78,33 @@ fn interrupt(tab: BrowserTab, way: Interruption) {
   }
 }
 
-test "a drill that's stopped falls silent and has no result or best, but leaves its notes on the sheet" {
+// It's the keys that make a drill slow to test, so this plays just two. The next test plays them
+// all.
+test "however a drill is stopped, it falls silent and has no result, but leaves its notes on the sheet" {
   set_time_limit(3m)
   way = each(Interruption.all)
   tab = open_page()
-  perform(tab, exactly(paradiddle_at_120), -begin(tab, paradiddle_at_120), 8500)
+  flams = Drill { rudiment: :flam, lead: :right, tempo: 200 }
+
+  // The last bar ends at 4800, and the result is due a second later.
+  perform(tab, exactly(flams)[..2], -begin(tab, flams), 5300)
   expect tab.is_visible(css(".stand"))
   interrupt(tab, way)
   expect not tab.is_visible(css(".stand")) and Speaker.stop_drill_clicks.calls.size == 1
   wait(10s)
   expect not tab.is_visible(css(".stand")) and best_tempos(tab).is_empty()
-  expect tab.is_visible(if way == :clear { "0 notes" } else { "32 notes" })
+  expect tab.is_visible(if way == :clear { "0 notes" } else { "2 notes" })
+}
+
+test "a clean drill that's stopped just before its result sets no best" {
+  set_time_limit(3m)
+  tab = open_page()
+  perform(tab, exactly(paradiddle_at_120), -begin(tab, paradiddle_at_120), 8500)
+  expect tab.count(css(".step .mark-good")) == 32
+  tab.click("Stop")
+  wait(10s)
+  expect not tab.is_visible(css(".stand")) and best_tempos(tab).is_empty()
+  expect tab.is_visible("32 notes")
 }
 
 test "a drill that's started during another takes its place, and only it has a result" {
