@@ -14,22 +14,22 @@ const fewest_measurements = 4
 const plenty_of_strokes = 8
 
 // Hands that differ by less than these count as even.
-pub const noticeable_lead = 8
+pub const noticeable_earliness = 8
 const noticeable_percent = 8
 
 // It's unknown while there are too few strokes, and incomparable if their rhythm can't be judged.
 pub type Verdict = unknown | incomparable | even | blames(Hand)
 
 pub type Balance {
-  // How early the left hand was at each change of hands. A negative one means that the right was.
-  pub readonly leads: List<Int>,
+  // How early the left hand was at each judged turn. It's negative if the right was early.
+  pub readonly left_earliness: List<Int>,
   strokes: List<Stroke>,
   has_plenty: Bool,
 }
-  // Each lead comes from a turn that was really played.
-  claim every lead in @leads {
+  // Each comes from a turn that was really played.
+  claim every early in @left_earliness {
     any end in 1..@strokes.size {
-      ends_turn(@strokes, end) and lead == earliness(:left, @strokes, end)
+      ends_turn(@strokes, end) and early == earliness(:left, @strokes, end)
     }
   }
 
@@ -40,7 +40,8 @@ pub fn Balance.new(all: [Stroke]) -> Balance {
   claim result.has_plenty
     == (last_32.count(it => it.hand == :left) >= 8 and last_32.count(it => it.hand == :right) >= 8)
   spec last_64 = all[max(0, all.size - 64)..]
-  claim result.leads == turns.leads(turns.measure(result.strokes, excused_gaps(last_64)))
+  claim result.left_earliness
+    == turns.left_earliness(turns.measure(result.strokes, excused_gaps(last_64)))
 
   counted = latest(all, strokes_judged)
   has_plenty = Hand.all.all(hand => counted.count(it => it.hand == hand) >= plenty_of_strokes)
@@ -48,7 +49,11 @@ pub fn Balance.new(all: [Stroke]) -> Balance {
 
   // Whether a gap is excused depends on the notes before it, so this looks further back.
   excused = excused_gaps(latest(all, 2 * strokes_judged))
-  Balance { leads: turns.leads(turns.measure(strokes, excused)), strokes, has_plenty }
+  Balance {
+    left_earliness: turns.left_earliness(turns.measure(strokes, excused)),
+    strokes,
+    has_plenty,
+  }
 }
 
 // When each gap ends that's a breath, or that a slip has upset.
@@ -62,19 +67,25 @@ fn excused_gaps(strokes: [Stroke]) -> List<Int> {
 
 fn latest(all: [Stroke], count: Size) -> [Stroke] { all[max(0, all.size - count)..] }
 
-pub fn Balance.left_lead(self) -> Int? {
-  claim if result is some(lead) {
-    @leads.size >= 4 and lead == @leads.sum() / @leads.size
+// How early the left hand was on average, if enough turns were judged.
+pub fn Balance.average_earliness(self) -> Int? {
+  claim if result is some(average) {
+    @left_earliness.size >= 4 and average == @left_earliness.sum() / @left_earliness.size
   } else {
-    @leads.size < 4
+    @left_earliness.size < 4
   }
 
-  if @leads.size < fewest_measurements { none } else { @leads.sum() / @leads.size }
+  if @left_earliness.size < fewest_measurements {
+    none
+  } else {
+    @left_earliness.sum() / @left_earliness.size
+  }
 }
 
 // Whether the hand is at least 8 ms early, on average over the judged turns.
 spec fn Balance.is_early(self, hand: Hand) -> Bool {
-  (if hand == :left { @leads.sum() } else { -@leads.sum() }) >= 8 * @leads.size
+  (if hand == :left { @left_earliness.sum() } else { -@left_earliness.sum() })
+    >= 8 * @left_earliness.size
 }
 
 // What to say when there's too little to measure.
@@ -84,10 +95,10 @@ fn Balance.no_verdict(self) -> Verdict {
 
 pub fn Balance.rushing(self) -> Verdict {
   claim match result {
-    :unknown => @leads.size < 4 and not @has_plenty
-    :incomparable => @leads.size < 4 and @has_plenty
-    :even => @leads.size >= 4 and not @is_early(:left) and not @is_early(:right)
-    :blames(hand) => @leads.size >= 4 and @is_early(hand)
+    :unknown => @left_earliness.size < 4 and not @has_plenty
+    :incomparable => @left_earliness.size < 4 and @has_plenty
+    :even => @left_earliness.size >= 4 and not @is_early(:left) and not @is_early(:right)
+    :blames(hand) => @left_earliness.size >= 4 and @is_early(hand)
   }
 
   // A hand that never came early is never blamed, whichever turns are judged.
@@ -95,23 +106,23 @@ pub fn Balance.rushing(self) -> Verdict {
     any end in 1..@strokes.size { earliness(hand, @strokes, end) >= 8 }
   }
 
-  lead = @left_lead() else return @no_verdict()
-  if lead.abs() < noticeable_lead {
+  average = @average_earliness() else return @no_verdict()
+  if average.abs() < noticeable_earliness {
     :even
   } else {
-    :blames(if lead > 0 { :left } else { :right })
+    :blames(if average > 0 { :left } else { :right })
   }
 }
 
 // A hand that's equally early at every turn is named, and told by just how much.
 pub proof fn names_a_steady_rush(balance: Balance, hand: Hand, early: Int) {
-  require early >= 8 and balance.leads.size >= 4
+  require early >= 8 and balance.left_earliness.size >= 4
   require every end in 1..balance.strokes.size {
     if ends_turn(balance.strokes, end) { earliness(hand, balance.strokes, end) == early }
   }
 
   claim if balance.rushing() returns verdict { verdict == :blames(hand) }
-  claim if balance.left_lead() returns some(lead) { lead.abs() == early }
+  claim if balance.average_earliness() returns some(average) { average.abs() == early }
 }
 
 spec fn Balance.played_by(self, hand: Hand) -> [Stroke] {

@@ -27,7 +27,7 @@ fn tapped(sticking: Str, gaps: [Int], second: Hand) -> List<Stroke> {
 // How much the hand is said to rush by, if it's named.
 fn rush_of(hand: Hand, strokes: [Stroke]) -> Int? {
   balance = Balance(strokes)
-  if balance.rushing() == :blames(hand) { balance.left_lead()?.abs() } else { none }
+  if balance.rushing() == :blames(hand) { balance.average_earliness()?.abs() } else { none }
 }
 
 fn hurried(strokes: [Stroke], hand: Hand, early: Int) -> List<Stroke> {
@@ -44,7 +44,7 @@ test "the hand that's early is found, and by how much, in any even sticking" {
   hasty = each(Hand.all)
   even = tapped(sticking, [200], :left)
   balance = Balance(hurried(even, hasty, 20))
-  expect balance.rushing() == :blames(hasty) and balance.left_lead()?.abs() == 20
+  expect balance.rushing() == :blames(hasty) and balance.average_earliness()?.abs() == 20
   expect Balance(hurried(even, hasty, 7)).rushing() == :even
 }
 
@@ -111,7 +111,8 @@ test "swapping the hands only swaps which is named" (playing: List<(Hand, u8)>) 
   sticking = playing.map(((hand, _)) => hand.letter).join("").repeat(4)
   gaps = playing.map(((_, gap)) => 50 + 2 * Int(gap))
   (usual, swapped) = (tapped(sticking, gaps, :left), tapped(sticking, gaps, :right))
-  expect Balance(swapped).left_lead() == Balance(usual).left_lead().map(lead => -lead)
+  expect Balance(swapped).average_earliness()
+    == Balance(usual).average_earliness().map(early => -early)
   expect Balance(swapped).rushing() == match Balance(usual).rushing() {
     :blames(hand) => Verdict.blames(hand.other())
     other => other
@@ -125,7 +126,7 @@ test "wherever a hesitation, a stumble or a change of speed falls, it's nobody's
   quicker = List.filled_by(16, i => if i < at { 340 } else { 200 })
   slower = List.filled_by(16, i => if i < at { 200 } else { 340 })
   for gaps in [hesitant, hasty, quicker, slower] {
-    expect Balance(tapped("RL".repeat(8), gaps, :left)).left_lead() == 0
+    expect Balance(tapped("RL".repeat(8), gaps, :left)).average_earliness() == 0
   }
 }
 
@@ -172,7 +173,8 @@ test "in even singles, no slip between two strokes gets a hand named, then or la
         for end in i + 2..=strokes.size {
           balance = Balance(strokes[..end])
           expect balance.rushing() is not :blames(_)
-          expect end < 10 or (balance.rushing() == :even and balance.leads.all(it => it == 0))
+          expect end < 10
+            or (balance.rushing() == :even and balance.left_earliness.all(it => it == 0))
         }
       }
     }
@@ -192,23 +194,23 @@ test "in any steady roll, a slip leaves the hands just as they were judged witho
     late = if choices[2] % 2 == 0 { size } else { -size }
     strokes = with_slip(hurried(steady, hand, early), i, late)
     if has_flam_or_rest(strokes) { continue }
-    leads = Balance(strokes).leads
-    expect leads.size >= 4 and leads.all(it => it == if hand == :left { early } else { -early })
+    found = Balance(strokes).left_earliness
+    expect found.size >= 4 and found.all(it => it == if hand == :left { early } else { -early })
   }
 }
 
 test "a slip counts for nothing in a short phrase, or just after playing at another speed" {
   (hand, late) = (each(Hand.all), each(-80, 80))
   fours = tapped("RL".repeat(12), [250, 250, 250, 2000], hand)
-  expect Balance(with_slip(fours, each(9, 10), late)).leads == List.filled(10, 0)
+  expect Balance(with_slip(fours, each(9, 10), late)).left_earliness == List.filled(10, 0)
   quicker = tapped("RL".repeat(8), List.filled(7, 500) + [2000] + List.filled(8, 250), hand)
-  expect Balance(with_slip(quicker, 9, late)).leads == List.filled(10, 0)
+  expect Balance(with_slip(quicker, 9, late)).left_earliness == List.filled(10, 0)
 }
 
 test "a milder slip goes into the average, and so does one that's made in every four strokes" {
   even = tapped("RL".repeat(16), [270], :left)
-  expect Balance(with_slip(even, 16, 69)).leads.filter(it => it != 0) == [34, 69, 34]
-  expect Balance(with_slip(even, 16, 70)).leads == List.filled(27, 0)
+  expect Balance(with_slip(even, 16, 69)).left_earliness.filter(it => it != 0) == [34, 69, 34]
+  expect Balance(with_slip(even, 16, 70)).left_earliness == List.filled(27, 0)
   expect rush_of(:left, tapped("RL".repeat(16), [250, 330, 170, 250], :left)) == 41
 }
 
@@ -268,14 +270,14 @@ test "a long gap that repeats is judged until the sheet shows it as a rest" {
   // The first stroke that counts falls on each note of the pattern.
   sticking = "RRLL".repeat(20).first_bytes(each(77..=80))
   expect rush_of(:left, tapped(sticking, [200, 101, 200, 499], :left)) == 199
-  expect Balance(tapped(sticking, [200, 100, 200, 500], :left)).leads == []
+  expect Balance(tapped(sticking, [200, 100, 200, 500], :left)).left_earliness == []
   expect rush_of(:left, tapped("RL".repeat(16), [100, 1500], :left)) == 700
-  expect Balance(tapped("RL".repeat(16), [100, 1501], :left)).leads == []
+  expect Balance(tapped("RL".repeat(16), [100, 1501], :left)).left_earliness == []
 }
 
 test "a hand that ends one phrase and opens a slower one isn't blamed" {
   strokes = tapped("RLRLLRLR", [160, 160, 160, 2000, 260, 260, 260], :left)
-  expect Balance(strokes).leads == [0, 0, 0, 0]
+  expect Balance(strokes).left_earliness == [0, 0, 0, 0]
 }
 
 test "speeding up, resting and a flam are nobody's fault" {
@@ -284,14 +286,14 @@ test "speeding up, resting and a flam are nobody's fault" {
   for i in 0..8 { quickening[i].at -= 10 * i * i }
   for i in 4..8 { resting[i].at += 200 }
   flammed.insert(4, Stroke { hand: :left, at: 770, opens_flam: true })
-  for strokes in [quickening, resting, flammed] { expect Balance(strokes).left_lead() == 0 }
+  for strokes in [quickening, resting, flammed] { expect Balance(strokes).average_earliness() == 0 }
 }
 
 test "the extra time that a double takes isn't counted as rushing" {
   var strokes = tapped("RLRLRLRL", [200], :left)
   strokes[3].kind = :double(760, 5500)
   for i in 4..8 { strokes[i].at += 100 }
-  expect Balance(strokes).leads == [0, 0, 0, 0]
+  expect Balance(strokes).left_earliness == [0, 0, 0, 0]
 }
 
 test "there's no verdict on too few strokes, or on one hand" {
@@ -322,7 +324,7 @@ test "more strokes are asked for just until there's a verdict, or each hand has 
     lefts = counted.count(stroke => stroke.hand == :left)
     are_few = lefts < 8 or counted.size - lefts < 8
     balance = Balance(strokes[..end])
-    expect (balance.rushing() == :unknown) == (are_few and balance.left_lead() is none)
+    expect (balance.rushing() == :unknown) == (are_few and balance.average_earliness() is none)
     expect are_few or balance.weakness() != :unknown
   }
 }
@@ -355,5 +357,6 @@ test "on a long sheet, looking back 64 strokes finds the same rests and slips as
   strokes = tapped(sticking, gaps, :left)
   breaths = turns.breaths(notes.write(strokes))
   excused = breaths + slips.upset_gaps(strokes, breaths)
-  expect Balance(strokes).leads == turns.leads(turns.measure(strokes[strokes.size - 32..], excused))
+  expect Balance(strokes).left_earliness
+    == turns.left_earliness(turns.measure(strokes[strokes.size - 32..], excused))
 }

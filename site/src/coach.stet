@@ -1,5 +1,5 @@
 // Names what was just played, and says how the two hands compare.
-import ./balance { Balance, Verdict, noticeable_lead, strokes_judged }
+import ./balance { Balance, Verdict, noticeable_earliness, strokes_judged }
 import ./keyboard
 import ./player
 import ./rudiments { read_steps }
@@ -7,7 +7,7 @@ import ./score
 import ./stroke { Hand }
 
 // The timing scale reaches this many milliseconds each way, and has this many units for each.
-const widest_lead = 50
+const widest_earliness = 50
 const units_per_ms = 3
 
 live hands = Balance(player.own_strokes)
@@ -57,30 +57,32 @@ view Timing() {
     <h2>"Timing"</h2>
     <Finding
       verdict={@hands.rushing()}
-      fault="rushes by {(@hands.left_lead() else 0).abs()} ms"
+      fault="rushes by {(@hands.average_earliness() else 0).abs()} ms"
       praise="Your hands are evenly spaced."
     />
     <p class="advice">"Compares hands with each other, not with the click."</p>
     <svg viewBox="-156 0 312 46" aria-hidden="true">
       <rect
         class="even"
-        x={-noticeable_lead * units_per_ms}
+        x={-noticeable_earliness * units_per_ms}
         y="2"
-        width={2 * noticeable_lead * units_per_ms}
+        width={2 * noticeable_earliness * units_per_ms}
         height="26"
         rx="5"
       />
       <path class="axis" d="M -150 15 H 150"/>
-      for i, lead in @hands.leads key i {
+      for i, early in @hands.left_earliness key i {
         <circle
-          class.hand-left={lead >= noticeable_lead}
-          class.hand-right={lead <= -noticeable_lead}
-          cx={lead_x(lead)}
+          class.hand-left={early >= noticeable_earliness}
+          class.hand-right={early <= -noticeable_earliness}
+          cx={scale_x(early)}
           cy={9 + i % 4 * 4}
           r="3"
         />
       }
-      if @hands.left_lead() is some(lead) { <path class="needle" d="M {lead_x(lead)} 0 v 30"/> }
+      if @hands.average_earliness() is some(average) {
+        <path class="needle" d="M {scale_x(average)} 0 v 30"/>
+      }
       <text x="-150" y="44">"left early"</text>
       <text y="44" text-anchor="middle">"even"</text>
       <text x="150" y="44" text-anchor="end">"right early"</text>
@@ -88,7 +90,9 @@ view Timing() {
   </section>
 }
 
-fn lead_x(left_lead: Int) -> Int { -left_lead.clamp(-widest_lead, widest_lead) * units_per_ms }
+fn scale_x(left_early: Int) -> Int {
+  -left_early.clamp(-widest_earliness, widest_earliness) * units_per_ms
+}
 
 view Strength() {
   <section class="strength">

@@ -7,7 +7,7 @@ import ./metronome
 import ./player
 import ./practice
 import ./preferences
-import ./tempo { fastest_tempo, slowest_tempo }
+import ./tempo { clicks_in_bar, fastest_tempo, slowest_tempo }
 
 pub view Controls() {
   var is_choosing_keys = false
@@ -57,7 +57,7 @@ view Metronome() {
     >
       "Metronome"
       <span class="beats">
-        for beat in 0..metronome.beats_in_bar { <span class.lit={metronome.beat == beat}></span> }
+        for beat in 0..clicks_in_bar { <span class.lit={metronome.beat == beat}></span> }
       </span>
     </button>
     <input

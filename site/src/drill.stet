@@ -2,9 +2,8 @@
 import json { Json }
 import ./rudiments { Rudiment, read_steps }
 import ./stroke { Hand }
-import ./tempo { Tempo }
+import ./tempo { Tempo, clicks_in_bar }
 
-pub const clicks_in_bar = 4
 pub const bars = 4
 
 pub data Drill { rudiment: Rudiment, lead: Hand, tempo: Tempo }

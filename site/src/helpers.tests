@@ -73,8 +73,8 @@ pub fn exactly(drill: Drill) -> List<Press> {
   presses
 }
 
-// The paradiddle at 120 with one slip of each kind but early, and a note that's nearly early.
-pub fn with_slips() -> List<Press> {
+// The paradiddle at 120 with one mistake of each kind but early, and a note that's nearly early.
+pub fn with_mistakes() -> List<Press> {
   var presses = exactly(paradiddle_at_120)
   presses[2].hand = :left
   presses[8].at += 51

@@ -34,7 +34,7 @@ table sound_of(has_grace: Bool, is_buzz: Bool) -> Sound {
 }
 
 // Whether a note is a grace note that's part of the next one.
-spec fn leads_in(notes: [Note], i: Int) -> Bool {
+spec fn joins_next(notes: [Note], i: Int) -> Bool {
   note = notes.get(i) else return false
   next = notes.get(i + 1) else return false
   note.mark == :grace and next.mark != :grace and next.hand != note.hand
@@ -43,12 +43,12 @@ spec fn leads_in(notes: [Note], i: Int) -> Bool {
 // Whether the hits are the notes up to `end`, in order, with each flam as one.
 spec fn are_hits(hits: [Hit], notes: [Note], end: Int, lead: Hand, start: Int) -> Bool {
   if end <= 0 or end > notes.size { return end == 0 and hits.is_empty() }
-  if leads_in(notes, end - 1) { return are_hits(hits, notes, end - 1, lead, start) }
+  if joins_next(notes, end - 1) { return are_hits(hits, notes, end - 1, lead, start) }
   hit = hits.last() else return false
   note = notes[end - 1]
   hit.at == note.at - start
     and hit.is_by_lead == (note.hand == lead)
-    and (hit.sound is :flam | :buzzed_flam) == leads_in(notes, end - 2)
+    and (hit.sound is :flam | :buzzed_flam) == joins_next(notes, end - 2)
     and (hit.sound is :buzz | :buzzed_flam) == (note.mark == :buzz)
     and are_hits(hits[..hits.size - 1], notes, end - 1, lead, start)
 }
@@ -166,7 +166,7 @@ proof fn hears_either_hand_alike(
   claim hits == others
 
   if end > 0 {
-    if leads_in(notes, end - 1) {
+    if joins_next(notes, end - 1) {
       hears_either_hand_alike(hits, others, notes, swapped, end - 1, lead, start)
     } else {
       hears_either_hand_alike(

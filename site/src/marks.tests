@@ -1,7 +1,7 @@
 import random
 import ./bounce { Rebound }
 import ./helpers {
-  Press, cues_for, exactly, left, notes_from, paradiddle_at_120, right, with_slips,
+  Press, cues_for, exactly, left, notes_from, paradiddle_at_120, right, with_mistakes,
 }
 import ./rudiments { Rudiment }
 
@@ -35,8 +35,8 @@ test "each line is clean when it's played exactly, from either hand and at eithe
   expect marked.is_clean() and averages(marked) == (some(0), some(0))
 }
 
-test "each slip gets its own mark, on its own note" {
-  marked = played(with_slips())
+test "each mistake gets its own mark, on its own note" {
+  marked = played(with_mistakes())
   expect tally(marked) == "28 good, 1 late, 1 missed, 1 wrong hand, 1 wrong stroke, 1 extra"
   expect [3, 6, 9, 10, 13].filter_map(number => marked.steps[number - 1].mark)
     == [:wrong_hand, :missed, :late, :good, :wrong_stroke]

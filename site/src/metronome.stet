@@ -1,8 +1,7 @@
 // A click to play along with.
 import ./preferences
 import ./speaker { Speaker }
-
-pub const beats_in_bar = 4
+import ./tempo { clicks_in_bar }
 
 pub var is_on = false
 pub var beat: Int? = none
@@ -19,11 +18,11 @@ task keep_time {
 
   // Without this pause, dragging the tempo would click at every step.
   await sleep(200ms)
-  Speaker.start_clicks(beats_in_bar, preferences.tempo)
+  Speaker.start_clicks(clicks_in_bar, preferences.tempo)
   start = Clock.monotonic()
   loop {
     count = (Clock.monotonic() - start) * preferences.tempo / 1m
-    @beat = count % beats_in_bar
+    @beat = count % clicks_in_bar
     await sleep(max(1ms, 1m * (count + 1) / preferences.tempo - (Clock.monotonic() - start)))
   }
 }

@@ -114,7 +114,7 @@ test "a bounce can stand for a tap, but a buzz can't" {
   expect names("R L R Rz") == [] and names("") == []
 }
 
-// These are written out again here, since a test that read the table would share a slip in it.
+// These are written out again here, since a test that read the table would share a mistake in it.
 test "each of the sixteen has its standard sticking" {
   (sticking, title) = each(
     ("R L R L", "Single stroke four"),

@@ -101,7 +101,7 @@ spec fn gap_before(notes: [Note], i: Int) -> Int {
 }
 
 // A phrase opens at the first note and after each rest. This has README.md's numbers, and not the
-// constants above, so that a slip in one of those is caught.
+// constants above, so that a mistake in one of those is caught.
 pub spec fn opens_phrase(notes: [Note], i: Int) -> Bool {
   if i <= 0 or i >= notes.size { return i == 0 }
   gap = gap_before(notes, i)

@@ -14,7 +14,7 @@ import ./stroke { Hand }
 const settling_time = 2000
 
 // A demonstration waits this long before it begins, and stays on the sheet afterward.
-const lead_in = 500
+const opening_wait = 500
 const time_to_read = 2s
 
 // What's holding a stick down. Only the same key or finger can let it go.
@@ -125,7 +125,7 @@ pub action demonstrate(rudiment: Rudiment) {
   @set_aside = @set_aside else @played
   @played = Session()
   @suggested = rudiment
-  start = @now + lead_in
+  start = @now + opening_wait
   for cue in lesson.cues(rudiment, preferences.rebound) {
     due = F64(start + cue.at)
     await sleep(Duration.from_ms((due - window.performance.now()).to_int_clamped(0)))

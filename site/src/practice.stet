@@ -2,7 +2,7 @@
 import browser
 import storage
 import ./bests { Bests }
-import ./drill { Drill, bars, clicks_in_bar }
+import ./drill { Drill, bars }
 import ./marks { Marked }
 import ./metronome
 import ./player
@@ -10,10 +10,10 @@ import ./preferences
 import ./rudiments { Rudiment }
 import ./speaker { Speaker }
 import ./stroke { Hand }
-import ./tempo { Tempo }
+import ./tempo { Tempo, clicks_in_bar }
 
 // This is time for the speaker to wake, and for the student to find the keys.
-const lead_in = 500
+const opening_wait = 500
 
 // The last press may still be turning into a buzz when the last bar ends.
 const wait_for_result = 1000
@@ -74,8 +74,8 @@ action conduct(drill: Drill) {
   restart if running
 
   pace = drill.pace()
-  run = Run { drill, start: page_time() + lead_in + pace.time_for(clicks_in_bar) }
-  Speaker.start_drill_clicks(1 + bars, clicks_in_bar, drill.tempo, Duration.from_ms(lead_in))
+  run = Run { drill, start: page_time() + opening_wait + pace.time_for(clicks_in_bar) }
+  Speaker.start_drill_clicks(1 + bars, clicks_in_bar, drill.tempo, Duration.from_ms(opening_wait))
   @running = run
   end = pace.time_for(bars * clicks_in_bar) + wait_for_result
   loop {

@@ -52,7 +52,7 @@ test "a drill ends a demonstration and the metronome, and has twenty clicks of i
   expect Speaker.strike.calls.size == strikes
   expect Speaker.start_clicks.calls.size == 1 and Speaker.stop_clicks.calls.size == 1
   [asked] = Speaker.start_drill_clicks.calls.map(call => call.args) else panic("it starts once")
-  expect (asked.bars, asked.beats_in_bar, asked.tempo, asked.delay) == (5, 4, 120, 500ms)
+  expect (asked.bars, asked.clicks_in_bar, asked.tempo, asked.delay) == (5, 4, 120, 500ms)
   expect Speaker.stop_drill_clicks.calls.is_empty()
   expect tab.is_visible("32 missed") and tab.is_visible("0 extra")
 }

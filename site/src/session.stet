@@ -179,7 +179,7 @@ spec fn after_undo(before: Session) -> Session {
   session
 }
 
-// A slip onto Clear loses nothing, even if it's a double click and so is the one on Undo.
+// A stray click on Clear loses nothing, even if it's a double click and so is the one on Undo.
 pub proof fn undo_takes_back_clear(session: Session) {
   require not session.strokes.is_empty()
 

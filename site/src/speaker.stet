@@ -15,11 +15,11 @@ pub port Speaker {
 
   // Calls off all but the first `landed` of that hand's landings.
   catch_stick(hand: Hand, landed: Size)
-  start_clicks(beats_in_bar: Int, tempo: Int)
+  start_clicks(clicks_in_bar: Int, tempo: Int)
   stop_clicks()
 
   // Plays just so many bars, whose first click is heard after `delay`.
-  start_drill_clicks(bars: Int, beats_in_bar: Int, tempo: Int, delay: Duration)
+  start_drill_clicks(bars: Int, clicks_in_bar: Int, tempo: Int, delay: Duration)
   stop_drill_clicks()
 }
 
@@ -29,15 +29,15 @@ pub WebAudio is Speaker {
   fn strike(self, hand: Hand, spot: Spot, path: List<Bounce>) { schedule(hand, spot, path) }
   fn catch_stick(self, hand: Hand, landed: Size) { call_off(hand, landed) }
 
-  fn start_clicks(self, beats_in_bar: Int, tempo: Int) {
-    loop_clicks(timbre.clicks(beats_in_bar, tempo))
+  fn start_clicks(self, clicks_in_bar: Int, tempo: Int) {
+    loop_clicks(timbre.clicks(clicks_in_bar, tempo))
   }
 
   fn stop_clicks(self) { end_clicks() }
 
-  fn start_drill_clicks(self, bars: Int, beats_in_bar: Int, tempo: Int, delay: Duration) {
+  fn start_drill_clicks(self, bars: Int, clicks_in_bar: Int, tempo: Int, delay: Duration) {
     due = window.performance.now() + F64(delay.ms())
-    bar = timbre.clicks(beats_in_bar, tempo)
+    bar = timbre.clicks(clicks_in_bar, tempo)
     var samples = List<F32>()
     for _ in 0..bars { samples.extend(bar) }
     play_on_time(samples, due)

@@ -6,9 +6,9 @@ pub data Silent {}
 pub Silent is Speaker {
   fn strike(self, _hand: Hand, _spot: Spot, _path: List<Bounce>) {}
   fn catch_stick(self, _hand: Hand, _landed: Size) {}
-  fn start_clicks(self, _beats_in_bar: Int, _tempo: Int) {}
+  fn start_clicks(self, _clicks_in_bar: Int, _tempo: Int) {}
   fn stop_clicks(self) {}
-  fn start_drill_clicks(self, _bars: Int, _beats_in_bar: Int, _tempo: Int, _delay: Duration) {}
+  fn start_drill_clicks(self, _bars: Int, _clicks_in_bar: Int, _tempo: Int, _delay: Duration) {}
   fn stop_drill_clicks(self) {}
 }
 

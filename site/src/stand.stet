@@ -1,9 +1,10 @@
 // The music stand, which holds a drill's line under the drum.
 import icons { Icon }
-import ./drill { Drill, LineNote, bars, clicks_in_bar }
+import ./drill { Drill, LineNote, bars }
 import ./marks { Mark, Marked }
 import ./practice
 import ./stroke { Hand }
+import ./tempo { clicks_in_bar }
 
 // A hand whose average is nearer to the click than this many milliseconds is on it.
 const noticeable_lateness = 8

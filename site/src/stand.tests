@@ -1,7 +1,7 @@
 import test_tabs { BrowserTab, css, wait }
 import ./helpers {
   Press, begin, best_tempos, card_counts, exactly, left, names, open_page, paradiddle_at_120,
-  perform, play_drill, right, with_slips,
+  perform, play_drill, right, with_mistakes,
 }
 
 with test_tabs
@@ -66,10 +66,10 @@ test "an exact drill is clean, a second after its last bar, and Faster adds 4 to
   expect tab.count(css(".sign")) == 0
 }
 
-test "slips are counted and stay on their notes, and Again takes the slider's tempo" {
+test "mistakes are counted and stay on their notes, and Again takes the slider's tempo" {
   set_time_limit(3m)
   tab = open_page()
-  play_drill(tab, paradiddle_at_120, with_slips())
+  play_drill(tab, paradiddle_at_120, with_mistakes())
   expect totals(tab) == "28 good, 0 early, 1 late, 1 missed, 1 wrong hand, 1 wrong stroke, 1 extra"
   expect averages(tab) == "Left hand: on the click, Right hand: on the click"
   expect tab.texts(css(".outcome")) == ["Not clean yet"] and not tab.is_visible("Faster")

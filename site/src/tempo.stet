@@ -8,6 +8,9 @@ pub const fastest_tempo = 200
 
 pub type Tempo = Int where slowest_tempo <= it <= fastest_tempo
 
+// The metronome and the drills have the same bar.
+pub const clicks_in_bar = 4
+
 // Whether a time is within a tenth of a beat of the click that's so many beats after the first. It
 // allows a millisecond more, since the page rounds its times.
 spec fn is_on_click(at: Int, beats: Int, first_click: Int, tempo: Tempo) -> Bool {

@@ -89,9 +89,9 @@ pub fn room(seed: Int) -> List<F32> {
 }
 
 // One bar of a metronome, whose first click is higher.
-pub fn clicks(beats: Int, beats_a_minute: Int) -> List<F32> {
+pub fn clicks(clicks_in_bar: Int, beats_a_minute: Int) -> List<F32> {
   var bar = List<F32>()
-  for beat in 0..beats {
+  for beat in 0..clicks_in_bar {
     var samples = silence(60.0 / F64(beats_a_minute))
     add_ring(edit samples, Mode {
       hertz: if beat == 0 { 1320.0 } else { 880.0 },

@@ -51,12 +51,12 @@ fn is_habit(turns: [Turn], i: Size) -> Bool {
 fn is_judged(turns: [Turn], i: Size) -> Bool { is_habit(turns, i) and not is_drawn_out(turns, i) }
 
 // How early the left hand was at each turn that's judged.
-pub fn leads(turns: [Turn]) -> List<Int> {
+pub fn left_earliness(turns: [Turn]) -> List<Int> {
   // This carries the rules below over to what the student is shown.
   claim result
     == range_list(0, turns.size).filter(i => is_judged(turns, i)).map(i => turns[i].lean() / 2)
-  claim every lead in result {
-    any turn in turns { lead == (turn.before_right - turn.before_left) / 2 }
+  claim every early in result {
+    any turn in turns { early == (turn.before_right - turn.before_left) / 2 }
   }
 
   var found = List<Int>()
