@@ -1,5 +1,5 @@
 import ./notes
-import ./rudiments { Rudiment, read_steps }
+import ./rudiments { Rudiment, read_sticking }
 import ./session { Session }
 
 table Roll   | sticking: Str {
@@ -215,17 +215,22 @@ test "a milder slip goes into the average, and so does one that's made in every 
 }
 
 test "no rudiment's long last note is blamed on a hand, after any stroke" {
-  steps = read_steps(each(Rudiment.all).sticking)
+  spelled = read_sticking(each(Rudiment.all).sticking)
   next_lead = each(Hand.all)
   gap = each(150, 400)
   var strokes = List<Stroke>(), at = 0
   for pass in 0..10 {
-    for step in steps {
-      hand = step.hand_for(if pass % 2 == 0 { :right } else { next_lead })
-      if step.mark == :grace {
+    for note in spelled {
+      hand = note.hand_for(if pass % 2 == 0 { :right } else { next_lead })
+      if note.symbol == :grace {
         strokes.push(Stroke { hand, at: at - 30, opens_flam: true })
       } else {
-        strokes.push(Stroke { hand, at, kind: if step.mark == :buzz { :buzz(0) } else { :single } })
+        strokes.push(Stroke {
+          hand,
+          at,
+          kind: if note.symbol == :buzz { :buzz(0) } else { :single },
+        })
+
         at += gap
       }
 
@@ -302,19 +307,19 @@ test "there's no verdict on too few strokes, or on one hand" {
 }
 
 test "more strokes are asked for just until there's a verdict, or each hand has eight of the last 32" (
-  rhythm: [(Hand, notes.Mark, u8); 4],
+  rhythm: [(Hand, notes.Symbol, u8); 4],
 ) {
   var strokes = List<Stroke>(), at = 0
   for i in 0..40 {
-    (hand, mark, gap) = rhythm[i % 4]
-    kind: stroke.Kind = match mark {
+    (hand, symbol, gap) = rhythm[i % 4]
+    kind: stroke.Kind = match symbol {
       :tap | :grace => :single
       :bounce => :double(at + 160, 5500)
       :buzz => :buzz(0)
     }
 
-    strokes.push(Stroke { hand, at, kind, opens_flam: mark == :grace })
-    at += if mark == :grace { 30 } else { 200 + 8 * Int(gap) }
+    strokes.push(Stroke { hand, at, kind, opens_flam: symbol == :grace })
+    at += if symbol == :grace { 30 } else { 200 + 8 * Int(gap) }
   }
 
   // Then the right hand goes on alone, until the left's strokes no longer count.

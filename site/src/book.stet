@@ -42,8 +42,8 @@ view Entry(rudiment: Rudiment) {
     <p class="spelling">
       for i, word in rudiment.sticking.words().list() key i {
         <span
-          class="hand-{rudiments.read_step(word).hand.name}"
-          class.grace={rudiments.read_step(word).mark == :grace}
+          class="hand-{rudiments.read_word(word).hand.name}"
+          class.grace={rudiments.read_word(word).symbol == :grace}
         >
           {word}
         </span> " "

@@ -2,7 +2,7 @@
 import ./balance { Balance, Verdict, noticeable_earliness, strokes_judged }
 import ./keyboard
 import ./player
-import ./rudiments { read_steps }
+import ./rudiments { read_sticking }
 import ./score
 import ./stroke { Hand }
 
@@ -43,10 +43,10 @@ view Suggestion() {
   <p class="suggestion">
     <span>"Try the {player.suggested.title}: "</span>
     <span>
-      for i, step in read_steps(player.suggested.sticking) key i {
-        if step.mark == :buzz { "hold " }
-        <kbd class="hand-{step.hand.name}">{keyboard.label(step.hand)}</kbd>
-        if step.mark == :grace { "+" } else { " " }
+      for i, note in read_sticking(player.suggested.sticking) key i {
+        if note.symbol == :buzz { "hold " }
+        <kbd class="hand-{note.hand.name}">{keyboard.label(note.hand)}</kbd>
+        if note.symbol == :grace { "+" } else { " " }
       }
     </span>
   </p>

@@ -1,6 +1,6 @@
 // What a drill asks for, and when. Times are in milliseconds from the click after the count-in.
 import json { Json }
-import ./rudiments { Rudiment, read_steps }
+import ./rudiments { Rudiment, read_sticking }
 import ./stroke { Hand }
 import ./tempo { Tempo, clicks_in_bar }
 
@@ -46,13 +46,13 @@ table silent_steps(rudiment: Rudiment) -> Size {
 // The rudiment's notes, with each grace note folded into its flam.
 fn once_through(rudiment: Rudiment) -> List<LineNote> {
   var found = List<LineNote>(), follows_grace = false
-  for step in read_steps(rudiment.sticking) {
-    if step.mark != :grace {
-      sound: Sound = if step.mark == :buzz { :buzz } else if follows_grace { :flam } else { :tap }
-      found.push(LineNote { is_by_lead: step.hand == :right, sound })
+  for note in read_sticking(rudiment.sticking) {
+    if note.symbol != :grace {
+      sound: Sound = if note.symbol == :buzz { :buzz } else if follows_grace { :flam } else { :tap }
+      found.push(LineNote { is_by_lead: note.hand == :right, sound })
     }
 
-    follows_grace = step.mark == :grace
+    follows_grace = note.symbol == :grace
   }
 
   found

@@ -3,7 +3,7 @@ import ./bounce { Rebound }
 import ./drill { Drill, line, steps_per_click }
 import ./lesson { Cue }
 import ./notes { Note }
-import ./rudiments { read_steps }
+import ./rudiments { read_sticking }
 import ./session { Session }
 import ./stroke { Hand }
 
@@ -140,10 +140,10 @@ pub fn notes_from(cues: [Cue], rebound: Rebound) -> List<Note> {
 
 // The notes of a sticking such as "l R Lz", 200 ms apart. Its hands are swapped if the left leads.
 pub fn spell(sticking: Str, lead: Hand = :right, from: Int = 0) -> List<Note> {
-  steps = read_steps(sticking)
-  List.filled_by(steps.size, i => Note {
-    hand: steps[i].hand_for(lead),
-    mark: steps[i].mark,
+  spelled = read_sticking(sticking)
+  List.filled_by(spelled.size, i => Note {
+    hand: spelled[i].hand_for(lead),
+    symbol: spelled[i].symbol,
     at: from + 200 * i,
   })
 }

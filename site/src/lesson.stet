@@ -1,6 +1,6 @@
 // Works out the presses that demonstrate a rudiment. Times are in milliseconds.
 import ./bounce { Rebound }
-import ./rudiments { Rudiment, Step, read_steps }
+import ./rudiments { Rudiment, PatternNote, read_sticking }
 import ./stroke { Hand }
 
 const slow_gap = 330
@@ -17,20 +17,20 @@ pub fn cues(rudiment: Rudiment, rebound: Rebound) -> List<Cue> {
   var script = Script {}
   for is_slow in [true, false] {
     for lead in [Hand.right, Hand.left] {
-      script.add_pass(read_steps(rudiment.sticking), lead, rebound, is_slow)
+      script.add_pass(read_sticking(rudiment.sticking), lead, rebound, is_slow)
     }
   }
 
   script.cues.sorted_by(cue => cue.at)
 }
 
-fn Script.add_pass(edit self, steps: [Step], lead: Hand, rebound: Rebound, is_slow: Bool) {
+fn Script.add_pass(edit self, notes: [PatternNote], lead: Hand, rebound: Rebound, is_slow: Bool) {
   gap = if is_slow { slow_gap } else { rebound }
   var i = 0
-  while i < steps.size {
-    hand = steps[i].hand_for(lead)
-    is_bounced = not is_slow and steps[i].mark == :tap and steps.get(i + 1) == steps[i]
-    match steps[i].mark {
+  while i < notes.size {
+    hand = notes[i].hand_for(lead)
+    is_bounced = not is_slow and notes[i].symbol == :tap and notes.get(i + 1) == notes[i]
+    match notes[i].symbol {
       :grace => @add_stroke(hand, tap_time, flam_gap)
       :buzz => @add_stroke(hand, 4 * rebound, 2 * rebound + gap)
       _ if is_bounced => @add_stroke(hand, rebound + tap_time, 2 * gap)

@@ -21,8 +21,8 @@ pub data Hit { is_by_lead: Bool, sound: Sound, at: Int }
 // Whether the sheet has a grace note here, and the other hand's main note just after it.
 fn is_flam_at(notes: [Note], i: Int) -> Bool {
   0 <= i < notes.size - 1
-    and notes[i].mark == :grace
-    and notes[i + 1].mark != :grace
+    and notes[i].symbol == :grace
+    and notes[i + 1].symbol != :grace
     and notes[i + 1].hand != notes[i].hand
 }
 
@@ -37,7 +37,7 @@ table sound_of(has_grace: Bool, is_buzz: Bool) -> Sound {
 spec fn joins_next(notes: [Note], i: Int) -> Bool {
   note = notes.get(i) else return false
   next = notes.get(i + 1) else return false
-  note.mark == :grace and next.mark != :grace and next.hand != note.hand
+  note.symbol == :grace and next.symbol != :grace and next.hand != note.hand
 }
 
 // Whether the hits are the notes up to `end`, in order, with each flam as one.
@@ -49,7 +49,7 @@ spec fn are_hits(hits: [Hit], notes: [Note], end: Int, lead: Hand, start: Int) -
   hit.at == note.at - start
     and hit.is_by_lead == (note.hand == lead)
     and (hit.sound is :flam | :buzzed_flam) == joins_next(notes, end - 2)
-    and (hit.sound is :buzz | :buzzed_flam) == (note.mark == :buzz)
+    and (hit.sound is :buzz | :buzzed_flam) == (note.symbol == :buzz)
     and are_hits(hits[..hits.size - 1], notes, end - 1, lead, start)
 }
 
@@ -59,7 +59,7 @@ fn hits_in(notes: [Note], lead: Hand, start: Int) -> List<Hit> {
   var hits = List<Hit>()
   for i, note in notes {
     if not is_flam_at(notes, i) {
-      sound = sound_of(is_flam_at(notes, i - 1), note.mark == :buzz)
+      sound = sound_of(is_flam_at(notes, i - 1), note.symbol == :buzz)
       hits.push(Hit { is_by_lead: note.hand == lead, sound, at: note.at - start })
     }
   }
@@ -146,7 +146,7 @@ pub fn Marked.new(drill: Drill, notes: [Note], start: Int) -> Marked {
 
 spec fn are_swapped(notes: [Note], swapped: [Note]) -> Bool {
   swapped.size == notes.size and every i, note in notes {
-    swapped[i].hand != note.hand and swapped[i].mark == note.mark and swapped[i].at == note.at
+    swapped[i].hand != note.hand and swapped[i].symbol == note.symbol and swapped[i].at == note.at
   }
 }
 

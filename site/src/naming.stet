@@ -1,6 +1,6 @@
 // Finds the rudiments in a phrase, and decides between those that overlap.
 import ./notes { Note }
-import ./rudiments { Pattern, Rudiment, read_steps }
+import ./rudiments { Pattern, Rudiment, read_sticking }
 import ./stroke { Hand }
 
 part proofs/naming
@@ -17,7 +17,7 @@ pub data Match {
 
 const triple_paradiddle = Pattern {
   rudiment: :triple_paradiddle,
-  steps: read_steps(Rudiment.triple_paradiddle.sticking),
+  notes: read_sticking(Rudiment.triple_paradiddle.sticking),
 }
 
 fn Match.size(self) -> Int { @end - @start }
@@ -45,13 +45,13 @@ spec fn Match.outranks(self, other: Match) -> Bool {
 
 // Whether the whole pattern is played from `start`.
 pub fn fits(notes: [Note], start: Size, pattern: Pattern, lead: Hand) -> Bool {
-  start + pattern.steps.size <= notes.size
-    and every i in 0..pattern.steps.size { pattern.steps[i].accepts(notes[start + i], lead) }
+  start + pattern.notes.size <= notes.size
+    and every i in 0..pattern.notes.size { pattern.notes[i].accepts(notes[start + i], lead) }
 }
 
 spec fn are_swapped(notes: [Note], swapped: [Note]) -> Bool {
   swapped.size == notes.size and every i, note in notes {
-    swapped[i].hand != note.hand and swapped[i].mark == note.mark
+    swapped[i].hand != note.hand and swapped[i].symbol == note.symbol
   }
 }
 
@@ -76,7 +76,7 @@ fn match_at(notes: [Note], start: Size, pattern: Pattern, lead: Hand) -> Match {
     and fits(notes, start + 1, triple_paradiddle, lead.other())
     and start > 0
     and notes[start].hand == notes[start - 1].hand
-  Match { rudiment: pattern.rudiment, lead, start, end: start + pattern.steps.size, yields }
+  Match { rudiment: pattern.rudiment, lead, start, end: start + pattern.notes.size, yields }
 }
 
 // Whether the match's notes are the whole of one of the patterns.

@@ -109,7 +109,7 @@ test "in every sticking of up to 13 taps, a match is named just if no named one 
 
 test "a bounce can stand for a tap, but a buzz can't" {
   var notes = spell("R L R R")
-  notes[3].mark = :bounce
+  notes[3].symbol = :bounce
   expect recognize(notes, patterns).map(it => it.rudiment) == [Rudiment.paradiddle]
   expect names("R L R Rz") == [] and names("") == []
 }

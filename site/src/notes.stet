@@ -12,12 +12,13 @@ const longest_gap = 1500
 // How many gaps before it a rest is compared with.
 const gaps_compared = 3
 
-// A bounce is the second note of a double, and a grace note is the first of a flam.
-pub type Mark = tap | bounce | grace | buzz
+// How a note is written. A bounce is the second note of a double, and a grace note is the first of
+// a flam.
+pub type Symbol = tap | bounce | grace | buzz
 
 pub data Note {
   hand: Hand,
-  mark: Mark = :tap,
+  symbol: Symbol = :tap,
   at: Int = 0,
   // How long its stick goes on landing, which only a buzz's does.
   length: Size = 0,
@@ -31,7 +32,7 @@ fn Note.end(self) -> Int { @at + @length }
 pub fn Note.sticking(self) -> Text {
   claim if @hand == :left { result is "L" | "l" | "Lz" } else { result is "R" | "r" | "Rz" }
 
-  match @mark {
+  match @symbol {
     :tap | :bounce => @hand.letter
     :grace => @hand.letter.lower_ascii()
     :buzz => "{@hand.letter}z"
@@ -41,22 +42,22 @@ pub fn Note.sticking(self) -> Text {
 fn notes_of(stroke: Stroke) -> List<Note> {
   claim every note in result { note.hand == stroke.hand and note.spot == stroke.spot }
   claim result.size == if stroke.kind is :double(_, _) { 2 } else { 1 }
-  claim result[0].at == stroke.at and result.count(note => note.mark != :bounce) == 1
-  claim result[0].drop == stroke.drop and result[0].mark != :bounce
-  claim (result[0].mark == :buzz) == (stroke.kind is :buzz(_))
+  claim result[0].at == stroke.at and result.count(note => note.symbol != :bounce) == 1
+  claim result[0].drop == stroke.drop and result[0].symbol != :bounce
+  claim (result[0].symbol == :buzz) == (stroke.kind is :buzz(_))
   claim every note in result {
     note.length == if stroke.kind is :buzz(length) { length } else { 0 }
   }
 
-  claim (result[0].mark == :grace) == (stroke.kind is :single and stroke.opens_flam)
+  claim (result[0].symbol == :grace) == (stroke.kind is :single and stroke.opens_flam)
   claim if stroke.kind is :double(at, drop) { result[1].at == at and result[1].drop == drop }
 
   first = Note { hand: stroke.hand, at: stroke.at, drop: stroke.drop, spot: stroke.spot }
   match stroke.kind {
-    :single if stroke.opens_flam => [Note { ..first, mark: :grace }]
+    :single if stroke.opens_flam => [Note { ..first, symbol: :grace }]
     :single => [first]
-    :double(at, drop) => [first, Note { ..first, mark: :bounce, at, drop }]
-    :buzz(length) => [Note { ..first, mark: :buzz, length }]
+    :double(at, drop) => [first, Note { ..first, symbol: :bounce, at, drop }]
+    :buzz(length) => [Note { ..first, symbol: :buzz, length }]
   }
 }
 
@@ -65,7 +66,7 @@ pub fn write(strokes: [Stroke]) -> List<Note> {
   claim is_permutation(result, strokes.flat_map(notes_of))
   claim every i in 1..result.size { result[i - 1].at <= result[i].at }
   claim every hand: Hand {
-    result.count(note => note.hand == hand and note.mark != :bounce)
+    result.count(note => note.hand == hand and note.symbol != :bounce)
       == strokes.count(stroke => stroke.hand == hand)
   }
 
@@ -76,7 +77,7 @@ pub fn write(strokes: [Stroke]) -> List<Note> {
 
 // No hand is credited with a stroke that it didn't play, or loses one that it did.
 pub proof fn credits_each_hand(strokes: [Stroke], hand: Hand) {
-  claim strokes.flat_map(notes_of).count(note => note.hand == hand and note.mark != :bounce)
+  claim strokes.flat_map(notes_of).count(note => note.hand == hand and note.symbol != :bounce)
     == strokes.count(stroke => stroke.hand == hand)
 
   if strokes.size > 0 { credits_each_hand(strokes[..strokes.size - 1], hand) }

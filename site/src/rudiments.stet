@@ -1,5 +1,5 @@
 // The standard patterns that the page can name.
-import ./notes { Mark, Note }
+import ./notes { Note, Symbol }
 import ./stroke { Hand }
 
 // Each is spelled with the right hand leading. A small letter is a grace note, and z is a buzz.
@@ -22,12 +22,13 @@ pub table Rudiment  | title: Str           | sticking: Str {
   flam_paradiddle   | "Flam paradiddle"    | "l R L R R"
 }
 
-pub data Step { hand: Hand, mark: Mark }
+// One note of a rudiment's sticking, as it's played when the right hand leads.
+pub data PatternNote { hand: Hand, symbol: Symbol }
 
-pub data Pattern { rudiment: Rudiment, steps: List<Step> } where steps.size > 0
+pub data Pattern { rudiment: Rudiment, notes: List<PatternNote> } where notes.size > 0
 
 pub const patterns: List<Pattern> =
-  Rudiment.all.map(rudiment => Pattern { rudiment, steps: read_steps(rudiment.sticking) })
+  Rudiment.all.map(rudiment => Pattern { rudiment, notes: read_sticking(rudiment.sticking) })
 
 // No notes spell two of the rudiments, whichever hand leads. Otherwise the table's order would
 // decide between them.
@@ -40,38 +41,44 @@ pub fn are_distinct(all: [Pattern]) -> Bool {
 }
 
 fn Pattern.differs_from(self, other: Pattern) -> Bool {
-  @steps.size != other.steps.size or any i in 0..@steps.size { @shape_at(i) != other.shape_at(i) }
+  @notes.size != other.notes.size or any i in 0..@notes.size { @shape_at(i) != other.shape_at(i) }
 }
 
-// What a step asks of its note, in terms that don't depend on the lead.
+// What the pattern asks for at one place, in terms that don't depend on the lead.
 fn Pattern.shape_at(self, i: Size) -> (Bool, Bool, Bool) {
-  (@steps[i].hand == @steps[0].hand, @steps[i].mark == :grace, @steps[i].mark == :buzz)
+  (@notes[i].hand == @notes[0].hand, @notes[i].symbol == :grace, @notes[i].symbol == :buzz)
 }
 
-pub fn read_steps(sticking: Str) -> List<Step> {
-  sticking.words().list().map(word => read_step(word))
+pub fn read_sticking(sticking: Str) -> List<PatternNote> {
+  sticking.words().list().map(word => read_word(word))
 }
 
-pub table read_step(word: Str) -> Step {
-  "R"  => Step { hand: :right, mark: :tap }
-  "L"  => Step { hand: :left, mark: :tap }
-  "r"  => Step { hand: :right, mark: :grace }
-  "l"  => Step { hand: :left, mark: :grace }
-  "Rz" => Step { hand: :right, mark: :buzz }
-  "Lz" => Step { hand: :left, mark: :buzz }
+pub table read_word(word: Str) -> PatternNote {
+  "R"  => PatternNote { hand: :right, symbol: :tap }
+  "L"  => PatternNote { hand: :left, symbol: :tap }
+  "r"  => PatternNote { hand: :right, symbol: :grace }
+  "l"  => PatternNote { hand: :left, symbol: :grace }
+  "Rz" => PatternNote { hand: :right, symbol: :buzz }
+  "Lz" => PatternNote { hand: :left, symbol: :buzz }
   else => panic("a sticking has a word that isn't a note")
 }
 
-pub fn Step.hand_for(self, lead: Hand) -> Hand {
+pub fn PatternNote.hand_for(self, lead: Hand) -> Hand {
   if lead == :right { @hand } else { @hand.other() }
 }
 
 // A double may be two taps or one press that bounces, so a bounce counts as a tap.
-pub fn Step.accepts(self, note: Note, lead: Hand) -> Bool {
-  // Steps are spelled for a right-hand lead, so an R is whichever hand leads.
+pub fn PatternNote.accepts(self, note: Note, lead: Hand) -> Bool {
+  // A pattern is spelled for a right-hand lead, so an R is whichever hand leads.
   spec has_hand = (note.hand == lead) == (@hand == :right)
-  spec has_mark = if @mark == :tap { note.mark is :tap | :bounce } else { note.mark == @mark }
-  claim result == (has_hand and has_mark)
+  spec has_symbol = if @symbol == :tap {
+    note.symbol is :tap | :bounce
+  } else {
+    note.symbol == @symbol
+  }
 
-  note.hand == @hand_for(lead) and (note.mark == @mark or (note.mark == :bounce and @mark == :tap))
+  claim result == (has_hand and has_symbol)
+
+  note.hand == @hand_for(lead)
+    and (note.symbol == @symbol or (note.symbol == :bounce and @symbol == :tap))
 }

@@ -20,7 +20,7 @@ pub spec fn Figure.is_well_named(self) -> Bool {
   name = @name else return @notes.size == 1
   any pattern in patterns {
     pattern.rudiment == name.rudiment
-      and pattern.steps.size == @notes.size
+      and pattern.notes.size == @notes.size
       and fits(@notes, 0, pattern, name.lead)
   }
 }
@@ -142,7 +142,7 @@ pub fn Settled.figures_for(self, all: [Note]) -> List<Figure> {
 }
 
 pub fn width_of(note: Note) -> Int {
-  if note.mark == :grace { grace_width } else { note_width }
+  if note.symbol == :grace { grace_width } else { note_width }
 }
 
 pub fn Figure.width(self) -> Int {

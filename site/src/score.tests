@@ -62,7 +62,7 @@ test "swapping the hands on a whole sheet only swaps its letters and leads" (
   var usual = List<Note>(), at = 0
   for (hand, choice) in playing {
     at += if choice % 11 == 10 { 600 } else { 150 }
-    usual.push(Note { hand, at, mark: if choice % 7 == 6 { :grace } else { :tap } })
+    usual.push(Note { hand, at, symbol: if choice % 7 == 6 { :grace } else { :tap } })
   }
 
   expect figures(swapped(usual)) == figures(usual).map(figure => Figure {

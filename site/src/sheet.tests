@@ -164,8 +164,8 @@ test "a double has a slur, a buzz has a z, and a grace note has a flag" {
   hold(tab, "f", 80ms)
   expect letters(tab) == "R R Lz r L"
   expect tab.texts(css(".note.hand-left .letter")) == ["Lz", "L"]
-  for mark in ["bounce", "buzz", "grace"] {
-    expect tab.count(css(".note.{mark} .head + path")) == 1
+  for symbol in ["bounce", "buzz", "grace"] {
+    expect tab.count(css(".note.{symbol} .head + path")) == 1
   }
 
   expect tab.count(css(".note.tap .head + path")) == 0 and tab.count(css(".buzz .press")) == 1

@@ -57,7 +57,7 @@ view Group(line: [Figure], place: Size) {
   if figure.name is some(name) { <Heading figure={figure} name={name}/> }
   for i, note in figure.notes key i {
     <g
-      class="note hand-{note.hand.name} {note.mark.name}"
+      class="note hand-{note.hand.name} {note.symbol.name}"
       transform="translate({note_x(figure, i)} {line_y})"
     >
       <Glyph note={note} distance_back={distance_back(line, place, i)}/>
@@ -70,7 +70,7 @@ view Group(line: [Figure], place: Size) {
 view Heading(figure: Figure, name: score.Name) {
   span = figure.notes.sum(width_of) + margin
   left = figure.width() - span - margin / 2
-  first = figure.notes.find_where(note => note.mark != :grace) else 0
+  first = figure.notes.find_where(note => note.symbol != :grace) else 0
 
   <g class="hand-{name.lead.name}">
     <rect class="box" x={left} y="3" width={span} height={height - 6} rx="7"/>
@@ -94,7 +94,7 @@ view Glyph(note: Note, distance_back: Int) {
         <ellipse rx="7" ry="5" transform="rotate(-22)"/>
       }
     </g>
-    match note.mark {
+    match note.symbol {
       :tap => {}
       :bounce => <path d="M {1 - distance_back} 8 Q {-2 - distance_back / 2} 15 -5 8"/>
       :grace => <path d="M {stem_x} -34 c 2 10 14 10 9 24 M -3 -13 L 20 -29"/>

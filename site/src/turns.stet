@@ -205,10 +205,10 @@ table are_alike(first: Kind, second: Kind) -> Bool {
 spec fn follows_two_turns(notes: [Note], i: Int) -> Bool {
   any start in 0..notes.size {
     any pattern in two_turn_patterns {
-      end = start + pattern.steps.size
+      end = start + pattern.notes.size
       (fits(notes, start, pattern, :right) or fits(notes, start, pattern, :left))
         and end <= i <= notes.size
-        and every j in end..i { notes[j].mark == :grace }
+        and every j in end..i { notes[j].symbol == :grace }
     }
   }
 }
@@ -240,15 +240,15 @@ fn after_long_note(notes: [Note], start: Size, pattern: Pattern) -> Size? {
   claim if result is some(next) { next < notes.size and follows_two_turns(notes, next) }
 
   if not Hand.all.any(lead => fits(notes, start, pattern, lead)) { return none }
-  end = start + pattern.steps.size
-  next = end + try notes[end..].find_where(note => note.mark != :grace)
+  end = start + pattern.notes.size
+  next = end + try notes[end..].find_where(note => note.symbol != :grace)
   if ends_long(notes[start..end], notes[next].at) { next } else { none }
 }
 
 // Whether a rudiment's gaps are all within a fifth of their average, and its last note is 1.7 times
 // that. A hand that rushed so much would have shortened one of them by more.
 fn ends_long(rudiment: [Note], next_at: Int) -> Bool {
-  times = rudiment.filter(note => note.mark != :grace).map(note => note.at)
+  times = rudiment.filter(note => note.symbol != :grace).map(note => note.at)
   last = times.size - 1
   pace = (times[last] - times[0]) / last
   10 * (next_at - times[last]) >= 17 * pace
