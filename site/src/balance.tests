@@ -1,5 +1,5 @@
 import ./notes
-import ./rudiments { Rudiment, read_sticking }
+import ./rudiments { Rudiment }
 import ./session { Session }
 
 table Roll   | sticking: Str {
@@ -215,7 +215,7 @@ test "a milder slip goes into the average, and so does one that's made in every 
 }
 
 test "no rudiment's long last note is blamed on a hand, after any stroke" {
-  spelled = read_sticking(each(Rudiment.all).sticking)
+  spelled = each(Rudiment.all).pattern().notes
   next_lead = each(Hand.all)
   gap = each(150, 400)
   var strokes = List<Stroke>(), at = 0

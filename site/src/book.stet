@@ -40,12 +40,9 @@ view Entry(rudiment: Rudiment) {
       <Icon name={icons.play}/>
     </button>
     <p class="spelling">
-      for i, word in rudiment.sticking.words().list() key i {
-        <span
-          class="hand-{rudiments.read_word(word).hand.name}"
-          class.grace={rudiments.read_word(word).symbol == :grace}
-        >
-          {word}
+      for i, note in rudiment.pattern().notes key i {
+        <span class="hand-{note.hand.name}" class.grace={note.symbol == :grace}>
+          {note.sticking()}
         </span> " "
       }
     </p>

@@ -11,6 +11,13 @@ test "the book counts each rudiment by its leading hand" {
   expect tab.is_visible("1 of 16 on your sheet. Either hand may lead.")
 }
 
+test "each card spells its rudiment, with the hands and the grace notes told apart" {
+  tab = open_page()
+  expect tab.texts(css(".spelling")) == Rudiment.all.map(rudiment => Text(rudiment.sticking))
+  expect tab.texts(in_row("Flam accent", css(".spelling .hand-left"))) == ["l", "L"]
+  expect tab.texts(in_row("Flam accent", css(".spelling .grace"))) == ["l"]
+}
+
 test "a demonstration has a sheet of its own, and earns the student nothing" {
   tab = open_page()
   play(tab, "RLRR")

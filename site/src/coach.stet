@@ -2,7 +2,6 @@
 import ./balance { Balance, Verdict, noticeable_earliness, strokes_judged }
 import ./keyboard
 import ./player
-import ./rudiments { read_sticking }
 import ./score
 import ./stroke { Hand }
 
@@ -43,7 +42,7 @@ view Suggestion() {
   <p class="suggestion">
     <span>"Try the {player.suggested.title}: "</span>
     <span>
-      for i, note in read_sticking(player.suggested.sticking) key i {
+      for i, note in player.suggested.pattern().notes key i {
         if note.symbol == :buzz { "hold " }
         <kbd class="hand-{note.hand.name}">{keyboard.label(note.hand)}</kbd>
         if note.symbol == :grace { "+" } else { " " }

@@ -1,6 +1,6 @@
 // What a drill asks for, and when. Times are in milliseconds from the click after the count-in.
 import json { Json }
-import ./rudiments { Rudiment, read_sticking }
+import ./rudiments { Rudiment }
 import ./stroke { Hand }
 import ./tempo { Tempo, clicks_in_bar }
 
@@ -46,7 +46,7 @@ table silent_steps(rudiment: Rudiment) -> Size {
 // The rudiment's notes, with each grace note folded into its flam.
 fn once_through(rudiment: Rudiment) -> List<LineNote> {
   var found = List<LineNote>(), follows_grace = false
-  for note in read_sticking(rudiment.sticking) {
+  for note in rudiment.pattern().notes {
     if note.symbol != :grace {
       sound: Sound = if note.symbol == :buzz { :buzz } else if follows_grace { :flam } else { :tap }
       found.push(LineNote { is_by_lead: note.hand == :right, sound })

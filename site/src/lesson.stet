@@ -1,6 +1,6 @@
 // Works out the presses that demonstrate a rudiment. Times are in milliseconds.
 import ./bounce { Rebound }
-import ./rudiments { Rudiment, PatternNote, read_sticking }
+import ./rudiments { PatternNote, Rudiment }
 import ./stroke { Hand }
 
 const slow_gap = 330
@@ -17,7 +17,7 @@ pub fn cues(rudiment: Rudiment, rebound: Rebound) -> List<Cue> {
   var script = Script {}
   for is_slow in [true, false] {
     for lead in [Hand.right, Hand.left] {
-      script.add_pass(read_sticking(rudiment.sticking), lead, rebound, is_slow)
+      script.add_pass(rudiment.pattern().notes, lead, rebound, is_slow)
     }
   }
 

@@ -1,6 +1,6 @@
 // Finds the rudiments in a phrase, and decides between those that overlap.
 import ./notes { Note }
-import ./rudiments { Pattern, Rudiment, read_sticking }
+import ./rudiments { Pattern, Rudiment }
 import ./stroke { Hand }
 
 part proofs/naming
@@ -14,11 +14,6 @@ pub data Match {
   // It's a single stroke roll that gives way to the triple paradiddle on its second note.
   yields: Bool = false,
 } where start < end
-
-const triple_paradiddle = Pattern {
-  rudiment: :triple_paradiddle,
-  notes: read_sticking(Rudiment.triple_paradiddle.sticking),
-}
 
 fn Match.size(self) -> Int { @end - @start }
 
@@ -73,7 +68,7 @@ pub proof fn either_hand_leads(
 // The second note of a double and the first seven of a triple paradiddle spell a roll, by accident.
 fn match_at(notes: [Note], start: Size, pattern: Pattern, lead: Hand) -> Match {
   yields = pattern.rudiment == :single_roll
-    and fits(notes, start + 1, triple_paradiddle, lead.other())
+    and fits(notes, start + 1, Rudiment.triple_paradiddle.pattern(), lead.other())
     and start > 0
     and notes[start].hand == notes[start - 1].hand
   Match { rudiment: pattern.rudiment, lead, start, end: start + pattern.notes.size, yields }

@@ -30,6 +30,8 @@ pub data Pattern { rudiment: Rudiment, notes: List<PatternNote> } where notes.si
 pub const patterns: List<Pattern> =
   Rudiment.all.map(rudiment => Pattern { rudiment, notes: read_sticking(rudiment.sticking) })
 
+pub fn Rudiment.pattern(self) -> read Pattern { patterns[Int(self)] }
+
 // No notes spell two of the rudiments, whichever hand leads. Otherwise the table's order would
 // decide between them.
 pub const has_no_twins: Bool = are_distinct(patterns)
@@ -53,7 +55,7 @@ pub fn read_sticking(sticking: Str) -> List<PatternNote> {
   sticking.words().list().map(word => read_word(word))
 }
 
-pub table read_word(word: Str) -> PatternNote {
+table read_word(word: Str) -> PatternNote {
   "R"  => PatternNote { hand: :right, symbol: :tap }
   "L"  => PatternNote { hand: :left, symbol: :tap }
   "r"  => PatternNote { hand: :right, symbol: :grace }
@@ -62,6 +64,9 @@ pub table read_word(word: Str) -> PatternNote {
   "Lz" => PatternNote { hand: :left, symbol: :buzz }
   else => panic("a sticking has a word that isn't a note")
 }
+
+// The note's word in the table above.
+pub fn PatternNote.sticking(self) -> Text { Note { hand: @hand, symbol: @symbol }.sticking() }
 
 pub fn PatternNote.hand_for(self, lead: Hand) -> Hand {
   if lead == :right { @hand } else { @hand.other() }
