@@ -6,37 +6,17 @@ import ./stroke { Hand }
 part proofs/naming
 
 // The notes from `start` up to `end` spell this rudiment.
-pub data Match {
-  rudiment: Rudiment,
-  lead: Hand,
-  start: Size,
-  end: Size,
-  // It's a single stroke roll that gives way to the triple paradiddle on its second note.
-  yields: Bool = false,
-} where start < end
+pub data Match { rudiment: Rudiment, lead: Hand, start: Size, end: Size } where start < end
+
+fn match_at(start: Size, pattern: Pattern, lead: Hand) -> Match {
+  Match { rudiment: pattern.rudiment, lead, start, end: start + pattern.notes.size }
+}
 
 fn Match.size(self) -> Int { @end - @start }
-
-// How late it counts as starting, in halves of a note. A roll that yields comes between the matches
-// on its second note and those on its third.
-fn Match.place(self) -> Int {
-  2 * @start + (if @yields { 3 } else { 0 })
-}
 
 fn Match.overlaps(self, other: Match) -> Bool { @start < other.end and other.start < @end }
 
 spec fn Match.outdoes(self, other: Match) -> Bool { @overlaps(other) and @size() >= other.size() }
-
-// The longer match comes first. Failing that a single stroke four gives way, and then the later
-// one.
-spec fn Match.outranks(self, other: Match) -> Bool {
-  if @size() != other.size() { return @size() > other.size() }
-  if (@rudiment == :single_four) != (other.rudiment == :single_four) {
-    return other.rudiment == :single_four
-  }
-
-  @place() < other.place()
-}
 
 // Whether the whole pattern is played from `start`.
 pub fn fits(notes: [Note], start: Size, pattern: Pattern, lead: Hand) -> Bool {
@@ -65,19 +45,10 @@ pub proof fn either_hand_leads(
   claim fits(swapped, start, pattern, lead.other()) == fits(notes, start, pattern, lead)
 }
 
-// The second note of a double and the first seven of a triple paradiddle spell a roll, by accident.
-fn match_at(notes: [Note], start: Size, pattern: Pattern, lead: Hand) -> Match {
-  yields = pattern.rudiment == :single_roll
-    and fits(notes, start + 1, Rudiment.triple_paradiddle.pattern(), lead.other())
-    and start > 0
-    and notes[start].hand == notes[start - 1].hand
-  Match { rudiment: pattern.rudiment, lead, start, end: start + pattern.notes.size, yields }
-}
-
 // Whether the match's notes are the whole of one of the patterns.
 pub spec fn Match.is_in(self, notes: [Note], patterns: [Pattern]) -> Bool {
   any pattern in patterns {
-    fits(notes, @start, pattern, @lead) and self == match_at(notes, @start, pattern, @lead)
+    fits(notes, @start, pattern, @lead) and self == match_at(@start, pattern, @lead)
   }
 }
 
@@ -86,7 +57,7 @@ fn all_matches(notes: [Note], patterns: [Pattern]) -> List<Match> {
   claim every start in 0..notes.size {
     every pattern in patterns {
       every lead: Hand {
-        if fits(notes, start, pattern, lead) { result.has(match_at(notes, start, pattern, lead)) }
+        if fits(notes, start, pattern, lead) { result.has(match_at(start, pattern, lead)) }
       }
     }
   }
@@ -96,26 +67,56 @@ fn all_matches(notes: [Note], patterns: [Pattern]) -> List<Match> {
   var matches = List<Match>()
   for start in 0..notes.size {
     for pattern in patterns {
-      if fits(notes, start, pattern, :right) {
-        matches.push(match_at(notes, start, pattern, :right))
-      }
-
-      if fits(notes, start, pattern, :left) { matches.push(match_at(notes, start, pattern, :left)) }
+      if fits(notes, start, pattern, :right) { matches.push(match_at(start, pattern, :right)) }
+      if fits(notes, start, pattern, :left) { matches.push(match_at(start, pattern, :left)) }
     }
   }
 
   matches
 }
 
-// Of two that are equally long the earlier wins, unless it yields or is a single stroke four. A run
-// of paradiddles has a four across each join, so a stray note at the start would hide them all.
-fn longest_first(matches: [Match]) -> List<Match> {
-  claim is_permutation(result, matches)
-  claim every later in 0..result.size {
-    every earlier in 0..later { not result[later].outranks(result[earlier]) }
+// The second note of a double and the first seven of a triple paradiddle spell a single stroke
+// roll.
+fn Match.is_accidental_roll(self, notes: [Note]) -> Bool {
+  @rudiment == :single_roll
+    and 0 < @start < notes.size
+    and notes[@start].hand == notes[@start - 1].hand
+    and fits(notes, @start + 1, Rudiment.triple_paradiddle.pattern(), @lead.other())
+}
+
+// The longer match wins. Of two that are equally long the earlier does, except that a single stroke
+// four gives way to any other rudiment, and an accidental roll to the match on its second note.
+spec fn Match.outranks(self, other: Match, notes: [Note]) -> Bool {
+  if @size() != other.size() { return @size() > other.size() }
+  if (@rudiment == :single_four) != (other.rudiment == :single_four) {
+    return other.rudiment == :single_four
   }
 
-  matches.sorted_by(it => (-it.size(), it.rudiment == :single_four, it.place()))
+  match (@is_accidental_roll(notes), other.is_accidental_roll(notes)) {
+    (true, false) => @start + 1 < other.start
+    (false, true) => @start <= other.start + 1
+    else => @start < other.start
+  }
+}
+
+// The lowest rank wins, and its parts are compared in order.
+fn Match.rank(self, notes: [Note]) -> (Int, Bool, Int, Bool) {
+  // A run of paradiddles has a four across each join, so a stray note before it would hide them
+  // all.
+  is_four = @rudiment == :single_four
+
+  // An accidental roll goes behind the triple paradiddle that it's made from.
+  is_accidental = @is_accidental_roll(notes)
+  (-@size(), is_four, if is_accidental { @start + 1 } else { @start }, is_accidental)
+}
+
+fn best_first(matches: [Match], notes: [Note]) -> List<Match> {
+  claim is_permutation(result, matches)
+  claim every later in 0..result.size {
+    every earlier in 0..later { not result[later].outranks(result[earlier], notes) }
+  }
+
+  matches.sorted_by(it => it.rank(notes))
 }
 
 // The matches that get written down, in the order they were played.
@@ -136,21 +137,21 @@ pub fn recognize(notes: [Note], patterns: [Pattern]) -> List<Match> {
   // Nor does it lose to one that it outranks, which settles the ties.
   claim every found: Match {
     if found.is_in(notes, patterns) {
-      any winner in result { winner.overlaps(found) and not found.outranks(winner) }
+      any winner in result { winner.overlaps(found) and not found.outranks(winner, notes) }
     }
   }
 
   var winners = List<Match>()
-  ranked = longest_first(all_matches(notes, patterns))
+  ranked = best_first(all_matches(notes, patterns), notes)
   for done, candidate in ranked {
     invariant every i in 0..done {
       any winner in winners {
-        winner.overlaps(ranked[i]) and not ranked[i].outranks(winner)
+        winner.overlaps(ranked[i]) and not ranked[i].outranks(winner, notes)
       }
     }
 
     invariant every winner in winners {
-      every i in done..ranked.size { not ranked[i].outranks(winner) }
+      every i in done..ranked.size { not ranked[i].outranks(winner, notes) }
     }
 
     place = winners.partition_point(winner => winner.end <= candidate.start)

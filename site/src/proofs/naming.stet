@@ -8,7 +8,7 @@ spec fn are_winners(winners: [Match], notes: [Note], patterns: [Pattern]) -> Boo
     })
     and every found: Match {
       if found.is_in(notes, patterns) {
-        any winner in winners { winner.overlaps(found) and not found.outranks(winner) }
+        any winner in winners { winner.overlaps(found) and not found.outranks(winner, notes) }
       }
     }
 }
@@ -43,15 +43,17 @@ proof fn winner_is_mirrored(
   decreases (
     notes.size - winner.size(),
     if winner.rudiment == :single_four { 1 } else { 0 },
-    winner.place(),
+    if winner.is_accidental_roll(notes) { winner.start + 1 } else { winner.start },
+    if winner.is_accidental_roll(notes) { 1 } else { 0 },
   )
 
   claim others.has(winner.mirrored())
 
   mirror = winner.mirrored()
   match_is_mirrored(winner, notes, swapped, patterns)
-  if others.first_where(it => it.overlaps(mirror) and not mirror.outranks(it)) is some(rival) {
-    if rival.outranks(mirror) {
+  if others.first_where(it => it.overlaps(mirror) and not mirror.outranks(it, swapped))
+      is some(rival) {
+    if rival.outranks(mirror, swapped) {
       winner_is_mirrored(rival, others, swapped, winners, notes, patterns)
     } else {
       notes_have_one_name(rival, mirror, swapped, patterns)
