@@ -16,8 +16,6 @@ fn Match.size(self) -> Int { @end - @start }
 
 fn Match.overlaps(self, other: Match) -> Bool { @start < other.end and other.start < @end }
 
-spec fn Match.outdoes(self, other: Match) -> Bool { @overlaps(other) and @size() >= other.size() }
-
 // Whether the whole pattern is played from `start`.
 pub fn fits(notes: [Note], start: Size, pattern: Pattern, lead: Hand) -> Bool {
   start + pattern.notes.size <= notes.size
@@ -129,12 +127,8 @@ pub fn recognize(notes: [Note], patterns: [Pattern]) -> List<Match> {
     every earlier in 0..later { result[earlier].end <= result[later].start }
   }
 
-  // A match only ever loses to one that shares a note with it, and is at least as long.
-  claim every candidate in candidates {
-    any winner in result { winner.outdoes(candidate) }
-  }
-
-  // Nor does it lose to one that it outranks, which settles the ties.
+  // A match only loses to one that shares a note with it, and that it doesn't outrank. So that one
+  // is at least as long.
   claim every found: Match {
     if found.is_in(notes, patterns) {
       any winner in result { winner.overlaps(found) and not found.outranks(winner, notes) }

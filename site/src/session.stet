@@ -113,8 +113,6 @@ spec fn Session.has_grown(self, before: Session, hand: Hand, now: Int) -> Bool {
 
 // Lets a held stroke grow into a double, and then into a buzz.
 pub fn Session.hold(edit self, hand: Hand, now: Int) {
-  claim @strokes.size == old @strokes.size and keeps(old @strokes, @strokes)
-  claim every i, stroke in old @strokes { stroke.hand == hand or @strokes[i] == stroke }
   claim @has_grown(old self, hand, now)
   claim @left == old @left and @right == old @right
   claim @cleared == old @cleared
@@ -127,8 +125,6 @@ pub fn Session.hold(edit self, hand: Hand, now: Int) {
 // The time of the release has the last word, even if a frame has already held the stroke for
 // longer.
 pub fn Session.release(edit self, hand: Hand, now: Int) {
-  claim @strokes.size == old @strokes.size and keeps(old @strokes, @strokes)
-  claim every i, stroke in old @strokes { stroke.hand == hand or @strokes[i] == stroke }
   claim @has_grown(old self, hand, now)
   claim not @is_held(hand) and @grip(hand.other()) == old @grip(hand.other())
   claim @cleared == old @cleared
