@@ -1,9 +1,12 @@
 // Compares the two hands over the latest strokes. Times are in milliseconds.
+//
+// Timing takes four steps. It excuses some gaps (excuses.stet), measures the turns that are left
+// (turns.stet), judges those (judging.stet), and then gives its verdict here.
 import ./bounce { full_height }
-import ./notes
-import ./slips
-import ./stroke { Hand, Stroke }
-import ./turns { earliness, ends_turn }
+import ./excuses { excused_gaps }
+import ./judging { judge }
+import ./stroke { Hand, Stroke, without_grace_notes }
+import ./turns { earliness, ends_turn, measure }
 
 pub const strokes_judged = 32
 
@@ -40,29 +43,16 @@ pub fn Balance.new(all: [Stroke]) -> Balance {
   claim result.has_plenty
     == (last_32.count(it => it.hand == :left) >= 8 and last_32.count(it => it.hand == :right) >= 8)
   spec last_64 = all[max(0, all.size - 64)..]
-  claim result.left_earliness
-    == turns.left_earliness(turns.measure(result.strokes, excused_gaps(last_64)))
+  claim result.left_earliness == judge(measure(result.strokes, excused_gaps(last_64)))
 
   counted = latest(all, strokes_judged)
   has_plenty = Hand.all.all(hand => counted.count(it => it.hand == hand) >= plenty_of_strokes)
-  strokes = counted.filter(stroke => not stroke.opens_flam)
+  strokes = without_grace_notes(counted)
 
   // Whether a gap is excused depends on the notes before it, so this looks further back.
   excused = excused_gaps(latest(all, 2 * strokes_judged))
-  Balance {
-    left_earliness: turns.left_earliness(turns.measure(strokes, excused)),
-    strokes,
-    has_plenty,
-  }
-}
-
-// When each gap ends that's a breath, or that a slip has upset.
-fn excused_gaps(strokes: [Stroke]) -> List<Int> {
-  spec taken = turns.breaths(notes.write(strokes))
-  claim result == taken + slips.upset_gaps(strokes, taken)
-
-  breaths = turns.breaths(notes.write(strokes))
-  breaths + slips.upset_gaps(strokes, breaths)
+  measured = measure(strokes, excused)
+  Balance { left_earliness: judge(measured), strokes, has_plenty }
 }
 
 fn latest(all: [Stroke], count: Size) -> [Stroke] { all[max(0, all.size - count)..] }

@@ -360,8 +360,6 @@ test "on a long sheet, looking back 64 strokes finds the same rests and slips as
   sticking = rhythm.map(((hand, _)) => hand.letter).join("").repeat(12)
   gaps = rhythm.map(((_, gap)) => [150, 150, 160, 170, 180, 450][gap % 6])
   strokes = tapped(sticking, gaps, :left)
-  breaths = turns.breaths(notes.write(strokes))
-  excused = breaths + slips.upset_gaps(strokes, breaths)
   expect Balance(strokes).left_earliness
-    == turns.left_earliness(turns.measure(strokes[strokes.size - 32..], excused))
+    == judge(measure(strokes[strokes.size - 32..], excused_gaps(strokes)))
 }

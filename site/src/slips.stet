@@ -1,6 +1,8 @@
-// Finds the lone slips, which say nothing about either hand. Times are in milliseconds.
-import ./stroke { Stroke }
-import ./turns { Turn, is_drawn_out, measure }
+// The part of Timing's first step that finds the lone slips, by comparing each stroke with the
+// turns around it. Times are in milliseconds.
+import ./judging { is_drawn_out }
+import ./stroke { Stroke, without_grace_notes }
+import ./turns { Turn, is_much_longer, measure }
 
 // A stroke is compared with this many turns on each side, from among this many strokes.
 const turns_compared = 3
@@ -8,6 +10,79 @@ const strokes_searched = 12
 
 // A stroke, with the ones on each side of it.
 data Trio { previous: Stroke, middle: Stroke, next: Stroke }
+
+// A stroke that may be a slip, with what it's compared with. Its trio leaves out grace notes, so
+// `just_before` is its previous stroke unless there's one of those in between.
+data Suspect { trio: Trio, just_before: Stroke, around: List<Turn> }
+
+// When each gap ends that's between a slip and a stroke of the other hand. `excused` has the rests
+// and the long last notes.
+pub fn upset_gaps(strokes: [Stroke], excused: [Int]) -> List<Int> {
+  var ends = List<Int>()
+  for i in 0..strokes.size {
+    if suspect_at(strokes, i, excused) is some(suspect) and suspect.is_slip() {
+      ends.append(suspect.trio.changes_of_hand())
+    }
+  }
+
+  ends
+}
+
+// A slip is a main note, and has a stroke on each side.
+fn suspect_at(strokes: [Stroke], i: Size, excused: [Int]) -> Suspect? {
+  if i == 0 or strokes[i].opens_flam { return none }
+  before = without_grace_notes(strokes[max(0, i - strokes_searched)..i])
+  after = without_grace_notes(strokes[i + 1..min(strokes.size, i + 1 + strokes_searched)])
+  just_before = strokes[i - 1]
+  trio = Trio {
+    previous: before.last() else just_before,
+    middle: strokes[i],
+    next: try after.first(),
+  }
+
+  Suspect { trio, just_before, around: turns_around(before, after, excused) }
+}
+
+// A stroke that's early enough turns the one before it into a grace note, so this also tries that
+// one as the previous stroke.
+fn Suspect.is_slip(self) -> Bool {
+  @trio.is_slip(@around) or Trio { ..@trio, previous: @just_before }.is_slip(@around)
+}
+
+// When each of its two gaps ends, if that's between the hands. A gap inside a turn isn't judged.
+fn Trio.changes_of_hand(self) -> List<Int> {
+  var ends = List<Int>()
+  if @previous.hand != @middle.hand { ends.push(@middle.at) }
+  if @next.hand != @middle.hand { ends.push(@next.at) }
+  ends
+}
+
+// The speed may change at a rest or a long last note, so this only looks past one if it has to. One
+// that's just beside the stroke doesn't count, since the slip may have made it.
+fn turns_around(before: [Stroke], after: [Stroke], excused: [Int]) -> List<Turn> {
+  unbroken = nearest_turns(
+    before.filter(it => not excused.any(at => it.at < at <= before[before.size - 1].at)),
+    after.filter(it => not excused.any(at => after[0].at < at <= it.at)),
+    excused,
+  )
+  if unbroken.is_empty() { nearest_turns(before, after, excused) } else { unbroken }
+}
+
+fn nearest_turns(before: [Stroke], after: [Stroke], excused: [Int]) -> List<Turn> {
+  (earlier, later) = (steady_turns(before, excused), steady_turns(after, excused))
+  earlier[max(0, earlier.size - turns_compared)..] + later[..min(later.size, turns_compared)]
+}
+
+// The turns that are measured, less any hesitations.
+fn steady_turns(strokes: [Stroke], excused: [Int]) -> List<Turn> {
+  measured = measure(strokes, excused)
+  var steady = List<Turn>()
+  for i, turn in measured {
+    if not is_drawn_out(measured, i) { steady.push(turn) }
+  }
+
+  steady
+}
 
 // Twice the gap between two strokes, as it would be without that turn's limp. It's doubled so that
 // nothing is rounded, and a usual one is then the turn's span.
@@ -26,7 +101,7 @@ fn Trio.gaps(self, usual: Turn) -> (Int, Int) {
 // Whether one gap is at least 1.7 times the other, without the average limp in these turns.
 fn Trio.is_lopsided(self, around: [Turn]) -> Bool {
   (before, after) = (around.sum(usual => @gaps(usual).0), around.sum(usual => @gaps(usual).1))
-  10 * max(before, after) >= 17 * min(before, after)
+  is_much_longer(max(before, after), min(before, after))
 }
 
 // Whether the usual gap is nearer to the average of the two than to either. A slip adds to one what
@@ -92,52 +167,4 @@ pub proof fn rushing_is_no_slip(
   claim if trio.is_slip(around) returns before and hurried.is_slip(hurried_around) returns after {
     after == before
   }
-}
-
-fn steady_turns(strokes: [Stroke], breaths: [Int]) -> List<Turn> {
-  measured = measure(strokes, breaths)
-  var steady = List<Turn>()
-  for i, turn in measured {
-    if not is_drawn_out(measured, i) { steady.push(turn) }
-  }
-
-  steady
-}
-
-fn nearest_turns(before: [Stroke], after: [Stroke], breaths: [Int]) -> List<Turn> {
-  (earlier, later) = (steady_turns(before, breaths), steady_turns(after, breaths))
-  earlier[max(0, earlier.size - turns_compared)..] + later[..min(later.size, turns_compared)]
-}
-
-// The speed may change at a breath, so this only looks past one if it has to. A breath just beside
-// the stroke doesn't count, since the slip may have made it.
-fn turns_around(before: [Stroke], after: [Stroke], breaths: [Int]) -> List<Turn> {
-  within_phrase = nearest_turns(
-    before.filter(it => not breaths.any(at => it.at < at <= before[before.size - 1].at)),
-    after.filter(it => not breaths.any(at => after[0].at < at <= it.at)),
-    breaths,
-  )
-  if within_phrase.is_empty() { nearest_turns(before, after, breaths) } else { within_phrase }
-}
-
-// When each gap ends that's between a slip and a stroke of the other hand.
-pub fn upset_gaps(strokes: [Stroke], breaths: [Int]) -> List<Int> {
-  var ends = List<Int>()
-  for i, middle in strokes {
-    if i == 0 or middle.opens_flam { continue }
-    before = strokes[max(0, i - strokes_searched)..i].filter(it => not it.opens_flam)
-    after =
-      strokes[i + 1..min(strokes.size, i + 1 + strokes_searched)].filter(it => not it.opens_flam)
-    next = after.first() else continue
-    previous = before.last() else strokes[i - 1]
-    around = turns_around(before, after, breaths)
-
-    // A stroke that's early enough turns the one before it into a grace note.
-    if [previous, strokes[i - 1]].any(it => Trio { previous: it, middle, next }.is_slip(around)) {
-      if previous.hand != middle.hand { ends.push(middle.at) }
-      if next.hand != middle.hand { ends.push(next.at) }
-    }
-  }
-
-  ends
 }

@@ -43,6 +43,10 @@ pub data Stroke {
   opens_flam: Bool = false,
 }
 
+pub fn without_grace_notes(strokes: [Stroke]) -> List<Stroke> {
+  strokes.filter(stroke => not stroke.opens_flam)
+}
+
 // What a stroke has become if its key stays down until `now`, going by how often it has landed.
 pub fn kind_by(now: Int, thrown_at: Int, path: [Bounce]) -> Kind {
   spec landed_twice = path.size > 1 and thrown_at + path[1].at <= now
