@@ -46,7 +46,8 @@ fn suspect_at(strokes: [Stroke], i: Size, excused: [Int]) -> Suspect? {
 // A stroke that's early enough turns the one before it into a grace note, so this also tries that
 // one as the previous stroke.
 fn Suspect.is_slip(self) -> Bool {
-  @trio.is_slip(@around) or Trio { ..@trio, previous: @just_before }.is_slip(@around)
+  if @trio.is_slip(@around) { return true }
+  @just_before.opens_flam and Trio { ..@trio, previous: @just_before }.is_slip(@around)
 }
 
 // When each of its two gaps ends, if that's between the hands. A gap inside a turn isn't judged.
