@@ -4,6 +4,7 @@ import ./keyboard
 import ./player
 import ./score
 import ./stroke { Hand }
+import ./transcript
 
 // The timing scale reaches this many milliseconds each way, and has this many units for each.
 const widest_earliness = 50
@@ -22,7 +23,7 @@ pub view Coach() {
 view Latest() {
   <section class="latest">
     <h2>"Pattern"</h2>
-    if score.latest_run(player.figures) is some((name, times)) {
+    if score.latest_run(transcript.figures) is some((name, times)) {
       <p class="title">{name.rudiment.title}</p>
       <p class="advice">
         "{name.lead.title} hand leading" if times > 1 { ", {times} in a row" }

@@ -1,6 +1,8 @@
 // The drum with its two sticks, as they are at this moment.
 import ./aim { Aim }
+import ./aiming
 import ./bounce { full_height }
+import ./frames
 import ./player
 import ./snare { Snare, center_x, center_y, radius_x, radius_y }
 import ./stroke { Hand }
@@ -25,7 +27,7 @@ fn landing_point(hand: Hand, place: Aim) -> Point {
 fn follow_pointer(event: PointerEvent) {
   scale = width / event.width
   (x, y) = (event.x * scale - center_x, event.y * scale - center_y)
-  player.aim_at(Aim.toward(x / radius_x, y / radius_y))
+  aiming.aim_at(Aim.toward(x / radius_x, y / radius_y))
 }
 
 // Each half of the drum is played by the hand on that side.
@@ -39,7 +41,7 @@ fn outward(hand: Hand) -> F64 {
 }
 
 fn raised(hand: Hand) -> F64 {
-  F64(player.played.stick(hand).height_at(player.now)) / F64(full_height)
+  F64(player.played.stick(hand).height_at(frames.now)) / F64(full_height)
 }
 
 // A mouse has to cross the rim to reach any button, so the sticks go back when it leaves.
@@ -51,17 +53,17 @@ pub view Drum() {
     aria-label="A snare drum and two sticks"
     on.pointerdown={strike(event)}
     on.pointermove={follow_pointer(event)}
-    on.pointerleave={if not event.touch { player.aim_at(Aim {}) }}
+    on.pointerleave={if not event.touch { aiming.aim_at(Aim {}) }}
   >
     <Snare/>
     <g clip-path="url(#head)">
       for hand in Hand.all {
-        <Ripples hand={hand} point={landing_point(hand, player.target)}/>
-        <Shadow hand={hand} point={landing_point(hand, player.target)}/>
+        <Ripples hand={hand} point={landing_point(hand, aiming.target)}/>
+        <Shadow hand={hand} point={landing_point(hand, aiming.target)}/>
       }
     </g>
     for hand in Hand.all {
-      <Drumstick hand={hand} point={landing_point(hand, player.target)}/>
+      <Drumstick hand={hand} point={landing_point(hand, aiming.target)}/>
     }
   </svg>
 }
@@ -69,7 +71,7 @@ pub view Drum() {
 // A stick at the far side of the drum is drawn with a smaller swing, which keeps it in the picture.
 // It keeps the swing that it was thrown with, or moving it could make a later bounce the higher.
 fn swing_of(hand: Hand) -> F64 {
-  point = landing_point(hand, player.thrown_toward.get(hand) else player.target)
+  point = landing_point(hand, player.thrown_toward.get(hand) else aiming.target)
   swing * min(1.0, point.y / 115.0)
 }
 
@@ -107,8 +109,8 @@ view Shadow(hand: Hand, point: Point) {
 }
 
 view Ripples(hand: Hand, point: Point) {
-  for landing in player.played.stick(hand).landings(player.now) key landing.at {
-    age = F64(player.now - landing.at) / F64(ripple_time)
+  for landing in player.played.stick(hand).landings(frames.now) key landing.at {
+    age = F64(frames.now - landing.at) / F64(ripple_time)
     if age >= 1.0 { continue }
     force = F64(landing.fell_from) / F64(full_height)
     reach = 10.0 + (50.0 + 110.0 * force) * age.sqrt()

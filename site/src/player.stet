@@ -1,6 +1,8 @@
 // What's being played, and the clock that moves it. Times are the page's, in milliseconds.
 import browser
 import ./aim { Aim }
+import ./aiming
+import ./frames
 import ./lesson
 import ./notes
 import ./preferences
@@ -9,9 +11,7 @@ import ./score
 import ./session { Session }
 import ./speaker { Speaker }
 import ./stroke { Hand }
-
-// Both sticks are still this long after the last press or release.
-const settling_time = 2000
+import ./transcript
 
 // A demonstration waits this long before it begins, and stays on the sheet afterward.
 const opening_wait = 500
@@ -21,9 +21,6 @@ const time_to_read = 2s
 pub type Holder = key(code: Text) | pointer(id: Int) | teacher
 
 pub var played = Session()
-pub var target = Aim {}
-pub var now = 0
-var still_at = 0
 var holders = Map<Hand, Holder>()
 
 // Where each stick that's down was aimed when it was thrown.
@@ -34,30 +31,21 @@ pub var suggested = Rudiment.paradiddle
 var set_aside: Session? = none
 pub live is_demonstrating = @set_aside is not none
 
-// A live value is only worked out again if what it reads has changed. These steps keep a frame from
-// rewriting the sheet, and a stroke from renaming all that came before the last pause.
-live strokes = @played.strokes
-pub live written = notes.write(@strokes)
-live before_pause: List<notes.Note> = @written[..notes.last_pause(@written)]
-live settled = score.Settled(@before_pause)
-pub live figures = @settled.figures_for(@written)
-
-// The sheet is never behind the strokes, and a stick is down just while something is holding it.
-tested claim @figures == score.figures(notes.write(@played.strokes))
+// A stick is down just while something is holding it.
 tested claim every hand in Hand.all { @played.is_held(hand) == @holders.has(hand) }
 
-pub live own_strokes = if @set_aside is some(own) { own.strokes } else { @strokes }
+pub live own_strokes = if @set_aside is some(own) { own.strokes } else { transcript.strokes }
 
 pub live own_figures = if @set_aside is some(own) {
   score.figures(notes.write(own.strokes))
 } else {
-  @figures
+  transcript.figures
 }
 
 // When a hand's key went down, if it's still down and its stroke isn't yet a buzz.
 pub fn growing_since(hand: Hand) -> Int? {
   if not @played.is_held(hand) { return none }
-  stroke = try @strokes.last_where(it => it.hand == hand)
+  stroke = try @played.strokes.last_where(it => it.hand == hand)
   if stroke.kind is :buzz(_) { none } else { stroke.at }
 }
 
@@ -73,19 +61,17 @@ pub fn undo_clear() {
   @played.undo_clear()
 }
 
-pub fn aim_at(place: Aim) { @target = place }
-
 pub fn press(hand: Hand, holder: Holder, time_stamp: F64) {
   stop_demonstration()
-  throw(hand, holder, wake(time_stamp))
+  throw(hand, holder, frames.wake(time_stamp))
 }
 
 fn throw(hand: Hand, holder: Holder, time: Int) {
   lift(hand, time)
   @holders[hand] = holder
-  @thrown_toward[hand] = @target
-  @played.press(hand, time, spot: @target.spot(), rebound: preferences.rebound)
-  if @played.stick(hand) is :thrown(_, path) { Speaker.strike(hand, @target.spot(), path) }
+  @thrown_toward[hand] = aiming.target
+  @played.press(hand, time, spot: aiming.target.spot(), rebound: preferences.rebound)
+  if @played.stick(hand) is :thrown(_, path) { Speaker.strike(hand, aiming.target.spot(), path) }
 }
 
 pub fn press_by_pointer(hand: Hand, event: PointerEvent) {
@@ -94,7 +80,7 @@ pub fn press_by_pointer(hand: Hand, event: PointerEvent) {
 
 pub fn release(holder: Holder, time_stamp: F64) {
   for hand in Hand.all {
-    if @holders.get(hand) == holder { lift(hand, wake(time_stamp)) }
+    if @holders.get(hand) == holder { lift(hand, frames.wake(time_stamp)) }
   }
 }
 
@@ -106,16 +92,8 @@ fn lift(hand: Hand, time: Int) {
 }
 
 fn let_go() {
-  time = wake(window.performance.now())
+  time = frames.wake(window.performance.now())
   for hand in Hand.all { lift(hand, time) }
-}
-
-// Keeps the frames coming after an event, and returns that event's time.
-fn wake(time_stamp: F64) -> Int {
-  time = time_stamp.round().to_int_clamped()
-  @now = max(@now, time)
-  @still_at = @now + settling_time
-  time
 }
 
 pub action demonstrate(rudiment: Rudiment) {
@@ -125,11 +103,15 @@ pub action demonstrate(rudiment: Rudiment) {
   @set_aside = @set_aside else @played
   @played = Session()
   @suggested = rudiment
-  start = @now + opening_wait
+  start = frames.now + opening_wait
   for cue in lesson.cues(rudiment, preferences.rebound) {
     due = F64(start + cue.at)
     await sleep(Duration.from_ms((due - window.performance.now()).to_int_clamped(0)))
-    if cue.is_press { throw(cue.hand, :teacher, wake(due)) } else { lift(cue.hand, wake(due)) }
+    if cue.is_press {
+      throw(cue.hand, :teacher, frames.wake(due))
+    } else {
+      lift(cue.hand, frames.wake(due))
+    }
   }
 
   await sleep(time_to_read)
@@ -148,12 +130,11 @@ fn hand_back() {
 }
 
 task move_sticks {
-  run while @now < @still_at
+  run while frames.are_needed
 
   loop {
-    frame = await Window.next_frame()
-    @now = max(@now, frame.to_int_clamped())
-    for hand in @holders.keys() { @played.hold(hand, @now) }
+    frames.advance_to(await Window.next_frame())
+    for hand in @holders.keys() { @played.hold(hand, frames.now) }
   }
 }
 

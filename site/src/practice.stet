@@ -11,6 +11,7 @@ import ./rudiments { Rudiment }
 import ./speaker { Speaker }
 import ./stroke { Hand }
 import ./tempo { Tempo, clicks_in_bar }
+import ./transcript
 
 // This is time for the speaker to wake, and for the student to find the keys.
 const opening_wait = 500
@@ -42,7 +43,7 @@ live undecided_from: Int? = if @running?.drill.rudiment == Rudiment.buzz_roll {
 }
 
 pub live marked_so_far: Marked? = if @running is some(run) {
-  decided = player.written.filter(note => note.at < (@undecided_from else Int.max_value()))
+  decided = transcript.written.filter(note => note.at < (@undecided_from else Int.max_value()))
   Marked(run.drill, decided, run.start)
 } else {
   none
@@ -85,7 +86,7 @@ action conduct(drill: Drill) {
   }
 
   @running = none
-  marked = Marked(drill, player.written, run.start)
+  marked = Marked(drill, transcript.written, run.start)
   if marked.is_clean() { @saved.change(it => it.record(marked)) }
   @finished = marked
 }

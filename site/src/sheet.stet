@@ -6,6 +6,7 @@ import ./player
 import ./practice
 import ./score
 import ./staff { Staff }
+import ./transcript
 
 // A staff is scaled to fit the paper, and is about as many units wide as that is pixels. The
 // narrowest still has room for the longest rudiment.
@@ -15,8 +16,8 @@ const page_margins = 90
 
 var window_width = Window.size().0
 live staff_width = (@window_width - page_margins).clamp(narrowest_staff, widest_staff)
-live lines = score.lines(player.figures, @staff_width - staff.clef_width)
-live is_blank = player.written.is_empty()
+live lines = score.lines(transcript.figures, @staff_width - staff.clef_width)
+live is_blank = transcript.written.is_empty()
 
 task follow_window {
   loop {
@@ -28,7 +29,7 @@ task follow_window {
 action copy_sticking() {
   skip if running
 
-  if await Clipboard.write(score.as_text(player.figures)) {
+  if await Clipboard.write(score.as_text(transcript.figures)) {
     toasts.show("The sticking was copied.", kind: :success)
   } else {
     toasts.show("This browser wouldn't copy it.", kind: :error)
@@ -53,7 +54,7 @@ pub view Sheet() {
       tabindex="0"
       role="group"
       aria-label="Written notes"
-      follow={player.written.size + @lines.size}
+      follow={transcript.written.size + @lines.size}
     >
       for i, line in @lines key i row_height 102 {
         <div><Staff figures={line} width={@staff_width} is_first_line={i == 0}/></div>
@@ -66,7 +67,7 @@ pub view Sheet() {
 view Toolbar() {
   <hgroup>
     <h2>"Your sticking"</h2>
-    <p class="count">{player.written.size.with_noun("note", "notes")}</p>
+    <p class="count">{transcript.written.size.with_noun("note", "notes")}</p>
   </hgroup>
 
   // The buttons line up from the right, so the others stay where they are when this comes or goes.

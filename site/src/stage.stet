@@ -1,7 +1,9 @@
 // The drum, and a pad for each hand that shows what its key is doing.
 import ./aim { Aim }
+import ./aiming
 import ./bounce { Bounce, bounces, full_height }
 import ./drum { Drum }
+import ./frames
 import ./keyboard
 import ./player
 import ./preferences
@@ -28,7 +30,7 @@ pub view Stage() {
 }
 
 view Placement() {
-  spot = player.target.spot()
+  spot = aiming.target.spot()
 
   <label class="placement">
     <span>{zone_of(spot).title}</span>
@@ -38,7 +40,7 @@ view Placement() {
       max="100"
       aria-label="From center to rim"
       value={spot}
-      on.input={player.aim_at(Aim.at(value))}
+      on.input={aiming.aim_at(Aim.at(value))}
     />
   </label>
 }
@@ -60,7 +62,7 @@ view Pad(hand: Hand) {
 view Gauge(hand: Hand) {
   live path = bounces(full_height, preferences.rebound)
   live scale = gauge_width / F64(@path.sum(it => it.flight))
-  live landed = player.played.stick(hand).landings(player.now).size
+  live landed = player.played.stick(hand).landings(frames.now).size
 
   <svg
     viewBox="0 0 {gauge_width} 50"
