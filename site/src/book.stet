@@ -1,12 +1,13 @@
 // Lists the rudiments, with how often each has been played and buttons to hear it and drill it.
 import icons { Icon }
-import ./player
+import ./activity
 import ./practice
 import ./rudiments { Rudiment }
 import ./score { Name }
 import ./stroke { Hand }
+import ./transcript
 
-live names = player.own_figures.filter_map(figure => figure.name)
+live names = transcript.own_figures.filter_map(figure => figure.name)
 
 pub view Book() {
   live found = Set.of(@names.map(name => name.rudiment)).size
@@ -33,8 +34,7 @@ view Entry(rudiment: Rudiment) {
       aria-label="Hear the {rudiment.title}"
       on.click={
         Window.scroll_to("top")
-        practice.close()
-        player.demonstrate(rudiment)
+        activity.start_demonstration(rudiment)
       }
     >
       <Icon name={icons.play}/>
@@ -65,7 +65,7 @@ view DrillOffer(rudiment: Rudiment, lead: Hand) {
     <button
       class="small"
       aria-label="Drill {lead.name} lead: {rudiment.title}"
-      on.click={practice.start(rudiment, lead)}
+      on.click={activity.start_drill(rudiment, lead)}
     >
       "Drill {lead.name}"
     </button>

@@ -77,6 +77,15 @@ test "changing the bounce ends a demonstration that was timed for the old one" {
   expect letters(tab) == "L"
 }
 
+test "a demonstration goes on through the other settings" {
+  tab = open_page()
+  tab.click("Hear the Flam")
+  tab.type("Tempo", "120")
+  for button in ["Metronome", "Keys", "Cancel"] { tab.click(button) }
+  wait(1s)
+  expect tab.is_visible("Hear it: Flam") and letters(tab) == "l R"
+}
+
 test "a click on Stop that comes just after the demonstration ends leaves the sheet alone" {
   tab = open_page()
   play(tab, "RLRR")

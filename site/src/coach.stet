@@ -1,7 +1,8 @@
 // Names what was just played, and says how the two hands compare.
 import ./balance { Balance, Verdict, noticeable_earliness, strokes_judged }
+import ./demonstration
 import ./keyboard
-import ./player
+import ./rudiments { Rudiment }
 import ./score
 import ./stroke { Hand }
 import ./transcript
@@ -10,7 +11,7 @@ import ./transcript
 const widest_earliness = 50
 const units_per_ms = 3
 
-live hands = Balance(player.own_strokes)
+live hands = Balance(transcript.own_strokes)
 
 pub view Coach() {
   <aside class="coach panel" aria-label="Coach">
@@ -40,10 +41,12 @@ view Latest() {
 
 // Spells a rudiment in the keys that play it.
 view Suggestion() {
+  live suggested = demonstration.latest else Rudiment.paradiddle
+
   <p class="suggestion">
-    <span>"Try the {player.suggested.title}: "</span>
+    <span>"Try the {@suggested.title}: "</span>
     <span>
-      for i, note in player.suggested.pattern().notes key i {
+      for i, note in @suggested.pattern().notes key i {
         if note.symbol == :buzz { "hold " }
         <kbd class="hand-{note.hand.name}">{keyboard.label(note.hand)}</kbd>
         if note.symbol == :grace { "+" } else { " " }

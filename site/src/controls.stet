@@ -1,11 +1,10 @@
 // The settings along the top of the page.
 import icons { Icon }
 import widgets/dialog
+import ./activity
 import ./bounce { quickest_rebound, slowest_rebound }
 import ./keys { Key, Keys }
 import ./metronome
-import ./player
-import ./practice
 import ./preferences
 import ./tempo { clicks_in_bar, fastest_tempo, slowest_tempo }
 
@@ -24,9 +23,7 @@ pub view Controls() {
         step="5"
         value={preferences.rebound}
         on.input={
-          // A demonstration's presses are timed for the bounce that it began with.
-          player.stop_demonstration()
-          practice.stop()
+          activity.interrupt(:bounce)
           preferences.set_rebound(value)
         }
       />
@@ -35,7 +32,7 @@ pub view Controls() {
     <button
       class="small"
       on.click={
-        practice.stop()
+        activity.interrupt(:keys)
         @is_choosing_keys = true
       }
     >
@@ -51,7 +48,7 @@ view Metronome() {
       class="small"
       aria-pressed={metronome.is_on}
       on.click={
-        practice.stop()
+        activity.interrupt(:metronome)
         metronome.toggle()
       }
     >
@@ -68,7 +65,7 @@ view Metronome() {
       step="2"
       value={preferences.tempo}
       on.input={
-        practice.stop()
+        activity.interrupt(:tempo)
         preferences.set_tempo(value)
       }
     />

@@ -1,4 +1,5 @@
 // The drum with its two sticks, as they are at this moment.
+import ./activity
 import ./aim { Aim }
 import ./aiming
 import ./bounce { full_height }
@@ -33,7 +34,7 @@ fn follow_pointer(event: PointerEvent) {
 // Each half of the drum is played by the hand on that side.
 fn strike(event: PointerEvent) {
   follow_pointer(event)
-  player.press_by_pointer(if event.x < event.width / 2.0 { :left } else { :right }, event)
+  activity.press_by_pointer(if event.x < event.width / 2.0 { :left } else { :right }, event)
 }
 
 fn outward(hand: Hand) -> F64 {

@@ -1,5 +1,6 @@
 // Passes the two hands' keys on to the sticks.
 import browser
+import ./activity
 import ./event_time { time_of }
 import ./player
 import ./preferences
@@ -18,7 +19,7 @@ fn key_down(event: KeyboardEvent) {
   if event.ctrl_key or event.meta_key or event.alt_key or event.is_composing { return }
   hand = preferences.chosen_keys.hand_on(event.code) else return
   event.prevent_default()
-  if not event.repeat { player.press(hand, :key(event.code), time_of(event)) }
+  if not event.repeat { activity.press(hand, :key(event.code), time_of(event)) }
 }
 
 fn key_up(event: KeyboardEvent) { player.release(:key(event.code), time_of(event)) }

@@ -4,13 +4,12 @@ import storage
 import ./bests { Bests }
 import ./drill { Drill, bars }
 import ./marks { Marked }
-import ./metronome
 import ./player
 import ./preferences
 import ./rudiments { Rudiment }
 import ./speaker { Speaker }
 import ./stroke { Hand }
-import ./tempo { Tempo, clicks_in_bar }
+import ./tempo { clicks_in_bar }
 import ./transcript
 
 // This is time for the speaker to wake, and for the student to find the keys.
@@ -59,21 +58,11 @@ pub live first_open_step: Int = if @running is some(run) {
 
 fn page_time() -> Int { window.performance.now().floor().to_int_clamped() }
 
-pub fn start(rudiment: Rudiment, lead: Hand) {
-  close()
-  player.stop_demonstration()
-  metronome.turn_off()
-  conduct(Drill { rudiment, lead, tempo: preferences.tempo })
-}
-
-pub fn start_faster(rudiment: Rudiment, lead: Hand, faster: Tempo) {
-  preferences.set_tempo(faster)
-  start(rudiment, lead)
-}
-
-action conduct(drill: Drill) {
+// Drills the rudiment at the slider's tempo.
+pub action start(rudiment: Rudiment, lead: Hand) {
   restart if running
 
+  drill = Drill { rudiment, lead, tempo: preferences.tempo }
   pace = drill.pace()
   run = Run { drill, start: page_time() + opening_wait + pace.time_for(clicks_in_bar) }
   Speaker.start_drill_clicks(1 + bars, clicks_in_bar, drill.tempo, Duration.from_ms(opening_wait))
@@ -93,21 +82,8 @@ action conduct(drill: Drill) {
 
 // Ends the drill that's under way with no result. A finished drill's result stays.
 pub fn stop() {
-  // However clean it was so far, it sets no best.
-  claim never uses Storage
-
-  conduct.stop()
+  start.stop()
   if @running.take() is not none { Speaker.stop_drill_clicks() }
 }
 
-pub fn close() {
-  stop()
-  @finished = none
-}
-
-task stop_on_leaving {
-  loop {
-    await Window.wait_for(["blur", "visibilitychange"])
-    stop()
-  }
-}
+pub fn close_result() { @finished = none }

@@ -57,9 +57,9 @@ test "a drill ends a demonstration and the metronome, and has twenty clicks of i
   expect tab.is_visible("32 missed") and tab.is_visible("0 extra")
 }
 
-type Interruption = stop | clear | keys | metronome | tempo | bounce | demonstration | leaving
+type WayToStop = stop | clear | keys | metronome | tempo | bounce | demonstration | leaving
 
-fn interrupt(tab: BrowserTab, way: Interruption) {
+fn interrupt(tab: BrowserTab, way: WayToStop) {
   match way {
     :stop => tab.click("Stop")
     :clear => tab.click("Clear")
@@ -82,7 +82,7 @@ fn interrupt(tab: BrowserTab, way: Interruption) {
 // all.
 test "however a drill is stopped, it falls silent and has no result, but leaves its notes on the sheet" {
   set_time_limit(3m)
-  way = each(Interruption.all)
+  way = each(WayToStop.all)
   tab = open_page()
   flams = Drill { rudiment: :flam, lead: :right, tempo: 200 }
 
@@ -126,7 +126,7 @@ test "a result stays until it's closed, or a drill or a demonstration starts" {
   play_drill(tab, paradiddle_at_120, exactly(paradiddle_at_120)[..2])
   shown = tab.texts(css(".stand"))
   play(tab, "RL")
-  for way in [Interruption.clear, :keys, :metronome, :tempo, :bounce, :leaving] {
+  for way in [WayToStop.clear, :keys, :metronome, :tempo, :bounce, :leaving] {
     interrupt(tab, way)
     expect tab.texts(css(".stand")) == shown and tab.count(css(".step .mark-good")) == 2
   }

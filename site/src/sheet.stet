@@ -1,9 +1,10 @@
 // The paper on which the sticking is written.
 import icons { Icon }
 import widgets/toasts
+import ./activity
+import ./demonstration
 import ./keyboard
 import ./player
-import ./practice
 import ./score
 import ./staff { Staff }
 import ./transcript
@@ -39,12 +40,12 @@ action copy_sticking() {
 pub view Sheet() {
   <section class="paper light" aria-label="Sticking">
     <header>
-      if player.is_demonstrating {
+      if demonstration.running is some(shown) {
         // A demonstration may end just before Stop is clicked, so that's kept away from Clear.
-        <button class="ghost small" on.click={player.stop_demonstration()}>
+        <button class="ghost small" on.click={activity.interrupt(:stop)}>
           <Icon name={icons.square}/>"Stop"
         </button>
-        <h2>"Hear it: {player.suggested.title}"</h2>
+        <h2>"Hear it: {shown.rudiment.title}"</h2>
       } else {
         <Toolbar/>
       }
@@ -59,7 +60,7 @@ pub view Sheet() {
       for i, line in @lines key i row_height 102 {
         <div><Staff figures={line} width={@staff_width} is_first_line={i == 0}/></div>
       }
-      if @is_blank and not player.is_demonstrating { <Invitation/> }
+      if @is_blank and demonstration.running is none { <Invitation/> }
     </div>
   </section>
 }
@@ -83,7 +84,7 @@ view Toolbar() {
     class="ghost small"
     disabled={@is_blank}
     on.click={
-      practice.stop()
+      activity.interrupt(:clear)
       player.clear()
     }
   >

@@ -1,4 +1,5 @@
 // The drum, and a pad for each hand that shows what its key is doing.
+import ./activity
 import ./aim { Aim }
 import ./aiming
 import ./bounce { Bounce, bounces, full_height }
@@ -50,7 +51,7 @@ view Pad(hand: Hand) {
   <div
     class="pad hand-{hand.name}"
     class.down={player.played.is_held(hand)}
-    on.pointerdown={player.press_by_pointer(hand, event)}
+    on.pointerdown={activity.press_by_pointer(hand, event)}
     on.pointermove={}
   >
     <div class="cap"><kbd>{keyboard.label(hand)}</kbd>{hand.title}</div>

@@ -1,8 +1,10 @@
 // The music stand, which holds a drill's line under the drum.
 import icons { Icon }
+import ./activity
 import ./drill { Drill, LineNote, bars }
 import ./marks { Mark, Marked }
 import ./practice
+import ./preferences
 import ./stroke { Hand }
 import ./tempo { clicks_in_bar }
 
@@ -37,7 +39,9 @@ view Playing(marked: Marked) {
   place = pace.step_reached(practice.elapsed)
 
   <header>
-    <button class="small" on.click={practice.stop()}><Icon name={icons.square}/>"Stop"</button>
+    <button class="small" on.click={activity.interrupt(:stop)}>
+      <Icon name={icons.square}/>"Stop"
+    </button>
     <Title drill={marked.drill}/>
     <Count click={place.floor_div(pace.steps_per_click)}/>
   </header>
@@ -67,13 +71,19 @@ view Result(marked: Marked) {
       }
     </ul>
     <footer>
-      <button class="small" on.click={practice.start(rudiment, lead)}>"Again"</button>
+      <button class="small" on.click={activity.start_drill(rudiment, lead)}>"Again"</button>
       if marked.faster_tempo() is some(faster) {
-        <button class="small primary" on.click={practice.start_faster(rudiment, lead, faster)}>
+        <button
+          class="small primary"
+          on.click={
+            preferences.set_tempo(faster)
+            activity.start_drill(rudiment, lead)
+          }
+        >
           "Faster"
         </button>
       }
-      <button class="small ghost" on.click={practice.close()}>"Close"</button>
+      <button class="small ghost" on.click={activity.interrupt(:close)}>"Close"</button>
     </footer>
   </div>
 }

@@ -1,4 +1,5 @@
 // What's written on the sheet, which follows the strokes that have been played.
+import ./demonstration
 import ./notes
 import ./player
 import ./score
@@ -13,3 +14,16 @@ pub live figures = @settled.figures_for(@written)
 
 // The sheet is never behind the strokes.
 tested claim @figures == score.figures(notes.write(player.played.strokes))
+
+// These stay the student's, while a demonstration has the sheet.
+pub live own_strokes = if demonstration.running is some(shown) {
+  shown.set_aside.strokes
+} else {
+  @strokes
+}
+
+pub live own_figures = if demonstration.running is none {
+  @figures
+} else {
+  score.figures(notes.write(@own_strokes))
+}
