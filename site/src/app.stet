@@ -3,6 +3,7 @@ import widgets/toasts
 import ./book { Book }
 import ./coach { Coach }
 import ./controls { Controls }
+import ./keyboard
 import ./second_click
 import ./sheet { Sheet }
 import ./speaker { Speaker, WebAudio }
@@ -10,6 +11,13 @@ import ./stage { Stage }
 import ./stand { Stand }
 
 with Speaker = WebAudio {}
+
+// No view has a handler for the keys that play, or for the second half of a double click. Both are
+// heard on the window, for as long as the page is open.
+task listen {
+  keyboard.listen()
+  second_click.guard_the_page()
+}
 
 view Page() {
   <main id="top">

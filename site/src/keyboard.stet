@@ -10,7 +10,7 @@ pub fn label(hand: Hand) -> Text { preferences.chosen_keys.key_for(hand).label }
 
 // When nothing has the focus, a view's handler only gets a copy of a key's event, whose time is
 // when the page got round to it. So this listens for the browser's own events.
-task listen {
+pub fn listen() {
   window.on_keydown(event => key_down(event))
   window.on_keyup(event => key_up(event))
 }

@@ -36,7 +36,7 @@ fn ignore(event: Event) {
 
 // These hear each event before any control does. A slider and the focus answer to the mouse's and
 // the finger's own events, as well as the pointer's.
-task guard_the_page {
+pub fn guard_the_page() {
   window.on_pointerdown(event => begin_press(event), capture: true)
   window.on_pointermove(
     event => if @is_ignoring and event.buttons != 0 { ignore(event) },
