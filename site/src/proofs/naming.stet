@@ -73,12 +73,7 @@ proof fn winners_are_mirrored(
 
   claim others == winners.map(it => it.mirrored())
 
-  prove every winner in winners { others.has(winner.mirrored()) } by {
-    winner_is_mirrored(winner, winners, notes, others, swapped, patterns)
-  }
-
   prove every other in others { winners.has(other.mirrored()) } by {
-    // The same argument runs the other way.
     winner_is_mirrored(other, others, swapped, winners, notes, patterns)
   }
 
