@@ -1,19 +1,44 @@
 # Two Sticks and a Snare
 
-A snare drum for a student with no practice pad. You play it with two keys, and the page writes down your sticking, names sixteen rudiments, shows which hand rushes or lands weakly, and drills you against a click. All of its sound is synthesized.
+This web page is a snare drum for a student with no practice pad. You play it with two keys. It writes down your *sticking*, which is the order of your hands, and names any of sixteen standard patterns, called *rudiments*. It also shows which hand rushes or lands weakly, and drills you against a click. All of its sound is synthesized.
 
-It's written in Stet, whose pages are experimental. It has only been tried in Chromium.
+## Starting it
 
-    stet run --watch    # serves the page
-    stet prove          # proves the claims
-    stet test           # runs the tests, which need Chromium
-    stet test --scripts # also plays the built page in real time, which needs Python
-    stet release        # writes the site to site/dist
+You need Stet, the language that it's written in, and node 22.15 or later. Run this in the project's folder, and then open http://127.0.0.1:8080 in a browser:
 
-## Playing
+    stet run --watch
 
-- **F** is the left hand and **J** is the right, until you choose others with Keys. Those two go by their places on a QWERTY keyboard, and are labeled F and J on any layout. You can also click or touch the pads, or either half of the drum.
-- **Tap** for a single stroke, **press** for 160 ms for a double, and **hold** past about 300 ms for a buzz. The Bounce slider changes those times. A stroke goes by when its key really went down and came up, whatever has the focus and however busy the machine is.
+Stet's pages are experimental, and this one has only been tried in Chromium.
+
+## How to play
+
+F is your left hand, and J is your right. A quick tap is a single stroke, a slightly longer press lets the stick bounce into a double, and holding the key presses it into a buzz. Try this on a page that you've just opened:
+
+1. Tap J F J J F J F F, evenly, at about four taps a second.
+2. Wait two seconds. Then tap F and J almost together, with F first.
+3. Wait two seconds more. Then hold J down for a second, and let go.
+4. Click Copy.
+
+The notes appear on the sheet as you play, and the text that's copied is this:
+
+    [Paradiddle: R L R R] [Paradiddle: L R L L]
+    [Flam: l R]
+    Rz
+
+Each wait began a new line, and each rudiment is in brackets. The small l is a grace note, and the z is a buzz. The coach, beside the drum, compares your hands. Further down, each rudiment has a card with buttons to hear it and to drill it.
+
+## What's proved, in short
+
+It's proved that every stroke is written once under the hand that played it, that a rudiment is named from either hand and the longest match wins, and that a stick's bounces always get lower. There are also proofs of where the rests fall, of the sums behind the coach's verdicts, and of a drill's marks. Others show that a best tempo never falls, and that Undo gives back the strokes that Clear took.
+
+Hearing the keys and the pointer, drawing, sound and the browser's storage are only tested. So are the sixteen stickings themselves, and most of how Timing picks out a slip or a hesitation. [What's proved and what's tested](#whats-proved-and-whats-tested) has the whole account, after the exact rules.
+
+## The exact rules
+
+### Playing
+
+- F and J play until you choose other keys with **Keys**. Those two go by their places on a QWERTY keyboard, and are labeled F and J on any layout. You can also click or touch the pads, or either half of the drum.
+- A press becomes a **double** at 160 ms, and a **buzz** at about 300 ms. The Bounce slider sets the first of those times, and the second is 1.9 times that. A stroke goes by when its key really went down and came up, however busy the machine is. The keys don't play while you're choosing them.
 - Both keys within 45 ms make a **flam**, even if the first is already up, and the earlier is the grace note. If that stick is held until it bounces, the sheet writes what was heard, such as L R L, and names no flam.
 - **Point** at the drum to move the sticks from the center to the rim. They go back to the center when the mouse leaves. The slider under the drum moves them too.
 - The **metronome** runs from 50 to 200 bpm in steps of 2, and starts at 80.
@@ -22,28 +47,45 @@ It's written in Stet, whose pages are experimental. It has only been tried in Ch
 
 The keys, the bounce and the metronome's tempo are remembered. A remembered tempo from 40 to 49 opens as 50, and saved settings that make no sense are ignored.
 
-Copy gives the sheet as text, and Clear empties it. A reload starts a blank sheet.
+### The sheet
 
-## Undoing a Clear
+- A double is two notes joined by a slur, which passes under any that the other hand plays between them. A buzz is one note with a z, and a flam opens with a small note. A cross is on the rim, and a fainter note was weaker. The sheet shows the order of the notes, but not their rhythm.
+- A barline is a rest, and no rudiment reaches across one. That's a gap of over 1.5 seconds, or one of at least 0.4 seconds that's 2.5 times as long as each of the three before it. Either way, any buzz has to have been over for 0.4 seconds. If a line breaks at a rest, the barline opens the new line.
+- A rudiment that's tapped with gaps of over 1.5 seconds is too slow to be named.
+- Rudiments are known by their sticking alone, and a double may be bounced or tapped twice. Of two overlapping matches that are equally long, the earlier wins, except that a single stroke four gives way. And a single stroke roll gives way to a triple paradiddle that starts on its second note, if the roll's first note has the same hand as the note before it in that phrase. Five stroke rolls need a rest between them, since otherwise they spell a longer paradiddle-diddle.
+- Copy gives the sheet as text, and Clear empties it. A reload starts a blank sheet.
+
+### Undoing a Clear
 
 After Clear, the sheet offers **Undo**. It silently puts back the sticking that Clear took, as it was written, and the coach, Copy and the cards' counts see it again.
 
 - It's offered until you use it or reload, but is out of sight during a demonstration. Only the latest Clear can be undone, and only once.
 - Whatever you've played since Clear stays, after what comes back. The two make one sheet, so a rest between them is a barline, and without one a rudiment can reach across.
 - A press that Clear cut short comes back as it stood then. A key that's down when you use Undo goes on with its stroke.
-- It doesn't bring back a drill that Clear stopped, or stop one that you've started since. It never changes a setting, a best tempo or a finished drill's result.
+- It doesn't bring back a drill that Clear stopped, or stop one that you've started since.
 - Undo has a place of its own, and Copy and Clear don't move when it comes or goes. So a double click on Clear doesn't undo it, and one on Undo doesn't clear again.
 
-## Reading the page
+### Timing and Strength
 
-- A double is two notes joined by a slur, which passes under any that the other hand plays between them. A buzz is one note with a z, and a flam opens with a small note. A cross is on the rim, and a fainter note was weaker. The sheet shows the order of the notes, but not their rhythm.
-- A barline is a rest, and no rudiment reaches across one. That's a gap of over 1.5 seconds, or one of at least 0.4 seconds that's 2.5 times as long as each of the three before it. Either way, any buzz has to have been over for 0.4 seconds. If a line breaks at a rest, the barline opens the new line.
-- A rudiment that's tapped with gaps of over 1.5 seconds is too slow to be named.
-- Rudiments are known by their sticking alone, and a double may be bounced or tapped twice. Of two overlapping matches that are equally long, the earlier wins, except that a single stroke four gives way. And a single stroke roll gives way to a triple paradiddle that starts on its second note, if the roll's first note has the same hand as the note before it in that phrase. Five stroke rolls need a rest between them, since otherwise they spell a longer paradiddle-diddle.
-- A hand **rushes** if the gaps before its turns are shorter than the gaps after them. It's compared with the other hand, and not with the click, as Timing says beside its verdict. So a hand that a drill finds on the click can rush, if the other is late. Timing averages over your last 32 strokes, and calls anything under 8 ms even.
-- A key can't tell how hard it's hit, so **strength** is the height that the stick fell from. A hand that's hurried, or lets go late, hasn't raised its stick as far.
+A *turn* is the strokes that one hand plays in a row. **Timing** compares the gap before each turn with the gap after it, from press to press, and doesn't judge the gaps inside a turn. A hand **rushes** if the gaps before its turns are the shorter. So it's compared with the other hand, and not with the click, as Timing says beside its verdict, and a hand that a drill finds on the click can rush if the other is late.
 
-## Drills
+A short-then-long limp that repeats turn after turn is judged however lopsided it is. The page can't tell such a limp from a deliberate shuffle, so it calls both rushing.
+
+Timing looks at your last 32 strokes. It leaves out each flam's grace note, so the gaps run to and from the main note. Then it takes four steps, and a gap that's dropped at any of them blames neither hand.
+
+1. It **excuses** three kinds of gap.
+   - A *rest* is any gap with a barline in it.
+   - A *long last note* is excused after a triple stroke roll or a Swiss army triplet. Those give each hand just one turn, so repeating one with a long last note also goes short and long. The rudiment's own gaps have to be even to within a fifth, and its last note at least 1.7 times as long. Otherwise it's a limp.
+   - A *slip* is a lone stroke that's so early or late that one of its gaps is at least 1.7 times the other, after allowing for any limp in the turns around it. Neither gap counts, so Timing may ask for more strokes. A stroke is lone if the three turns on each side, not counting hesitations, keep a pace that's nearer to the average of its two gaps than to either. A milder slip goes into the average, and so does one that comes back every few strokes.
+2. It **measures** the turns. It skips one that has an excused gap beside it or inside it, so a gap before a rest is never compared with one after it. It also skips one whose two gaps follow different kinds of stroke, such as a tap and a bounced double.
+3. It **judges** the turns that were measured, but sets aside a hesitation, the long last note of a rudiment or a sudden change of speed, if that makes a gap at least 1.7 times its neighbor, again after allowing for any limp. A milder one goes into the average, like any other wobble. So does a last note that's only a little long, even after a seven stroke roll, since the page can't tell it from a late stroke.
+4. It gives its **verdict**, which is the average over the judged turns. Anything under 8 ms is even.
+
+A key can't tell how hard it's hit, so **Strength** is the height that the stick fell from, or a fifth of full height if that's more. A hand that's hurried, or lets go late, hasn't raised its stick as far. Each hand's strength is its average over the same strokes, and a hand **lands weakly** if it's at least 8 points below the other. Timing and Strength both leave out a grace note even if it's held until it's written as a double or a buzz.
+
+A verdict takes four judged turns for Timing, and four strokes from each hand for Strength. Until then the page asks for a few more strokes. But once the last 32 include eight from each hand, counting grace notes, it says that it can't compare the hands in this rhythm, and suggests single strokes.
+
+### Drills
 
 Each rudiment's card has a drill for each leading hand, at the slider's tempo. Starting one ends any demonstration and turns the metronome off. After half a second four clicks count you in, and then you play four bars of four clicks. All that you play, count-in included, goes on the sheet and to the coach as usual.
 
@@ -57,7 +99,7 @@ The count and the line appear under the drum, with a box round your place, or be
 
 A single stroke four takes two clicks, and a five or seven stroke roll takes four, ending in silent steps.
 
-**Marks.** Your notes are judged as the sheet writes them, so a bounced double is two taps. A grace note that leads into another, as the first does in l r L, is a tap of its own, since the sheet leaves it out of the flam. Each note belongs to the nearest step, and isn't judged if that would be outside the four bars. A step keeps its nearest note, and the earlier wins either kind of tie. Its other notes, and any on a silent step, are extra. Each note of the line gets the first mark that fits:
+**Marks.** Your notes are judged as the sheet writes them, so a bounced double is two taps. A grace note that runs into another, as the first does in l r L, is a tap of its own, since the sheet leaves it out of the flam. Each note belongs to the nearest step, and isn't judged if that would be outside the four bars. A step keeps its nearest note, and the earlier wins either kind of tie. Its other notes, and any on a silent step, are extra. Each note of the line gets the first mark that fits:
 
 1. Missed.
 2. Wrong hand.
@@ -73,36 +115,19 @@ Each mark has its own sign, which appears under its note as you play, and extras
 
 **Stopping.** A drill ends with no result if you use Stop, Clear, Keys or Metronome, move Tempo or Bounce, start a demonstration or another drill, or leave the window.
 
-## Which gaps are judged
+### Limits
 
-A *turn* is the strokes that one hand plays in a row. Timing compares the gap before each turn with the gap after it, from press to press. The gaps inside a turn aren't judged.
-
-A short-then-long limp that repeats turn after turn is judged however lopsided it is. The page can't tell such a limp from a deliberate shuffle, so it calls both rushing.
-
-These aren't judged, and so blame neither hand:
-
-- A rest, which is any gap with a barline in it. Nor is a turn with a rest inside it, since a gap before a rest is never compared with one after it.
-- A flam's grace note. The gaps run to and from the main note. Strength leaves it out too, and both do even if it's held until it's written as a double or a buzz.
-- A hesitation, the long last note of a rudiment or a sudden change of speed, if it makes a gap at least 1.7 times its neighbor, after allowing for any limp in the turns around it. A milder one goes into the average, like any other wobble. So does a last note that's only a little long, even after a seven stroke roll, since the page can't tell it from a late stroke.
-- A *slip*, which is a lone stroke that's so early or late that one of its gaps is at least 1.7 times the other, again after allowing for any limp. Neither gap counts, so Timing may ask for more strokes. A stroke is lone if the three turns on each side, not counting hesitations, keep a pace that's nearer to the average of its two gaps than to either. A milder slip goes into the average, and so does one that comes back every few strokes.
-- Two gaps that follow different kinds of stroke, such as a tap and a bounced double.
-
-A triple stroke roll or a Swiss army triplet gives each hand just one turn, so repeating one with a long last note also goes short and long. That blames neither hand if the rudiment's own gaps are even to within a fifth, and its last note is at least 1.7 times as long. Otherwise it's a limp.
-
-A verdict takes four judged turns for Timing, and four strokes from each hand for Strength. Until then the page asks for a few more strokes. But once the last 32 include eight from each hand, counting grace notes, it says that it can't compare the hands in this rhythm, and suggests single strokes.
-
-## Limits
-
-- An exact Swiss army triplet can have a weak hand, since one hand plays twice running and its stick has less time to rise.
+- An exact Swiss army triplet can have a hand that lands weakly, since one hand plays twice running and its stick has less time to rise.
 - Above 150 bpm, a drill of single stroke fours is written as rolls, since its silent steps are too short to be a rest.
-- Slowing down suddenly to one tap a click can get a barline.
+- Slowing down suddenly to one tap a click can get a barline, since the first slow gap after quicker playing can count as a rest.
 - In an irregular rhythm with rests, a stroke can be taken for a slip, which costs Timing a turn or two.
 - Best tempos that can't be read start again, with no message.
+- If the browser can't save, a new best lasts only until a reload.
 - A small screen may need scrolling to show a demonstration's notes or a drill's drum.
 
-## The rules that it keeps
+## What's proved and what's tested
 
-The proofs start from a press and its time, and end at the notes, names, heights and verdicts that are to be drawn. For every rule below, three jobs are only tested: turning keys, clicks and touches into presses, passing each result to the next step, and drawing. A proof says nothing about a call that panics, as one would if a time overflowed. Indexes and sums that aren't proved safe are checked at run time.
+Each rule in bold must always hold. The proofs start from a press and its time, and end at the notes, names, heights and verdicts that are to be drawn. For every rule below, three jobs are only tested: turning keys, clicks and touches into presses, passing each result to the next step, and drawing. A proof says nothing about a call that panics, as one would if a time overflowed. Indexes and sums that aren't proved safe are checked at run time.
 
 A *phrase* is the notes between two rests. A *figure* is one named rudiment, or one note that's in none.
 
@@ -110,20 +135,20 @@ A *phrase* is the notes between two rests. A *figure* is one named rudiment, or 
 
 - Proved: each chosen key belongs to its own hand (keys.stet). A press adds exactly one stroke of its hand. No press, hold or release removes a stroke or changes its hand, and a hold or a release changes only the kind of the stroke under that key (session.stet).
 - Proved: each stroke becomes one note with that hand's letter, or two for a double, in order of time (notes.stet). Dividing the notes into phrases, rudiments and lines loses, repeats and reorders none, and only a lone figure can be wider than its line (notes.stet, score.stet).
-- Only tested: that a figure is drawn within its width, and that the longest fits the narrowest paper. After each event of a page test, the sheet is also compared with the strokes (player.stet).
+- Only tested: that a figure is drawn within its width, and that the longest fits the narrowest paper. After each event of a page test, the sheet is also compared with the strokes (transcript.stet).
 
 **A quick press is a single, a longer one a double, and a hold a buzz.**
 
-- Proved: a press is a double from the Bounce setting on, and a buzz from 1.9 times that, however strong it is (stroke.stet, session.stet). If the other hand's last stroke is within 45 ms, the earlier of the two opens a flam, and nothing else does (session.stet). That stroke is written as a grace note only if it stays a single. Doubles and buzzes get their own marks (notes.stet).
-- Only tested: spelling and drawing those marks, and that a slur joins the two notes of its own double.
+- Proved: a press becomes a double and a buzz at just the times given above, however strong it is (stroke.stet, session.stet). A press and the other hand's last stroke make a flam as described above, and nothing else does (session.stet). The earlier is written as a grace note only if it stays a single. Doubles and buzzes get their own symbols (notes.stet).
+- Only tested: spelling and drawing those symbols, and that a slur joins the two notes of its own double.
 
-**The same presses at the same times give the same sheet,** whichever control has the focus, or none. The keys don't play while you're choosing them.
+**The same presses at the same times give the same sheet,** whichever control has the focus, or none.
 
 - Only tested: on the built page in real time, with the processor slowed or the page kept busy (test/real_keys.py).
 
 **Using a button never writes a stroke on your sheet,** even with a double click.
 
-- Only tested: with a mouse and a finger, on each kind of button that moves the page or goes away, and with each control under the second click (second_click.tests, and the scripts in test).
+- Only tested: with a mouse and a finger, on each kind of button that moves the page or goes away, and with each control under the second click (second_click.tests, and the two double click scripts in test).
 
 **A pattern is recognized from either leading hand, and the longest complete match wins.**
 
@@ -134,13 +159,12 @@ A *phrase* is the notes between two rests. A *figure* is one named rudiment, or 
 
 **Phrases end just at the rests, and at any width the sheet has one barline for each,** with none before the first note.
 
-- Proved: every phrase but the first follows a rest, as described above, and none has a rest inside it (notes.stet). A buzz lasts until its stick's last landing (stroke.stet). No figure reaches outside its phrase, and just the first of each is marked as opening it (score.stet).
-- Only tested: drawing a barline at each of those marks but the first.
+- Proved: every phrase but the first follows a rest, as described above, and none has a rest inside it (notes.stet). A buzz lasts until its stick's last landing (stroke.stet). No figure reaches outside its phrase, and just the first of each is said to open it (score.stet).
+- Only tested: drawing a barline before each of those figures but the first.
 
-**One tap to each click never gets a barline,** at any tempo that the metronome offers, if each tap is within a tenth of a beat of its click.
+**One tap to each click never gets a barline,** at any tempo that the metronome offers, if each tap is within a tenth of a beat of its click. The limit on slowing down is an exception.
 
 - Proved: on a sheet with nothing else, any number of such taps, from either hand, are written as one phrase (tempo.stet).
-- Not covered: taps that come straight after quicker playing. The first slow gap can then count as a rest, and get a barline.
 - Only tested: that the slider offers just those tempos, and that the clicks keep to the one that's shown.
 
 **An undriven stick's bounces always get lower.**
@@ -148,12 +172,10 @@ A *phrase* is the notes between two rests. A *figure* is one named rudiment, or 
 - Proved: each bounce peaks below the height that it fell from, and below every earlier bounce (bounce.stet). The height that a held stick is drawn at follows those bounces, is never again as high as it fell from, and ends on the head. Once you let go, the hand lifts it from where it was (stick.stet, session.stet).
 - Only tested: turning that height into an angle, wherever the stick is moved, and that rounding to whole milliseconds never makes two of the tiniest hops equally high.
 
-**The hand that's named for rushing is the early one.** Early means compared with the other hand, so a hand that's exactly on the click can be named if the other is late.
+**The hand that's named for rushing is the early one.**
 
-Timing first finds the slips, and *measures* the turns that they leave alone. It then sets aside those that look like a hesitation or a change of speed, and *judges* the others.
-
-- Proved: it measures the turns in the last 32 strokes, leaving out grace notes. It skips a turn just if its two gaps follow different kinds of stroke, or if there's a rest, an excused long last note or a gap that was put down to a slip in or between them. Only a triple stroke roll or a Swiss army triplet gets that excuse. Each gap goes to the hand that ends it (turns.stet, balance.stet).
-- Proved: a hand is named just if at least four turns are judged, and it averages at least 8 ms early over them. With fewer turns, Timing asks for more strokes or says that it can't compare, as described above (balance.stet).
+- Proved: every rest is excused, and only a triple stroke roll or a Swiss army triplet gets the excuse of a long last note (excuses.stet). Given what's excused, Timing measures just the turns described above, and each gap goes to the hand that ends it (turns.stet, balance.stet).
+- Proved: given the turns that are judged, Timing names a hand, finds them even, asks for more strokes or says that it can't compare, just as described above (balance.stet).
 - Only tested: which last notes are long enough to excuse, and that hesitations and changes of speed are set aside. So is that the last 64 strokes, where Timing looks for rests and slips, show the same ones as the whole sheet.
 
 **In otherwise even singles, one slip between two strokes never gets a hand named for rushing.**
@@ -163,17 +185,17 @@ Timing first finds the slips, and *measures* the turns that they leave alone. It
 
 **A hand that's named for rushing in a steady roll stays named as it gets earlier,** until its strokes become flams or rests. A steady roll is one that would be even but for that hand.
 
-- Proved: every measured turn of an exactly repeating limp is judged. Bringing a hand earlier doesn't change which of the measured turns are judged, and makes it that much earlier in each (turns.stet). Nor does it change whether a stroke is a slip, compared with the same turns (slips.stet). Given four judged turns, a hand that's equally early at every turn, by 8 ms or more, is named with just that amount (balance.stet).
+- Proved: every measured turn of an exactly repeating limp is judged. Bringing a hand earlier doesn't change which of the measured turns are judged, and makes it that much earlier in each (judging.stet). Nor does it change whether a stroke is a slip, compared with the same turns (slips.stet). Given four judged turns, a hand that's equally early at every turn, by 8 ms or more, is named with just that amount (balance.stet).
 - Only tested: that such a roll never gets the excuse of a long last note or a slip.
 
 **Swapping the hands only swaps which is named.**
 
-- Proved: of the measured turns the same ones are judged, and in each the other hand is early by the same amount (turns.stet). The rules above for measuring and naming are the same for both hands.
+- Proved: of the measured turns the same ones are judged, and in each the other hand is early by the same amount (judging.stet). The rules above for measuring and naming are the same for both hands.
 - Only tested: that the same last notes and slips are excused, and so the rule as a whole.
 
-**The hand that's named for landing weakly is the weak one.** Weak means that its stick fell from lower down, which the sticking alone can cause, as in a Swiss army triplet.
+**The hand that's named for landing weakly is the weak one.**
 
-- Proved: a hand's strength is the average height that its strokes fell from, among the last 32 and without grace notes. It's named just if each hand has four of those, and it's at least 8 points below the other. So a hand that never landed softer than the other is never named. With fewer strokes, Strength asks for more or says that it can't compare, as described above (balance.stet). A stroke falls from the height of its stick, or from a fifth of full height if that's more (session.stet).
+- Proved: each hand's strength and the verdict are just as described above. So a hand that never landed softer than the other is never named (balance.stet). The height that a stroke falls from is as described too (session.stet).
 - Only tested: how fast a stick rises between being caught and reaching the top.
 
 **The keys and the bounce that were saved are there when you come back.**
@@ -189,8 +211,8 @@ Timing first finds the slips, and *measures* the turns that they leave alone. It
 
 **A best tempo never falls, and only rises by finishing a clean drill of that rudiment, with that lead, at that tempo.**
 
-- Proved: nothing that changes the best tempos lowers one. Recording a clean drill raises its own best to its tempo, if that's faster, and changes no other. Recording any other drill changes none (bests.stet).
-- Only tested: that just a finished drill is recorded, and that the best tempos are saved and come back. If what's saved can't be read, the page starts again with none. If the browser can't save, a new best lasts only until a reload.
+- Proved: nothing that changes the best tempos lowers one. Recording a clean drill raises its own best to its tempo, if that's faster, and changes no other. Recording any other drill changes none (bests.stet). Stopping a drill saves nothing (activity.stet).
+- Only tested: that just a finished drill is recorded, and that the best tempos are saved and come back.
 
 **Swapping your hands and the lead gives the same marks.**
 
@@ -211,12 +233,23 @@ Everything else is only tested: the pointer, the copied text, the book's counts,
 
 ## The code
 
-It's all in site/src, but for the real-time scripts in test. The longer proofs are in site/src/proofs, and `stet prove` keeps its slowest searches in proofs/found.
+    stet prove          # proves the claims
+    stet test           # runs the tests, which need Chromium
+    stet test --scripts # also plays the built page in real time, which needs Python
+    stet release        # writes the site to site/dist
 
-| | |
+It's all in site/src, but for the real-time scripts in test. Start at app.stet, which draws the page and starts listening for the keys. A press goes from keyboard through activity to player, whose session adds a stroke. Then transcript turns the strokes into notes and names, which sheet draws. Whatever ends a drill or a demonstration is in one table, in activity.
+
+| Part | Files |
 |-|-|
-| Rules, with no vars or views | bounce, stick, stroke, session, notes, rudiments, naming, score, turns, slips, balance, aim, keys, tempo, lesson, timbre, drill, marks, bests |
-| State and the browser | player, keyboard, second_click, event_time, preferences, metronome, speaker, practice |
+| Rules for the sticks and the sound | bounce, stick, stroke, session, aim, keys, timbre |
+| Rules for the sheet | notes, rudiments, naming, score |
+| Timing's four steps, and Strength | excuses (with slips), turns, judging, balance |
+| Rules for drills and demonstrations | tempo, drill, marks, bests, lesson |
+| State | activity, player, aiming, frames, transcript, demonstration, practice, metronome, preferences |
+| The browser | keyboard, second_click, event_time, speaker |
 | Views | app, controls, stage, drum, snare, sheet, staff, coach, book, stand |
+
+The first four rows have no vars or views. The tests share the helpers in helpers.tests. The longer proofs are in site/src/proofs, and `stet prove` keeps its slowest searches in proofs/found.
 
 It uses Stet's look, icons, dialog and toasts. It leaves out widgets/shortcuts, which runs a command when a key goes down, because a stick also needs to know when its key comes up. It leaves out extra/data_table, since the rudiments are a fixed set of cards and a drill's result is one list of counts, with nothing to sort or filter. Undo isn't in a toast, since it stays beside Copy and Clear until it's used, and a toast would cover the page all that time. A drill's result isn't a dialog, since the drum and the Tempo slider have to work while it's shown. Its counts name the marks' signs, so those need no tooltips.

@@ -1,8 +1,19 @@
 import test_tabs { BrowserTab, css, wait }
 import ./drill { Drill }
-import ./helpers { exactly, open_page, play, play_drill }
+import ./helpers { exactly, hold, left, open_page, perform, play, play_drill, right }
 
 with test_tabs
+
+test "README.md's example gives the text that it shows" {
+  set_time_limit(3m)
+  tab = open_page()
+  play(tab, "RLRRLRLL")
+  wait(2s)
+  perform(tab, [left(0), right(25)], 0, 2100)
+  hold(tab, "j", 1s)
+  tab.click("Copy")
+  expect tab.copied() == "[Paradiddle: R L R R] [Paradiddle: L R L L]\n[Flam: l R]\nRz"
+}
 
 test "the page fits its window, with the newest line in sight" {
   (width, height) = each((360, 780), (1366, 650))
